@@ -1,0 +1,43 @@
+// The values that commands carry. Each is checked once, where it's read.
+import ./refusal { Refusal }
+
+pub const max_body_size = 65_536
+
+// The forum chooses both kinds of number. Within a thread, a later post has a higher one.
+pub type PostId = distinct Int
+pub type ThreadId = distinct Int
+
+// A member's or a moderator's name on the forum.
+pub type Name = Text where is_name(it)
+
+// A post's text, which is empty if the post has only a picture.
+pub type Body = Text where it.size <= max_body_size
+
+fn is_name(text: Str) -> Bool {
+  1 <= text.size <= 128 and text.chars.all(c => not c.is_space() and not c.is_unsafe_to_print())
+}
+
+// The part of a line that hasn't been read yet.
+pub type Words { rest: Str }
+
+pub fn Words.new(line: [u8]) -> Words {
+  text = line.utf8() else fail Refusal.bad_encoding
+  Words { rest: text.trim() }
+}
+
+// A command's name, or another word that may be typed in either case.
+pub fn Words.keyword(edit self) -> Text { @word().lower_ascii() }
+
+pub fn Words.word(edit self) -> Text {
+  if @rest.is_empty() { fail Refusal.usage }
+  (word, rest) = @rest.cut(' ')
+  @rest = (rest else "").trim_start()
+  word
+}
+
+fn Words.number(edit self) -> Int { @word().parse_digits(10) else fail Refusal.bad_id }
+
+pub fn Words.post(edit self) -> PostId { PostId(@number()) }
+pub fn Words.thread(edit self) -> ThreadId { ThreadId(@number()) }
+pub fn Words.name(edit self) -> Name { Name.of(@word()) else fail Refusal.bad_name }
+pub fn Words.body(edit self) -> Body { Body.of(replace(edit @rest, "")) else fail Refusal.bad_text }

@@ -1,0 +1,18 @@
+// The commands that the forum's own software sends.
+import ./fields { Words }
+import ./refusal { Refusal }
+import ./reply
+import ./state { Post, change }
+
+pub fn respond(line: [u8]) -> Text fails Refusal {
+  var words = Words(line)
+  match words.keyword() {
+    "post" => {
+      id = words.post()
+      post = Post { thread: words.thread(), author: words.name(), body: words.body() }
+      change((draft, _) => draft.add_post(id, post))
+      reply.ok("saved")
+    }
+    else => fail Refusal.unknown
+  }
+}

@@ -1,0 +1,14 @@
+// Why a command wasn't carried out. A program reads the name, and a person reads the message.
+pub table Refusal | message: Str {
+  unknown         | "there's no such command"
+  usage           | "that command takes other arguments"
+  bad_encoding    | "a line has to be UTF-8"
+  bad_id          | "posts and threads are named by whole numbers"
+  bad_name        | "a name is one printable word of at most 128 bytes"
+  bad_text        | "the text is missing or too long"
+  post_differs    | "another post was saved under that number"
+  too_long        | "the line is too long"
+  busy            | "the server is busy, so try again later"
+  not_saved       | "nothing was saved, so try again later"
+  unsure          | "that may or may not have been saved, and it's safe to repeat"
+}
