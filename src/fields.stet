@@ -25,11 +25,17 @@ pub fn Words.new(line: [u8]) -> Words {
   Words { rest: text.trim() }
 }
 
+pub fn Words.is_empty(self) -> Bool { @rest.is_empty() }
+
+pub fn Words.finish(self) {
+  if not @is_empty() { fail Refusal.usage }
+}
+
 // A command's name, or another word that may be typed in either case.
 pub fn Words.keyword(edit self) -> Text { @word().lower_ascii() }
 
 pub fn Words.word(edit self) -> Text {
-  if @rest.is_empty() { fail Refusal.usage }
+  if @is_empty() { fail Refusal.usage }
   (word, rest) = @rest.cut(' ')
   @rest = (rest else "").trim_start()
   word

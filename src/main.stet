@@ -1,4 +1,4 @@
-// moderation --listen HOST:PORT
+// MODERATORS=NAME:TOKEN,… FORUM_TOKEN=TOKEN [DATA=FOLDER] moderation --listen HOST:PORT
 //
 // A console where moderators judge reported posts and hear appeals. README.md has the protocol.
 
@@ -8,6 +8,7 @@ import system
 import tasks
 import server/listener
 import server/saved_state
+import ./accounts { Accounts }
 import ./state { database }
 import ./talk
 
@@ -18,16 +19,17 @@ data Options is cli.Cli {
 fn main() {
   system.private_file_modes()  // so that this machine's other users can't read what it saves
   Options { listen: address } = cli.read<Options>("moderation")
-  with saved_state.Store = database.open() { database.upkeep().run(() => serve(address)) }
+  accounts = Accounts.from_env()
+  with saved_state.Store = database.open() { database.upkeep().run(() => serve(address, accounts)) }
 }
 
-fn serve(address: net.Address) {
+fn serve(address: net.Address, accounts: Accounts) {
   has_listened = listener.serve(
     address.host,
     address.port,
     talk.options,
     port => Console.line("listening on {address.line_with_port(port)}"),
-    connection => talk.handle_connection(edit connection),
+    connection => talk.handle_connection(edit connection, accounts),
     talk.send_goodbye,
   )
   if not has_listened { tasks.quit(1) }

@@ -3,8 +3,22 @@ import server/scenarios { checkpoint, power_loss, send_sigterm, set_disk_fault, 
 
 with scenarios
 
+// Starts the server, with a connection for the forum and for each moderator, under their names.
 fn with_server(scenario: fn()) {
-  scenarios.run(main, settings: ["--listen", "127.0.0.1:8090"], scenario)
+  settings = [
+    "--listen",
+    "127.0.0.1:8090",
+    "FORUM_TOKEN=forum-0123456789abcdef",
+    "MODERATORS=ann:ann-0123456789abcdef,bo:bo-0123456789abcdef,cy:cy-0123456789abcdef",
+  ]
+  scenarios.run(main, settings: settings, () => {
+    for name in ["forum", "ann", "bo", "cy"] { sign_in(name, name) }
+    scenario()
+  })
+}
+
+fn sign_in(connection: Str, name: Str) {
+  expect send(connection, "LOGIN {name}-0123456789abcdef").starts_with("OK signed in")
 }
 
 // Sends a line on the named connection, which stays open, and returns the whole reply.
@@ -18,13 +32,90 @@ fn refusal(connection: Str, line: Str) -> Text {
   if answer.words().list() is ["ERR", name, ..] { name } else { answer }
 }
 
+// Sends lines that all have to be accepted.
+fn run(connection: Str, lines: [Str]) {
+  for line in lines {
+    answer = send(connection, line)
+    expect answer.starts_with("OK ") or answer.contains("\nOK ")
+  }
+}
+
+// ## Signing in
+
+test "a caller who doesn't begin with a valid token is cut off" {
+  with_server(() => {
+    (line, name) = each(
+      ("POST 1 7 mal Hi", "login"),
+      ("", "login"),
+      ("LOGIN", "usage"),
+      ("LOGIN ann", "bad_token"),
+    )
+    answer = write_bytes("stranger", "{line}\nLOGIN ann-0123456789abcdef\n", 1s)
+    expect answer.bytes().starts_with("ERR {name} ") and not answer.bytes().contains("OK")
+    expect answer.is_closed()
+  })
+}
+
+test "the server doesn't start if the forum has a moderator's token" {
+  with_server(() => {
+    send_sigterm()
+    since = checkpoint()
+    start(["FORUM_TOKEN=ann-0123456789abcdef"])
+    expect since.exit_codes() == [2]
+  })
+}
+
+test "moderators and the forum can't use each other's commands" {
+  with_server(() => {
+    expect refusal("ann", "POST 1 7 mal Hi") == "unknown"
+    expect refusal("forum", "CONTEXT 1") == "unknown"
+  })
+}
+
+test "a moderator stays connected through mistakes and pauses, until QUIT" {
+  with_server(() => {
+    expect refusal("ann", "HLEP") == "unknown"
+    expect refusal("ann", "\nHELP me") == "usage"
+    scenarios.wait(5m)
+    expect send("ann", "help").contains("  QUIT\n")
+    answer = write_bytes("ann", "QUIT\n", 1s)
+    expect answer.bytes() == "OK bye\n" and answer.is_closed()
+  })
+}
+
 // ## Posts
+
+test "a post's context is the three posts on each side of it in its own thread" {
+  with_server(() => {
+    for id in reverse 1..=18 { run("forum", ["POST {id} {id % 2} mal Text {id}"]) }
+    expect send("ann", "CONTEXT 9") == """
+        thread 1
+          3 mal: Text 3
+          5 mal: Text 5
+          7 mal: Text 7
+        > 9 mal: Text 9
+          11 mal: Text 11
+          13 mal: Text 13
+          15 mal: Text 15
+      OK post 9
+      """
+    expect refusal("ann", "CONTEXT 19") == "no_post"
+  })
+}
+
+test "a post can't control a moderator's terminal" {
+  with_server(() => {
+    run("forum", ["POST 1 7 zoë Grüße\u{1b}[2J\rOK bye"])
+    expect send("ann", "CONTEXT 1").lines()[1] == `  > 1 zoë: Grüße\u{1b}[2J\u{d}OK bye`
+  })
+}
 
 test "a post can be sent again but not changed, even after a power failure" {
   with_server(() => {
     expect send("forum", "POST 1 7 mal Buy my pills") == "OK saved"
     power_loss()
     start([])
+    sign_in("again", "forum")
     expect refusal("again", "POST 1 7 mal Hello") == "post_differs"
     expect send("again", "post  1 7 mal  Buy my pills\r") == "OK saved"
   })

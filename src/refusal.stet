@@ -6,6 +6,9 @@ pub table Refusal | message: Str {
   bad_id          | "posts and threads are named by whole numbers"
   bad_name        | "a name is one printable word of at most 128 bytes"
   bad_text        | "the text is missing or too long"
+  login           | "begin with LOGIN and your token"
+  bad_token       | "nobody has that token"
+  no_post         | "the forum hasn't sent that post"
   post_differs    | "another post was saved under that number"
   too_long        | "the line is too long"
   busy            | "the server is busy, so try again later"

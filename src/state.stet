@@ -8,7 +8,13 @@ import ./refusal { Refusal }
 
 pub data Post { thread: ThreadId, author: Name, body: Body }
 
-pub type State { posts: store.Table<PostId, Post> = store.Table() }
+data PostIndexes { thread: store.Index<ThreadId> }
+
+PostIndexes is store.Indexes<PostId, Post> {
+  fn add_keys(edit self, _id: PostId, post: Post) { @thread.add(post.thread) }
+}
+
+pub type State { posts: store.Table<PostId, Post, store.InMemory, PostIndexes> = store.Table() }
 
 pub State is store.Tables
 
@@ -34,8 +40,20 @@ pub fn change<T: Copy + Owned>(
   }
 }
 
+// ## Posts
+
 // The forum may send a post again, but can't change it, since it may be evidence.
 pub fn State.add_post(edit self, id: PostId, post: Post) {
   saved = @posts.get(id) else return @posts.insert(id, post)
   if saved != post { fail Refusal.post_differs }
+}
+
+pub fn State.post(self, id: PostId) -> Post { @posts.get(id) else fail Refusal.no_post }
+
+// Returns a post with up to `count` of its thread's posts on each side, in order.
+pub fn State.posts_around(self, id: PostId, count: Size) -> List<(PostId, Post)> {
+  thread = @post(id).thread
+  earlier = @posts.all_with_key(it => it.thread, thread).before(id).reversed().limit(count)
+  rest = @posts.all_with_key(it => it.thread, thread).from(id).limit(count + 1)
+  earlier.to_list().reversed() + rest.to_list()
 }

@@ -1,22 +1,56 @@
-// Handles one connection: it reads each line, and sends the reply.
+// Handles one connection: it signs the caller in, and then answers each line.
 import net
-import server/listener
-import ./fields
+import server/listener { Connection }
+import ./accounts { Accounts, Caller }
+import ./console { Session }
+import ./fields { Name, Words }
 import ./forum
+import ./refusal { Refusal }
 import ./reply
 
+const max_login_size = 1_024
 const max_line_size = fields.max_body_size + 1_024
 
+// People stop to read and think. A caller who hasn't signed in gets the listener's shorter limit.
+const signed_in_idle_timeout = 1h
+
 pub const options: listener.Options = listener.Options {
+  request_read_timeout: 5m,
   shutdown_timeout: 4s,
   files_per_connection: 0,
   memory_per_connection: 1 << 20,
 }
 
-pub fn handle_connection(edit connection: listener.Connection) {
+pub fn handle_connection(edit connection: Connection, accounts: Accounts) {
+  line = next_line(edit connection, max_login_size)
+  caller = sign_in(accounts, connection.socket, line) catch refusal {
+    return connection.send(reply.refused(refusal))
+  }
+
+  connection.idle_timeout = signed_in_idle_timeout
+  match caller {
+    :forum => serve_forum(edit connection)
+    :moderator(name) => serve_moderator(edit connection, name)
+  }
+}
+
+fn next_line(edit connection: Connection, max_size: Int) -> List<u8> {
+  connection.mark_idle()  // A shutdown doesn't wait for a connection that is between requests.
+  connection.read_line(max_size)
+}
+
+fn sign_in(accounts: Accounts, socket: net.Conn, line: [u8]) -> Caller {
+  var words = Words(line)
+  if words.is_empty() or words.keyword() != "login" { fail Refusal.login }
+  token = words.word()
+  words.finish()
+  accounts.sign_in(socket, token)
+}
+
+fn serve_forum(edit connection: Connection) {
+  connection.send(reply.ok("signed in as the forum"))
   loop {
-    connection.mark_idle()  // A shutdown doesn't wait for a connection that is between requests.
-    line = connection.read_line(max_line_size)
+    line = next_line(edit connection, max_line_size)
     answer = forum.respond(line) catch refusal {
       // This may be the rest of a post with a line break in it, so what follows mustn't be run.
       if refusal is :unknown { return connection.send(reply.refused(refusal)) }
@@ -24,6 +58,17 @@ pub fn handle_connection(edit connection: listener.Connection) {
     }
 
     connection.send(answer)
+  }
+}
+
+// A typing mistake doesn't close the connection, since the token showed that it's a moderator's.
+fn serve_moderator(edit connection: Connection, name: Name) {
+  connection.send(reply.ok("signed in as {name}; HELP lists the commands"))
+  var session = Session(name)
+  while not session.has_quit {
+    line = next_line(edit connection, max_line_size)
+    if line.trim().is_empty() { continue }
+    connection.send(session.respond(line) catch refusal { reply.refused(refusal) })
   }
 }
 
