@@ -83,6 +83,14 @@ test "a moderator stays connected through mistakes and pauses, until QUIT" {
   })
 }
 
+test "a moderator can look up the rules" {
+  with_server(() => {
+    lines = send("ann", "RULES").lines().map(line => "{line}")
+    expect lines[0] == "  off_topic: derailing a thread (1 point for 30 days)"
+    expect lines[6] == "OK 6 rules"
+  })
+}
+
 // ## Posts
 
 test "a post's context is the three posts on each side of it in its own thread" {

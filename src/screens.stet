@@ -1,11 +1,13 @@
 // What moderators read. Nothing here changes the state.
 import ./fields { PostId }
+import ./policy { Rule }
 import ./reply
 import ./state { State }
 
 const posts_each_side = 3
 
 const commands = """
+  RULES             list the forum's rules
   CONTEXT post      read a post and those around it
   QUIT
   """
@@ -13,6 +15,16 @@ const commands = """
 pub fn help() -> Text {
   reply.ok("commands may be typed in either case", commands.lines().map(line => "{line}"))
 }
+
+pub fn rules() -> Text {
+  lines = Rule.all.map(rule => {
+    "{rule.name}: {rule.summary} ({points_text(rule.points)} for {rule.days} days)"
+  })
+
+  reply.ok("{lines.size} rules", lines)
+}
+
+fn points_text(points: Int) -> Text { points.with_noun("point", "points") }
 
 pub fn context(state: State, id: PostId) -> Text { reply.ok("post {id}", thread_lines(state, id)) }
 

@@ -1,0 +1,49 @@
+// A member's strikes, and what follows from them. Penalties and standing are never saved. They're
+// replayed from the strikes, so they can't disagree with them.
+import ./fields { PostId }
+import ./policy { Penalty, Points, Rule }
+
+const day = 24h
+
+pub data Strike { post: PostId, rule: Rule, points: Points, given: Moment, expires: Moment }
+
+// The strikes are in the order that they were confirmed. Expired ones stay, since they counted
+// toward the penalties that followed them.
+pub data History { strikes: List<Strike> = [] }
+
+pub data Standing { points: Int, suspended_until: Moment? }
+
+pub fn Strike.new(post: PostId, rule: Rule, now: Moment) -> Strike {
+  Strike { post, rule, points: rule.points, given: now, expires: now + day * rule.days }
+}
+
+pub fn Strike.has_expired(self, now: Moment) -> Bool { now >= @expires }
+
+fn unexpired_points(strikes: [Strike], now: Moment) -> Int {
+  strikes.sum(strike => if strike.has_expired(now) { 0 } else { strike.points })
+}
+
+// The penalty that a strike earns if it comes after these ones.
+pub fn penalty_after(earlier: [Strike], strike: Strike) -> Penalty {
+  policy.ladder(unexpired_points(earlier, strike.given) + strike.points)
+}
+
+// The penalty for the strike at this position.
+pub fn History.penalty(self, at: Size) -> Penalty {
+  require at < @strikes.size
+
+  penalty_after(@strikes[..at], @strikes[at])
+}
+
+// Each suspension starts when its strike is given, so those that overlap are served together.
+pub fn History.standing(self, now: Moment) -> Standing {
+  var free_from = now
+  for at, strike in @strikes {
+    if @penalty(at) is :suspension(days) { free_from = max(free_from, strike.given + day * days) }
+  }
+
+  Standing {
+    points: unexpired_points(@strikes, now),
+    suspended_until: if free_from > now { free_from } else { none },
+  }
+}
