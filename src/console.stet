@@ -10,13 +10,14 @@ pub type Session { moderator: Name, pub readonly has_quit: Bool = false }
 
 pub fn Session.new(moderator: Name) -> Session { Session { moderator } }
 
-type Command = help | rules | context(post: PostId) | quit
+type Command = help | rules | queue | context(post: PostId) | quit
 
 fn parse(line: [u8]) -> Command {
   var words = Words(line)
   command: Command = match words.keyword() {
     "help" => :help
     "rules" => :rules
+    "queue" => :queue
     "context" => :context(words.post())
     "quit" => :quit
     else => fail Refusal.unknown
@@ -30,6 +31,7 @@ pub fn Session.respond(edit self, line: [u8]) -> Text fails Refusal {
   match parse(line) {
     :help => screens.help()
     :rules => screens.rules()
+    :queue => screens.queue(database.state(), @moderator)
     :context(post) => screens.context(database.state(), post)
     :quit => {
       @has_quit = true

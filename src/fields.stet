@@ -13,6 +13,9 @@ pub type Name = Text where is_name(it)
 // A post's text, which is empty if the post has only a picture.
 pub type Body = Text where it.size <= max_body_size
 
+// Why a member reports a post, or appeals.
+pub type Reason = Text where 1 <= it.size <= 8_192
+
 fn is_name(text: Str) -> Bool {
   1 <= text.size <= 128 and text.chars.all(c => not c.is_space() and not c.is_unsafe_to_print())
 }
@@ -47,3 +50,7 @@ pub fn Words.post(edit self) -> PostId { PostId(@number()) }
 pub fn Words.thread(edit self) -> ThreadId { ThreadId(@number()) }
 pub fn Words.name(edit self) -> Name { Name.of(@word()) else fail Refusal.bad_name }
 pub fn Words.body(edit self) -> Body { Body.of(replace(edit @rest, "")) else fail Refusal.bad_text }
+
+pub fn Words.reason(edit self) -> Reason {
+  Reason.of(replace(edit @rest, "")) else fail Refusal.bad_text
+}

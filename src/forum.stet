@@ -13,6 +13,11 @@ pub fn respond(line: [u8]) -> Text fails Refusal {
       change((draft, _) => draft.add_post(id, post))
       reply.ok("saved")
     }
+    "report" => {
+      (post, reporter, reason) = (words.post(), words.name(), words.reason())
+      change((draft, now) => draft.add_report(post, reporter, reason, now))
+      reply.ok("reported")
+    }
     else => fail Refusal.unknown
   }
 }

@@ -40,6 +40,21 @@ fn run(connection: Str, lines: [Str]) {
   }
 }
 
+// Like `send`, but with TIME in place of each time in the reply.
+fn screen(connection: Str, line: Str) -> Text {
+  var text = send(connection, line)
+  for word in copy text.words().map(word => "{word.trim_chars(",")}") {
+    if word.size == 20 and word.ends_with("Z") { text = text.replace(word, "TIME") }
+  }
+
+  text
+}
+
+// Has the forum send a post, and a report of it.
+fn report(post: Int, author: Str) {
+  run("forum", ["POST {post} {post} {author} Buy my pills", "REPORT {post} dee An advert"])
+}
+
 // ## Signing in
 
 test "a caller who doesn't begin with a valid token is cut off" {
@@ -166,5 +181,39 @@ test "a shutdown doesn't wait for an idle client" {
     send_sigterm()
     expect since.exit_codes() == [0]
     expect checkpoint().at - since.at < 1000
+  })
+}
+
+// ## Reports
+
+test "all the reports of a post make one case, and the oldest case comes first" {
+  with_server(() => {
+    report(2, "mal")
+    scenarios.wait(1s)
+    report(1, "zed")
+    run("forum", ["REPORT 2 eve Spam", "REPORT 2 eve Spam again"])
+    expect screen("ann", "QUEUE") == """
+        post 2 by mal, 2 reports, waiting since TIME
+        post 1 by zed, 1 report, waiting since TIME
+      OK 2 waiting for you
+      """
+  })
+}
+
+test "a report needs a known post and a reason" {
+  with_server(() => {
+    expect refusal("forum", "REPORT 1 dee Spam") == "no_post"
+    run("forum", ["POST 1 7 mal Hi"])
+    expect refusal("forum", "REPORT 1 dee") == "bad_text"
+    expect send("ann", "QUEUE") == "OK 0 waiting for you"
+  })
+}
+
+test "a long queue is cut short, and leaves out the moderator's own posts" {
+  with_server(() => {
+    for post in 1..=20 { report(post, "ann") }
+    report(21, "mal")
+    expect send("bo", "QUEUE").lines()[20] == "OK over 20 waiting for you"
+    expect send("ann", "QUEUE").starts_with("  post 21 by mal")
   })
 }

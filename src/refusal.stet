@@ -10,6 +10,7 @@ pub table Refusal | message: Str {
   bad_token       | "nobody has that token"
   no_post         | "the forum hasn't sent that post"
   post_differs    | "another post was saved under that number"
+  own_post        | "you wrote that post, so another moderator has to rule on it"
   too_long        | "the line is too long"
   busy            | "the server is busy, so try again later"
   not_saved       | "nothing was saved, so try again later"

@@ -1,5 +1,6 @@
 // How a reply is written: any number of indented lines, and then one that begins with OK or ERR.
 import error
+import time
 import ./refusal { Refusal }
 
 // Members write some of what's in `details`, so it's escaped before it reaches a terminal.
@@ -10,3 +11,5 @@ pub fn ok(summary: Str, details: [Text] = []) -> Text {
 }
 
 pub fn refused(refusal: Refusal) -> Text { "ERR {refusal.name} {refusal.message}\n" }
+
+pub fn time_text(moment: Moment) -> Text { "{time.Timestamp.of(moment)}" }

@@ -1,12 +1,14 @@
 // What moderators read. Nothing here changes the state.
-import ./fields { PostId }
+import ./fields { Name, PostId }
 import ./policy { Rule }
-import ./reply
+import ./reply { time_text }
 import ./state { State }
 
 const posts_each_side = 3
+const max_listed = 20
 
 const commands = """
+  QUEUE             list the cases that you can take
   RULES             list the forum's rules
   CONTEXT post      read a post and those around it
   QUIT
@@ -25,6 +27,22 @@ pub fn rules() -> Text {
 }
 
 fn points_text(points: Int) -> Text { points.with_noun("point", "points") }
+
+pub fn queue(state: State, moderator: Name) -> Text {
+  waiting = state.waiting_for(moderator, max_listed + 1)
+  lines = waiting.first_items(max_listed).map(((post, case)) => {
+    "post {post} by {case.member}, {reports_text(state, post)}, waiting since {time_text(case.reported)}"
+  })
+
+  reply.ok(
+    "{if waiting.size > max_listed { "over " } else { "" }}{lines.size} waiting for you",
+    lines,
+  )
+}
+
+fn reports_text(state: State, post: PostId) -> Text {
+  state.report_count(post).with_noun("report", "reports")
+}
 
 pub fn context(state: State, id: PostId) -> Text { reply.ok("post {id}", thread_lines(state, id)) }
 

@@ -3,10 +3,12 @@ import error
 import server/rules
 import server/saved_state
 import server/store
-import ./fields { Body, Name, PostId, ThreadId }
+import ./cases { Case }
+import ./fields { Body, Name, PostId, Reason, ThreadId }
 import ./refusal { Refusal }
 
 pub data Post { thread: ThreadId, author: Name, body: Body }
+pub data Report { reason: Reason }
 
 data PostIndexes { thread: store.Index<ThreadId> }
 
@@ -14,7 +16,17 @@ PostIndexes is store.Indexes<PostId, Post> {
   fn add_keys(edit self, _id: PostId, post: Post) { @thread.add(post.thread) }
 }
 
-pub type State { posts: store.Table<PostId, Post, store.InMemory, PostIndexes> = store.Table() }
+data CaseIndexes { waiting: store.Index<Moment> }
+
+CaseIndexes is store.Indexes<PostId, Case> {
+  fn add_keys(edit self, _post: PostId, case: Case) { @waiting.add(case.reported) }
+}
+
+pub type State {
+  posts: store.Table<PostId, Post, store.InMemory, PostIndexes> = store.Table(),
+  reports: store.Table<(PostId, Name), Report> = store.Table(),  // by post and reporter
+  cases: store.Table<PostId, Case, store.InMemory, CaseIndexes> = store.Table(),
+}
 
 pub State is store.Tables
 
@@ -27,13 +39,13 @@ pub State is saved_state.Stored {
 }
 
 // Runs `apply` on a draft of the State, and returns once its edits are on disk. If it's refused,
-// they're all discarded.
+// they're all discarded. Times are whole seconds, so that what's shown is exactly what's saved.
 pub fn change<T: Copy + Owned>(
   apply: pure fn(edit State, Moment) -> T fails Refusal uses nothing,
 ) -> T fails Refusal {
   database.change(
     rules.no_caller(),
-    (state, tx) => apply(edit state, tx.now),
+    (state, tx) => apply(edit state, tx.now.round_down(1s)),
   ) catch error.Error(failure) {
     Log.line("can't save a change: {failure}")
     fail if failure.had_no_effect() { Refusal.not_saved } else { Refusal.unsure }
@@ -56,4 +68,27 @@ pub fn State.posts_around(self, id: PostId, count: Size) -> List<(PostId, Post)>
   earlier = @posts.all_with_key(it => it.thread, thread).before(id).reversed().limit(count)
   rest = @posts.all_with_key(it => it.thread, thread).from(id).limit(count + 1)
   earlier.to_list().reversed() + rest.to_list()
+}
+
+// ## Reports
+
+// The first report opens the post's case. A member's second report of a post adds nothing.
+pub fn State.add_report(edit self, post: PostId, reporter: Name, reason: Reason, now: Moment) {
+  if not @cases.has(post) { @cases.insert(post, Case(@post(post).author, now)) }
+  if not @reports.has((post, reporter)) { @reports.insert((post, reporter), Report { reason }) }
+}
+
+pub fn State.report_count(self, post: PostId) -> Int { @reports.count_under(post) }
+
+// ## The queue
+
+// Returns up to `count` of the cases that this moderator could take, longest waiting first.
+pub fn State.waiting_for(self, moderator: Name, count: Size) -> List<(PostId, Case)> {
+  var found = List<(PostId, Case)>()
+  for row in @cases.all_by(it => it.waiting) {
+    if found.size == count { break }
+    if row.value().conflict(moderator) is none { found.push((row.key(), row.value())) }
+  }
+
+  found
 }
