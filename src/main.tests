@@ -1,4 +1,5 @@
 // These tests run the real main on a simulated network, disk and clock.
+import tasks
 import server/scenarios { checkpoint, power_loss, send_sigterm, set_disk_fault, start, write_bytes }
 
 with scenarios
@@ -39,6 +40,9 @@ fn run(connection: Str, lines: [Str]) {
     expect answer.starts_with("OK ") or answer.contains("\nOK ")
   }
 }
+
+// Sends a line, and returns the last line of the reply.
+fn status(connection: Str, line: Str) -> Text { "{send(connection, line).lines().last() else ""}" }
 
 // Like `send`, but with TIME in place of each time in the reply.
 fn screen(connection: Str, line: Str) -> Text {
@@ -215,5 +219,68 @@ test "a long queue is cut short, and leaves out the moderator's own posts" {
     report(21, "mal")
     expect send("bo", "QUEUE").lines()[20] == "OK over 20 waiting for you"
     expect send("ann", "QUEUE").starts_with("  post 21 by mal")
+  })
+}
+
+// ## Taking a case
+
+test "taking a case shows the post in its thread, and why it was reported" {
+  with_server(() => {
+    run("forum", ["POST 1 7 dee How do I export?", "POST 2 7 mal Buy my pills"])
+    run("forum", ["REPORT 2 dee An advert", "REPORT 2 eve Spam"])
+    expect send("ann", "TAKE") == """
+        thread 7
+          1 dee: How do I export?
+        > 2 mal: Buy my pills
+        2 reports
+          dee: An advert
+          eve: Spam
+      OK you have post 2
+      """
+  })
+}
+
+test "a case can't be taken if it doesn't exist, or by the post's author" {
+  with_server(() => {
+    report(1, "ann")
+    expect refusal("ann", "TAKE") == "queue_empty"
+    expect refusal("ann", "TAKE 1") == "own_post"
+    expect refusal("ann", "TAKE 2") == "no_case"
+  })
+}
+
+test "a case is free again once it's released, swapped for another or left for 15 minutes" {
+  with_server(() => {
+    for post in 1..=2 { report(post, "mal") }
+    run("ann", ["TAKE 1"])
+    scenarios.move_clock(14m)
+    expect refusal("bo", "TAKE 1") == "held"
+    match each(0..3) {
+      0 => run("ann", ["RELEASE"])
+      1 => run("ann", ["TAKE 2"])
+      else => scenarios.move_clock(1m)
+    }
+
+    expect status("bo", "TAKE").starts_with("OK you have post 1")
+  })
+}
+
+test "a moderator who reconnects gets their own case back" {
+  with_server(() => {
+    for post in 1..=2 { report(post, "mal") }
+    run("ann", ["TAKE 2"])
+    scenarios.close("ann")
+    sign_in("ann", "ann")
+    expect status("ann", "TAKE").starts_with("OK you have post 2")
+  })
+}
+
+test "moderators who ask at once get different cases" {
+  with_server(() => {
+    for post in 1..=2 { report(post, "mal") }
+    answers = simulate(only: [], () => tasks.map(["ann", "bo", "cy"], name => status(name, "TAKE")))
+    for expected in ["OK you have post 1", "OK you have post 2", "ERR queue_empty"] {
+      expect answers.count(answer => answer.starts_with(expected)) == 1
+    }
   })
 }

@@ -11,6 +11,9 @@ pub table Refusal | message: Str {
   no_post         | "the forum hasn't sent that post"
   post_differs    | "another post was saved under that number"
   own_post        | "you wrote that post, so another moderator has to rule on it"
+  no_case         | "nobody has reported that post"
+  queue_empty     | "no case is waiting for you"
+  held            | "another moderator has that case"
   too_long        | "the line is too long"
   busy            | "the server is busy, so try again later"
   not_saved       | "nothing was saved, so try again later"

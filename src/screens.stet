@@ -9,6 +9,8 @@ const max_listed = 20
 
 const commands = """
   QUEUE             list the cases that you can take
+  TAKE [post]       take that case, or the one that has waited longest
+  RELEASE           put your case back
   RULES             list the forum's rules
   CONTEXT post      read a post and those around it
   QUIT
@@ -28,8 +30,8 @@ pub fn rules() -> Text {
 
 fn points_text(points: Int) -> Text { points.with_noun("point", "points") }
 
-pub fn queue(state: State, moderator: Name) -> Text {
-  waiting = state.waiting_for(moderator, max_listed + 1)
+pub fn queue(state: State, moderator: Name, now: Moment) -> Text {
+  waiting = state.waiting_for(moderator, max_listed + 1, now)
   lines = waiting.first_items(max_listed).map(((post, case)) => {
     "post {post} by {case.member}, {reports_text(state, post)}, waiting since {time_text(case.reported)}"
   })
@@ -42,6 +44,21 @@ pub fn queue(state: State, moderator: Name) -> Text {
 
 fn reports_text(state: State, post: PostId) -> Text {
   state.report_count(post).with_noun("report", "reports")
+}
+
+pub fn taken_case(state: State, post: PostId) -> Text {
+  reply.ok("you have post {post}", thread_lines(state, post) + report_lines(state, post))
+}
+
+fn report_lines(state: State, post: PostId) -> List<Text> {
+  var lines: List<Text> = [reports_text(state, post)]
+  for (reporter, report) in state.reports_of(post, max_listed) {
+    lines.push("  {reporter}: {report.reason}")
+  }
+
+  unlisted = state.report_count(post) - max_listed
+  if unlisted > 0 { lines.push("  and {unlisted} more") }
+  lines
 }
 
 pub fn context(state: State, id: PostId) -> Text { reply.ok("post {id}", thread_lines(state, id)) }

@@ -5,6 +5,7 @@ import server/saved_state
 import server/store
 import ./cases { Case }
 import ./fields { Body, Name, PostId, Reason, ThreadId }
+import ./holds { Holds }
 import ./refusal { Refusal }
 
 pub data Post { thread: ThreadId, author: Name, body: Body }
@@ -26,6 +27,7 @@ pub type State {
   posts: store.Table<PostId, Post, store.InMemory, PostIndexes> = store.Table(),
   reports: store.Table<(PostId, Name), Report> = store.Table(),  // by post and reporter
   cases: store.Table<PostId, Case, store.InMemory, CaseIndexes> = store.Table(),
+  holds: Holds = Holds(),
 }
 
 pub State is store.Tables
@@ -80,15 +82,43 @@ pub fn State.add_report(edit self, post: PostId, reporter: Name, reason: Reason,
 
 pub fn State.report_count(self, post: PostId) -> Int { @reports.count_under(post) }
 
+// Returns up to `count` of a post's reports, each with its reporter.
+pub fn State.reports_of(self, post: PostId, count: Size) -> List<(Name, Report)> {
+  @reports.all().under(post).limit(count).map(row => (row.key().1, row.value()))
+}
+
+pub fn State.case(self, post: PostId) -> Case { @cases.get(post) else fail Refusal.no_case }
+
 // ## The queue
 
+// Why this moderator can't take the case, if there's a reason.
+fn State.obstacle(self, moderator: Name, post: PostId, case: Case, now: Moment) -> Refusal? {
+  if case.conflict(moderator) is some(conflict) { return conflict }
+  if @holds.is_free_for(moderator, post, now) { none } else { :held }
+}
+
 // Returns up to `count` of the cases that this moderator could take, longest waiting first.
-pub fn State.waiting_for(self, moderator: Name, count: Size) -> List<(PostId, Case)> {
+pub fn State.waiting_for(self, moderator: Name, count: Size, now: Moment) -> List<(PostId, Case)> {
   var found = List<(PostId, Case)>()
   for row in @cases.all_by(it => it.waiting) {
     if found.size == count { break }
-    if row.value().conflict(moderator) is none { found.push((row.key(), row.value())) }
+    (post, case) = (row.key(), row.value())
+    if @obstacle(moderator, post, case, now) is none { found.push((post, case)) }
   }
 
   found
 }
+
+// A moderator who already has a case, as after a lost connection, carries on with that one.
+pub fn State.next_case(self, moderator: Name, now: Moment) -> PostId {
+  if @holds.held_by(moderator) is some(held) { return held }
+  [(post, _)] = @waiting_for(moderator, 1, now) else fail Refusal.queue_empty
+  post
+}
+
+pub fn State.take_case(edit self, moderator: Name, post: PostId, now: Moment) {
+  if @obstacle(moderator, post, @case(post), now) is some(obstacle) { fail obstacle }
+  @holds.give(moderator, post, now)
+}
+
+pub fn State.release_case(edit self, moderator: Name) { @holds.release(moderator) }

@@ -1,0 +1,39 @@
+// Who is working on which case. A case has at most one holder, and a moderator at most one case.
+import server/store
+import ./fields { Name, PostId }
+
+// After this long a colleague may take the case over. Until one does, it stays with its holder.
+const hold_time = 15m
+
+data Hold { moderator: Name, until: Moment }
+data HoldIndexes { moderator: store.Index<Name> }
+
+HoldIndexes is store.Indexes<PostId, Hold> {
+  fn add_keys(edit self, _post: PostId, hold: Hold) { @moderator.add_unique(hold.moderator) }
+}
+
+pub type Holds { by_post: store.Table<PostId, Hold, store.InMemory, HoldIndexes> = store.Table() }
+
+pub Holds is store.Tables
+
+pub fn Holds.new() -> Holds { Holds {} }
+
+pub fn Holds.held_by(self, moderator: Name) -> PostId? {
+  @by_post.find(it => it.moderator, moderator).map(((post, _)) => post)
+}
+
+pub fn Holds.is_free_for(self, moderator: Name, post: PostId, now: Moment) -> Bool {
+  hold = @by_post.get(post) else return true
+  hold.moderator == moderator or now >= hold.until
+}
+
+pub fn Holds.give(edit self, moderator: Name, post: PostId, now: Moment) {
+  require @is_free_for(moderator, post, now)
+
+  @release(moderator)
+  @by_post.put(post, Hold { moderator, until: now + hold_time })
+}
+
+pub fn Holds.release(edit self, moderator: Name) {
+  if @held_by(moderator) is some(post) { @by_post.remove(post) }
+}
