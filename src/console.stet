@@ -1,12 +1,20 @@
 // The commands that a moderator types.
 import ./fields { Name, PostId, Words }
+import ./policy { Rule }
 import ./refusal { Refusal }
 import ./reply
 import ./screens
 import ./state { change, database }
+import ./verdicts { Preview, Verdict }
 
 // What one connection remembers between commands.
-pub type Session { moderator: Name, pub readonly has_quit: Bool = false }
+pub type Session {
+  moderator: Name,
+  // the case that was last shown here, which a colleague may have taken over
+  taken: PostId? = none,
+  shown: Preview? = none,  // what the last command previewed
+  pub readonly has_quit: Bool = false,
+}
 
 pub fn Session.new(moderator: Name) -> Session { Session { moderator } }
 
@@ -16,6 +24,8 @@ type Command =
   | queue
   | take_case(wanted: PostId?)
   | release
+  | preview(Verdict)
+  | confirm
   | context(post: PostId)
   | quit
 
@@ -27,6 +37,9 @@ fn parse(line: [u8]) -> Command {
     "queue" => :queue
     "take" => :take_case(if words.is_empty() { none } else { words.post() })
     "release" => :release
+    "rule" => :preview(:strike(Rule.from_name(words.keyword()) else fail Refusal.no_rule))
+    "dismiss" => :preview(:dismiss)
+    "confirm" => :confirm
     "context" => :context(words.post())
     "quit" => :quit
     else => fail Refusal.unknown
@@ -37,6 +50,8 @@ fn parse(line: [u8]) -> Command {
 }
 
 pub fn Session.respond(edit self, line: [u8]) -> Text fails Refusal {
+  // A preview lasts for one command, so a mistyped second RULE can't leave the first in force.
+  shown = @shown.take()
   match parse(line) {
     :help => screens.help()
     :rules => screens.rules()
@@ -46,6 +61,8 @@ pub fn Session.respond(edit self, line: [u8]) -> Text fails Refusal {
       @release()
       reply.ok("you have no case")
     }
+    :preview(verdict) => @preview(verdict)
+    :confirm => @confirm(shown else fail Refusal.no_preview)
     :context(post) => screens.context(database.state(), post)
     :quit => {
       @has_quit = true
@@ -54,12 +71,31 @@ pub fn Session.respond(edit self, line: [u8]) -> Text fails Refusal {
   }
 }
 
-fn Session.take_case(self, wanted: PostId?) -> Text {
-  change((draft, now) => {
+fn Session.take_case(edit self, wanted: PostId?) -> Text {
+  taken = change((draft, now) => {
     post = wanted else draft.next_case(@moderator, now)
     draft.take_case(@moderator, post, now)
-    screens.taken_case(draft, post)
+    post
   })
+
+  @taken = taken
+  screens.taken_case(database.state(), taken)
 }
 
-fn Session.release(self) { change((draft, _) => draft.release_case(@moderator)) }
+fn Session.release(edit self) {
+  change((draft, _) => draft.release_case(@moderator))
+  @taken = none
+}
+
+fn Session.preview(edit self, verdict: Verdict) -> Text {
+  post = @taken else fail Refusal.not_held
+  preview = database.state().preview(@moderator, post, verdict, Clock.now())
+  @shown = preview
+  screens.preview(preview)
+}
+
+fn Session.confirm(edit self, shown: Preview) -> Text {
+  change((draft, now) => draft.confirm(@moderator, shown, now))
+  @taken = none
+  screens.confirmed(shown)
+}

@@ -35,6 +35,10 @@ pub fn History.penalty(self, at: Size) -> Penalty {
   penalty_after(@strikes[..at], @strikes[at])
 }
 
+pub fn History.plus(self, strike: Strike) -> History { History { strikes: @strikes + [strike] } }
+
+pub fn History.points(self, now: Moment) -> Int { unexpired_points(@strikes, now) }
+
 // Each suspension starts when its strike is given, so those that overlap are served together.
 pub fn History.standing(self, now: Moment) -> Standing {
   var free_from = now
@@ -42,8 +46,5 @@ pub fn History.standing(self, now: Moment) -> Standing {
     if @penalty(at) is :suspension(days) { free_from = max(free_from, strike.given + day * days) }
   }
 
-  Standing {
-    points: unexpired_points(@strikes, now),
-    suspended_until: if free_from > now { free_from } else { none },
-  }
+  Standing { points: @points(now), suspended_until: if free_from > now { free_from } else { none } }
 }

@@ -59,6 +59,12 @@ fn report(post: Int, author: Str) {
   run("forum", ["POST {post} {post} {author} Buy my pills", "REPORT {post} dee An advert"])
 }
 
+// Has Ann give Mal a strike for a new post.
+fn strike(post: Int, rule: Str) {
+  report(post, "mal")
+  run("ann", ["TAKE {post}", "RULE {rule}", "CONFIRM"])
+}
+
 // ## Signing in
 
 test "a caller who doesn't begin with a valid token is cut off" {
@@ -235,7 +241,7 @@ test "taking a case shows the post in its thread, and why it was reported" {
         2 reports
           dee: An advert
           eve: Spam
-      OK you have post 2
+      OK you have post 2; RULE name, DISMISS or RELEASE
       """
   })
 }
@@ -282,5 +288,87 @@ test "moderators who ask at once get different cases" {
     for expected in ["OK you have post 1", "OK you have post 2", "ERR queue_empty"] {
       expect answers.count(answer => answer.starts_with(expected)) == 1
     }
+  })
+}
+
+// ## Judging
+
+test "a preview counts the member's unexpired strikes, and confirming applies it" {
+  with_server(() => {
+    strike(1, "off_topic")
+    strike(2, "spam")
+    scenarios.move_clock(24h * 30)
+    report(3, "mal")
+    run("bo", ["TAKE", "RULE harassment"])
+    outcome = "  strike against mal for post 3: rudeness\n  1 point + 2 unexpired: 1-day suspension"
+    expect send("bo", "RULE rudeness") == "{outcome}\nOK preview; CONFIRM applies it"
+    expect send("bo", "CONFIRM") == "{outcome}\nOK confirmed"
+    expect refusal("bo", "CONFIRM") == "no_preview"
+  })
+}
+
+test "a post that has been judged isn't judged again, whoever reports it" {
+  with_server(() => {
+    report(1, "mal")
+    run("ann", ["TAKE", each("RULE spam", "DISMISS"), "CONFIRM"])
+    run("forum", ["REPORT 1 eve Still spam"])
+    expect refusal("bo", "TAKE") == "queue_empty"
+    expect refusal("bo", "TAKE 1") == "not_waiting"
+  })
+}
+
+test "a verdict needs a case, a real rule and a preview just before it" {
+  with_server(() => {
+    report(1, "mal")
+    expect refusal("ann", "RULE spam") == "not_held"
+    run("ann", ["TAKE", "RULE harassment"])
+    expect refusal("ann", "RULE spma") == "no_rule"
+    expect refusal("ann", "CONFIRM") == "no_preview"
+  })
+}
+
+test "a preview can't be confirmed once a strike that it counted has expired" {
+  with_server(() => {
+    strike(1, "spam")
+    report(2, "mal")
+    run("bo", ["TAKE", "RULE spam"])
+    scenarios.move_clock(24h * 90)
+    expect refusal("bo", "CONFIRM") == "stale"
+    expect send("bo", "RULE spam").contains("2 points + 0 unexpired: warning")
+    run("bo", ["CONFIRM"])
+  })
+}
+
+test "a moderator can't confirm a case that a colleague has taken over" {
+  with_server(() => {
+    report(1, "mal")
+    run("ann", ["TAKE", "RULE spam"])
+    scenarios.move_clock(15m)
+    run("bo", ["TAKE"])
+    expect refusal("ann", "CONFIRM") == "not_held"
+  })
+}
+
+// Returns the last lines of the replies, in sorted order.
+fn confirm_at_once(connections: [Str]) -> List<Text> {
+  simulate(only: [], () => tasks.map(connections, name => status(name, "CONFIRM"))).sorted()
+}
+
+test "when two strikes against one member are confirmed at once, one needs a new preview" {
+  with_server(() => {
+    for post in 1..=2 { report(post, "mal") }
+    for name in ["ann", "bo"] { run(name, ["TAKE", "RULE spam"]) }
+    answers = confirm_at_once(["ann", "bo"])
+    expect answers[0].starts_with("ERR stale") and answers[1] == "OK confirmed"
+  })
+}
+
+test "when one post is confirmed on two connections at once, it gets one strike" {
+  with_server(() => {
+    report(1, "mal")
+    sign_in("laptop", "ann")
+    for name in ["ann", "laptop"] { run(name, ["TAKE", "RULE spam"]) }
+    answers = confirm_at_once(["ann", "laptop"])
+    expect answers[0].starts_with("ERR not_waiting") and answers[1] == "OK confirmed"
   })
 }

@@ -14,6 +14,11 @@ pub table Refusal | message: Str {
   no_case         | "nobody has reported that post"
   queue_empty     | "no case is waiting for you"
   held            | "another moderator has that case"
+  not_waiting     | "that case isn't waiting for that kind of ruling"
+  not_held        | "TAKE the case first"
+  no_rule         | "there's no such rule, and RULES lists them"
+  no_preview      | "CONFIRM has to come straight after a preview"
+  stale           | "the member's strikes have changed since that preview, so preview it again"
   too_long        | "the line is too long"
   busy            | "the server is busy, so try again later"
   not_saved       | "nothing was saved, so try again later"

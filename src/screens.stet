@@ -1,8 +1,9 @@
 // What moderators read. Nothing here changes the state.
 import ./fields { Name, PostId }
-import ./policy { Rule }
+import ./policy { Penalty, Rule }
 import ./reply { time_text }
 import ./state { State }
+import ./verdicts { Preview }
 
 const posts_each_side = 3
 const max_listed = 20
@@ -10,6 +11,9 @@ const max_listed = 20
 const commands = """
   QUEUE             list the cases that you can take
   TAKE [post]       take that case, or the one that has waited longest
+  RULE name         preview a strike for breaking that rule
+  DISMISS           preview closing the case with no strike
+  CONFIRM           apply what you've just previewed
   RELEASE           put your case back
   RULES             list the forum's rules
   CONTEXT post      read a post and those around it
@@ -47,7 +51,10 @@ fn reports_text(state: State, post: PostId) -> Text {
 }
 
 pub fn taken_case(state: State, post: PostId) -> Text {
-  reply.ok("you have post {post}", thread_lines(state, post) + report_lines(state, post))
+  reply.ok(
+    "you have post {post}; RULE name, DISMISS or RELEASE",
+    thread_lines(state, post) + report_lines(state, post),
+  )
 }
 
 fn report_lines(state: State, post: PostId) -> List<Text> {
@@ -70,4 +77,28 @@ fn thread_lines(state: State, id: PostId) -> List<Text> {
   }
 
   lines
+}
+
+pub fn preview(shown: Preview) -> Text {
+  reply.ok("preview; CONFIRM applies it", outcome_lines(shown))
+}
+
+pub fn confirmed(shown: Preview) -> Text { reply.ok("confirmed", outcome_lines(shown)) }
+
+fn outcome_lines(shown: Preview) -> List<Text> {
+  Preview { post, member, .. } = shown
+  match shown.outcome {
+    :struck(rule, earlier_points, penalty) => [
+      "strike against {member} for post {post}: {rule.name}",
+      "{points_text(rule.points)} + {earlier_points} unexpired: {penalty_text(penalty)}",
+    ]
+    :dismissed => ["no strike against {member} for post {post}"]
+  }
+}
+
+fn penalty_text(penalty: Penalty) -> Text {
+  match penalty {
+    :warning => "warning"
+    :suspension(days) => "{days}-day suspension"
+  }
 }

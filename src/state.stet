@@ -5,8 +5,10 @@ import server/saved_state
 import server/store
 import ./cases { Case }
 import ./fields { Body, Name, PostId, Reason, ThreadId }
+import ./history { History, Strike }
 import ./holds { Holds }
 import ./refusal { Refusal }
+import ./verdicts { Preview, Verdict }
 
 pub data Post { thread: ThreadId, author: Name, body: Body }
 pub data Report { reason: Reason }
@@ -20,13 +22,16 @@ PostIndexes is store.Indexes<PostId, Post> {
 data CaseIndexes { waiting: store.Index<Moment> }
 
 CaseIndexes is store.Indexes<PostId, Case> {
-  fn add_keys(edit self, _post: PostId, case: Case) { @waiting.add(case.reported) }
+  fn add_keys(edit self, _post: PostId, case: Case) {
+    if case.decision is none { @waiting.add(case.reported) }
+  }
 }
 
 pub type State {
   posts: store.Table<PostId, Post, store.InMemory, PostIndexes> = store.Table(),
   reports: store.Table<(PostId, Name), Report> = store.Table(),  // by post and reporter
   cases: store.Table<PostId, Case, store.InMemory, CaseIndexes> = store.Table(),
+  histories: store.Table<Name, History> = store.Table(),
   holds: Holds = Holds(),
 }
 
@@ -93,7 +98,7 @@ pub fn State.case(self, post: PostId) -> Case { @cases.get(post) else fail Refus
 
 // Why this moderator can't take the case, if there's a reason.
 fn State.obstacle(self, moderator: Name, post: PostId, case: Case, now: Moment) -> Refusal? {
-  if case.conflict(moderator) is some(conflict) { return conflict }
+  if case.obstacle(moderator) is some(obstacle) { return obstacle }
   if @holds.is_free_for(moderator, post, now) { none } else { :held }
 }
 
@@ -122,3 +127,38 @@ pub fn State.take_case(edit self, moderator: Name, post: PostId, now: Moment) {
 }
 
 pub fn State.release_case(edit self, moderator: Name) { @holds.release(moderator) }
+
+// ## Verdicts
+
+pub fn State.history_of(self, member: Name) -> History { @histories.get(member) else History {} }
+
+pub fn State.preview(
+  self,
+  moderator: Name,
+  post: PostId,
+  verdict: Verdict,
+  now: Moment,
+) -> Preview {
+  case = @case(post)
+  if case.obstacle(moderator) is some(obstacle) { fail obstacle }
+  if @holds.held_by(moderator) != post { fail Refusal.not_held }
+  outcome = verdict.outcome(post, @history_of(case.member), now)
+  Preview { post, member: case.member, verdict, outcome }
+}
+
+// Since the preview, a strike may have expired, or a colleague may have ruled on the same member.
+pub fn State.confirm(edit self, moderator: Name, shown: Preview, now: Moment) {
+  if @preview(moderator, shown.post, shown.verdict, now) != shown { fail Refusal.stale }
+
+  var case = @case(shown.post)
+  match shown.outcome {
+    :struck(rule, _, penalty) => {
+      case.decide(moderator, :violation(rule, penalty), now)
+      @histories.put(case.member, @history_of(case.member).plus(Strike(shown.post, rule, now)))
+    }
+    :dismissed => case.decide(moderator, :no_violation, now)
+  }
+
+  @cases.put(shown.post, case)
+  @holds.release(moderator)
+}

@@ -1,0 +1,19 @@
+// What a moderator can say about a case, and what that would do to the member.
+import ./fields { Name, PostId }
+import ./history { History, Strike, penalty_after }
+import ./policy { Penalty, Rule }
+
+pub type Verdict = strike(Rule) | dismiss
+
+pub type Outcome = struck(rule: Rule, earlier_points: Int, penalty: Penalty) | dismissed
+
+// All that a moderator is shown before they confirm.
+pub data Preview { post: PostId, member: Name, verdict: Verdict, outcome: Outcome }
+
+pub fn Verdict.outcome(self, post: PostId, past: History, now: Moment) -> Outcome {
+  match self {
+    :strike(rule) =>
+      :struck(rule, past.points(now), penalty_after(past.strikes, Strike(post, rule, now)))
+    :dismiss => :dismissed
+  }
+}
