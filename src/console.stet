@@ -26,6 +26,7 @@ type Command =
   | release
   | preview(Verdict)
   | confirm
+  | standing(member: Name)
   | context(post: PostId)
   | quit
 
@@ -40,6 +41,7 @@ fn parse(line: [u8]) -> Command {
     "rule" => :preview(:strike(Rule.from_name(words.keyword()) else fail Refusal.no_rule))
     "dismiss" => :preview(:dismiss)
     "confirm" => :confirm
+    "standing" => :standing(words.name())
     "context" => :context(words.post())
     "quit" => :quit
     else => fail Refusal.unknown
@@ -63,6 +65,7 @@ pub fn Session.respond(edit self, line: [u8]) -> Text fails Refusal {
     }
     :preview(verdict) => @preview(verdict)
     :confirm => @confirm(shown else fail Refusal.no_preview)
+    :standing(member) => screens.standing(database.state(), member, Clock.now())
     :context(post) => screens.context(database.state(), post)
     :quit => {
       @has_quit = true

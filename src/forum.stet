@@ -2,7 +2,8 @@
 import ./fields { Words }
 import ./refusal { Refusal }
 import ./reply
-import ./state { Post, change }
+import ./screens
+import ./state { Post, change, database }
 
 pub fn respond(line: [u8]) -> Text fails Refusal {
   var words = Words(line)
@@ -17,6 +18,11 @@ pub fn respond(line: [u8]) -> Text fails Refusal {
       (post, reporter, reason) = (words.post(), words.name(), words.reason())
       change((draft, now) => draft.add_report(post, reporter, reason, now))
       reply.ok("reported")
+    }
+    "standing" => {
+      member = words.name()
+      words.finish()
+      screens.standing(database.state(), member, Clock.now())
     }
     else => fail Refusal.unknown
   }

@@ -1,5 +1,6 @@
 // These tests run the real main on a simulated network, disk and clock.
 import tasks
+import time
 import server/scenarios { checkpoint, power_loss, send_sigterm, set_disk_fault, start, write_bytes }
 
 with scenarios
@@ -47,7 +48,7 @@ fn status(connection: Str, line: Str) -> Text { "{send(connection, line).lines()
 // Like `send`, but with TIME in place of each time in the reply.
 fn screen(connection: Str, line: Str) -> Text {
   var text = send(connection, line)
-  for word in copy text.words().map(word => "{word.trim_chars(",")}") {
+  for word in copy text.replace("=", " ").words().map(word => "{word.trim_chars(",")}") {
     if word.size == 20 and word.ends_with("Z") { text = text.replace(word, "TIME") }
   }
 
@@ -370,5 +371,56 @@ test "when one post is confirmed on two connections at once, it gets one strike"
     for name in ["ann", "laptop"] { run(name, ["TAKE", "RULE spam"]) }
     answers = confirm_at_once(["ann", "laptop"])
     expect answers[0].starts_with("ERR not_waiting") and answers[1] == "OK confirmed"
+    expect status("forum", "STANDING mal") == "OK points=2 suspended_until=none"
+  })
+}
+
+// ## Standing
+
+const clean_record = "OK points=0 suspended_until=none"
+
+test "the forum sees a suspension begin and end, and the strikes expire" {
+  with_server(() => {
+    strike(1, "off_topic")
+    strike(2, "spam")
+    until = time.parse(status("forum", "STANDING mal").trim_prefix("OK points=3 suspended_until="))
+      else panic("Mal should be suspended")
+    expect 24h - 2s < until - Clock.now() <= 24h
+
+    scenarios.move_clock(24h)
+    expect status("forum", "STANDING mal") == "OK points=3 suspended_until=none"
+    scenarios.move_clock(24h * 29)
+    expect screen("ann", "STANDING mal") == """
+        post 1: off_topic, 1 point, warning, given TIME, expired TIME
+        post 2: spam, 2 points, 1-day suspension, given TIME, expires TIME
+      OK points=2 suspended_until=none
+      """
+  })
+}
+
+test "neither a preview nor a dismissal affects the member" {
+  with_server(() => {
+    report(1, "mal")
+    run("ann", ["TAKE", "RULE harassment"])
+    expect send("forum", "STANDING mal") == clean_record
+    run("ann", ["DISMISS", "CONFIRM"])
+    expect send("forum", "STANDING mal") == clean_record
+  })
+}
+
+test "whatever fails, a strike is saved whole or not at all, and a confirmed one is kept" {
+  with_server(() => {
+    report(1, "mal")
+    run("ann", ["TAKE", "RULE spam"])
+    answer = simulate(() => status("ann", "CONFIRM"))
+
+    sign_in("after", "ann")
+    (standing, retake) = (status("after", "STANDING mal"), status("after", "TAKE 1"))
+    was_saved =
+      standing == "OK points=2 suspended_until=none" and retake.starts_with("ERR not_waiting")
+    was_dropped = standing == clean_record and retake.starts_with("OK you have post 1")
+    expect was_saved or was_dropped
+    if answer == "OK confirmed" { expect was_saved }
+    if answer.starts_with("ERR not_saved") { expect was_dropped }
   })
 }

@@ -1,5 +1,6 @@
-// What moderators read. Nothing here changes the state.
+// What moderators and the forum read. Nothing here changes the state.
 import ./fields { Name, PostId }
+import ./history { Standing }
 import ./policy { Penalty, Rule }
 import ./reply { time_text }
 import ./state { State }
@@ -16,6 +17,7 @@ const commands = """
   CONFIRM           apply what you've just previewed
   RELEASE           put your case back
   RULES             list the forum's rules
+  STANDING member   list a member's strikes and penalties
   CONTEXT post      read a post and those around it
   QUIT
   """
@@ -77,6 +79,27 @@ fn thread_lines(state: State, id: PostId) -> List<Text> {
   }
 
   lines
+}
+
+pub fn standing(state: State, member: Name, now: Moment) -> Text {
+  past = state.history_of(member)
+  var lines = List<Text>()
+  for at, strike in past.strikes {
+    cost = "{points_text(strike.points)}, {penalty_text(past.penalty(at))}"
+    ending =
+      "{if strike.has_expired(now) { "expired" } else { "expires" }} {time_text(strike.expires)}"
+    lines.push(
+      "post {strike.post}: {strike.rule.name}, {cost}, given {time_text(strike.given)}, {ending}"
+    )
+  }
+
+  reply.ok(standing_text(past.standing(now)), lines)
+}
+
+// The forum's software parses this.
+fn standing_text(current: Standing) -> Text {
+  until = current.suspended_until.map(moment => time_text(moment)) else "none"
+  "points={current.points} suspended_until={until}"
 }
 
 pub fn preview(shown: Preview) -> Text {
