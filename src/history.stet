@@ -48,3 +48,29 @@ pub fn History.standing(self, now: Moment) -> Standing {
 
   Standing { points: @points(now), suspended_until: if free_from > now { free_from } else { none } }
 }
+
+// ## Overturning a strike
+
+// How the penalty for a post changes when an earlier strike is overturned.
+pub data Revision { post: PostId, before: Penalty, after: Penalty }
+
+pub fn History.without(self, post: PostId) -> History {
+  History { strikes: @strikes.filter(strike => strike.post != post) }
+}
+
+// Replays the history without this post's strike, and lists the penalties that come out
+// differently.
+pub fn History.revisions_without(self, post: PostId) -> List<Revision> {
+  var replayed = List<Strike>(), revisions = List<Revision>()
+  for at, strike in @strikes {
+    if strike.post == post { continue }
+    (before, after) = (@penalty(at), penalty_after(replayed, strike))
+    if after != before {
+      revisions.push(Revision { post: strike.post, before, after })
+    }
+
+    replayed.push(strike)
+  }
+
+  revisions
+}

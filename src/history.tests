@@ -48,3 +48,24 @@ test "setting the clock back doesn't turn a warning into a suspension" {
 }
 
 expect History {}.standing(on_day(0)) == Standing { points: 0, suspended_until: none }
+
+test "overturning a strike revises just the penalties that it counted toward" {
+  history = history_of([(:off_topic, 0), (:spam, 40), (:rudeness, 50), (:piracy, 60), (:spam, 131)])
+  expect history.days_suspended() == [0, 0, 1, 7, 7]
+  expect history.revisions_without(PostId(2)) == [
+    Revision { post: PostId(3), before: :suspension(1), after: :warning },
+    Revision { post: PostId(4), before: :suspension(7), after: :suspension(3) },
+  ]
+  expect history.revisions_without(PostId(each(1, 5))).is_empty()
+}
+
+test "overturning a strike that has since expired still ends the suspension that it led to" {
+  history = history_of([(:spam, 0), (:spam, 89)]).without(PostId(1))
+  expect history.standing(on_day(91)) == Standing { points: 2, suspended_until: none }
+}
+
+test "of two strikes given in the same second, only the first counts toward the other" {
+  history = history_of([(:spam, 0), (:spam, 0)])
+  expect history.revisions_without(PostId(1)).size == 1
+  expect history.revisions_without(PostId(2)).is_empty()
+}
