@@ -27,6 +27,7 @@ type Command =
   | preview(Verdict)
   | confirm
   | standing(member: Name)
+  | case_record(post: PostId)
   | context(post: PostId)
   | quit
 
@@ -42,6 +43,7 @@ fn parse(line: [u8]) -> Command {
     "dismiss" => :preview(:dismiss)
     "confirm" => :confirm
     "standing" => :standing(words.name())
+    "case" => :case_record(words.post())
     "context" => :context(words.post())
     "quit" => :quit
     else => fail Refusal.unknown
@@ -66,6 +68,7 @@ pub fn Session.respond(edit self, line: [u8]) -> Text fails Refusal {
     :preview(verdict) => @preview(verdict)
     :confirm => @confirm(shown else fail Refusal.no_preview)
     :standing(member) => screens.standing(database.state(), member, Clock.now())
+    :case_record(post) => screens.case_record(database.state(), post)
     :context(post) => screens.context(database.state(), post)
     :quit => {
       @has_quit = true

@@ -19,6 +19,16 @@ pub fn respond(line: [u8]) -> Text fails Refusal {
       change((draft, now) => draft.add_report(post, reporter, reason, now))
       reply.ok("reported")
     }
+    "appeal" => {
+      (post, member, reason) = (words.post(), words.name(), words.reason())
+      change((draft, now) => draft.add_appeal(post, member, reason, now))
+      reply.ok("appealed")
+    }
+    "case" => {
+      post = words.post()
+      words.finish()
+      screens.case_record(database.state(), post)
+    }
     "standing" => {
       member = words.name()
       words.finish()

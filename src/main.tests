@@ -424,3 +424,35 @@ test "whatever fails, a strike is saved whole or not at all, and a confirmed one
     if answer.starts_with("ERR not_saved") { expect was_dropped }
   })
 }
+
+// ## Appeals
+
+test "only the member who got a strike can appeal it, and only once" {
+  with_server(() => {
+    strike(1, "spam")
+    expect status("forum", "CASE 1") == "OK struck"
+    expect refusal("forum", "APPEAL 1 dee Too harsh") == "no_strike"
+    expect send("forum", "APPEAL 1 mal It was a joke") == "OK appealed"
+    expect refusal("forum", "APPEAL 1 mal Please") == "appealed"
+    expect screen("bo", "CASE 1") == """
+        1 report
+          dee: An advert
+        judged by ann at TIME, spam, warning
+        appealed at TIME
+          mal: It was a joke
+      OK appealed
+      """
+  })
+}
+
+test "a post with no strike can't be appealed" {
+  with_server(() => {
+    report(1, "mal")
+    expect status("forum", "CASE 1") == "OK reported"
+    expect refusal("forum", "APPEAL 1 mal Please") == "no_strike"
+    run("ann", ["TAKE", "DISMISS", "CONFIRM"])
+    expect status("forum", "CASE 1") == "OK dismissed"
+    expect refusal("forum", "APPEAL 1 mal Please") == "no_strike"
+    expect refusal("forum", "APPEAL 2 mal Please") == "no_case"
+  })
+}

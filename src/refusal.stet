@@ -19,6 +19,8 @@ pub table Refusal | message: Str {
   no_rule         | "there's no such rule, and RULES lists them"
   no_preview      | "CONFIRM has to come straight after a preview"
   stale           | "the member's strikes have changed since that preview, so preview it again"
+  no_strike       | "that member has no strike for that post"
+  appealed        | "that strike has already been appealed"
   too_long        | "the line is too long"
   busy            | "the server is busy, so try again later"
   not_saved       | "nothing was saved, so try again later"

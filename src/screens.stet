@@ -1,4 +1,5 @@
 // What moderators and the forum read. Nothing here changes the state.
+import ./cases { Case }
 import ./fields { Name, PostId }
 import ./history { Standing }
 import ./policy { Penalty, Rule }
@@ -18,6 +19,7 @@ const commands = """
   RELEASE           put your case back
   RULES             list the forum's rules
   STANDING member   list a member's strikes and penalties
+  CASE post         read a post's reports and rulings
   CONTEXT post      read a post and those around it
   QUIT
   """
@@ -57,6 +59,27 @@ pub fn taken_case(state: State, post: PostId) -> Text {
     "you have post {post}; RULE name, DISMISS or RELEASE",
     thread_lines(state, post) + report_lines(state, post),
   )
+}
+
+pub fn case_record(state: State, post: PostId) -> Text {
+  case = state.case(post)
+  reply.ok(case.stage().name, report_lines(state, post) + ruling_lines(case))
+}
+
+fn ruling_lines(case: Case) -> List<Text> {
+  decision = case.decision else return []
+  finding = match decision.finding {
+    :no_violation => "no rule was broken"
+    :violation(rule, imposed) => "{rule.name}, {penalty_text(imposed)}"
+  }
+
+  var lines: List<Text> = ["judged by {decision.moderator} at {time_text(decision.at)}, {finding}"]
+  if case.appeal is some(appeal) {
+    lines.push("appealed at {time_text(appeal.at)}")
+    lines.push("  {case.member}: {appeal.reason}")
+  }
+
+  lines
 }
 
 fn report_lines(state: State, post: PostId) -> List<Text> {

@@ -77,7 +77,7 @@ pub fn State.posts_around(self, id: PostId, count: Size) -> List<(PostId, Post)>
   earlier.to_list().reversed() + rest.to_list()
 }
 
-// ## Reports
+// ## Reports and appeals
 
 // The first report opens the post's case. A member's second report of a post adds nothing.
 pub fn State.add_report(edit self, post: PostId, reporter: Name, reason: Reason, now: Moment) {
@@ -93,6 +93,12 @@ pub fn State.reports_of(self, post: PostId, count: Size) -> List<(Name, Report)>
 }
 
 pub fn State.case(self, post: PostId) -> Case { @cases.get(post) else fail Refusal.no_case }
+
+pub fn State.add_appeal(edit self, post: PostId, member: Name, reason: Reason, now: Moment) {
+  var case = @case(post)
+  case.add_appeal(member, reason, now)
+  @cases.put(post, case)
+}
 
 // ## The queue
 
