@@ -10,14 +10,19 @@ pub type Finding = no_violation | violation(rule: Rule, imposed: Penalty)
 
 pub data Decision { moderator: Name, finding: Finding, at: Moment }
 pub data Appeal { reason: Reason, at: Moment }
+pub data Hearing { moderator: Name, is_overturned: Bool, at: Moment }
 
-pub type Stage = reported | dismissed | struck | appealed
+pub type Stage = reported | dismissed | struck | appealed | upheld | overturned
+
+// Which of the two queues a moderator is working through.
+pub type Mode = reports | appeals
 
 pub type Case {
   pub readonly member: Name,  // the post's author
   pub readonly reported: Moment,
   pub readonly decision: Decision? = none,
   pub readonly appeal: Appeal? = none,
+  pub readonly hearing: Hearing? = none,
 }
 
 pub Case is store.Row, Equal
@@ -27,17 +32,29 @@ pub fn Case.new(member: Name, now: Moment) -> Case { Case { member, reported: no
 pub fn Case.stage(self) -> Stage {
   decision = @decision else return :reported
   if decision.finding is :no_violation { return :dismissed }
-  if @appeal is none { :struck } else { :appealed }
+  if @appeal is none { return :struck }
+  hearing = @hearing else return :appealed
+  if hearing.is_overturned { :overturned } else { :upheld }
+}
+
+// When the case joined this queue, or none if it isn't in it.
+pub fn Case.waiting_since(self, mode: Mode) -> Moment? {
+  match mode {
+    :reports => if @decision is none { @reported } else { none }
+    :appeals => if @hearing is none { @appeal?.at } else { none }
+  }
 }
 
 // Why this moderator can't rule on the case, if there's a reason.
-pub fn Case.obstacle(self, moderator: Name) -> Refusal? {
-  if @decision is not none { return :not_waiting }
-  if moderator == @member { :own_post } else { none }
+pub fn Case.obstacle(self, moderator: Name, mode: Mode) -> Refusal? {
+  if @waiting_since(mode) is none { return :not_waiting }
+  if moderator == @member { return :own_post }
+  if @decision is some(decision) and decision.moderator == moderator { return :own_decision }
+  none
 }
 
 pub fn Case.decide(edit self, moderator: Name, finding: Finding, now: Moment) {
-  if @obstacle(moderator) is some(obstacle) { fail obstacle }
+  if @obstacle(moderator, :reports) is some(obstacle) { fail obstacle }
   @decision = Decision { moderator, finding, at: now }
 }
 
@@ -45,4 +62,9 @@ pub fn Case.add_appeal(edit self, member: Name, reason: Reason, now: Moment) {
   if member != @member or @stage() is :reported | :dismissed { fail Refusal.no_strike }
   if @appeal is not none { fail Refusal.appealed }
   @appeal = Appeal { reason, at: now }
+}
+
+pub fn Case.hear(edit self, moderator: Name, is_overturned: Bool, now: Moment) {
+  if @obstacle(moderator, :appeals) is some(obstacle) { fail obstacle }
+  @hearing = Hearing { moderator, is_overturned, at: now }
 }

@@ -1,4 +1,5 @@
 // The commands that a moderator types.
+import ./cases { Mode }
 import ./fields { Name, PostId, Words }
 import ./policy { Rule }
 import ./refusal { Refusal }
@@ -10,6 +11,7 @@ import ./verdicts { Preview, Verdict }
 // What one connection remembers between commands.
 pub type Session {
   moderator: Name,
+  mode: Mode = :reports,
   // the case that was last shown here, which a colleague may have taken over
   taken: PostId? = none,
   shown: Preview? = none,  // what the last command previewed
@@ -21,6 +23,7 @@ pub fn Session.new(moderator: Name) -> Session { Session { moderator } }
 type Command =
   | help
   | rules
+  | set_mode(Mode)
   | queue
   | take_case(wanted: PostId?)
   | release
@@ -36,11 +39,14 @@ fn parse(line: [u8]) -> Command {
   command: Command = match words.keyword() {
     "help" => :help
     "rules" => :rules
+    "mode" => :set_mode(Mode.from_name(words.keyword()) else fail Refusal.usage)
     "queue" => :queue
     "take" => :take_case(if words.is_empty() { none } else { words.post() })
     "release" => :release
     "rule" => :preview(:strike(Rule.from_name(words.keyword()) else fail Refusal.no_rule))
     "dismiss" => :preview(:dismiss)
+    "overturn" => :preview(:overturn)
+    "uphold" => :preview(:uphold)
     "confirm" => :confirm
     "standing" => :standing(words.name())
     "case" => :case_record(words.post())
@@ -59,7 +65,11 @@ pub fn Session.respond(edit self, line: [u8]) -> Text fails Refusal {
   match parse(line) {
     :help => screens.help()
     :rules => screens.rules()
-    :queue => screens.queue(database.state(), @moderator, Clock.now())
+    :set_mode(mode) => {
+      @mode = mode
+      reply.ok("mode {mode.name}")
+    }
+    :queue => screens.queue(database.state(), @moderator, @mode, Clock.now())
     :take_case(wanted) => @take_case(wanted)
     :release => {
       @release()
@@ -79,13 +89,13 @@ pub fn Session.respond(edit self, line: [u8]) -> Text fails Refusal {
 
 fn Session.take_case(edit self, wanted: PostId?) -> Text {
   taken = change((draft, now) => {
-    post = wanted else draft.next_case(@moderator, now)
-    draft.take_case(@moderator, post, now)
+    post = wanted else draft.next_case(@moderator, @mode, now)
+    draft.take_case(@moderator, @mode, post, now)
     post
   })
 
   @taken = taken
-  screens.taken_case(database.state(), taken)
+  screens.taken_case(database.state(), @mode, taken)
 }
 
 fn Session.release(edit self) {
@@ -94,6 +104,7 @@ fn Session.release(edit self) {
 }
 
 fn Session.preview(edit self, verdict: Verdict) -> Text {
+  if verdict.mode() != @mode { fail Refusal.wrong_mode }
   post = @taken else fail Refusal.not_held
   preview = database.state().preview(@moderator, post, verdict, Clock.now())
   @shown = preview

@@ -456,3 +456,111 @@ test "a post with no strike can't be appealed" {
     expect refusal("forum", "APPEAL 2 mal Please") == "no_case"
   })
 }
+
+// Has Mal appeal against a strike, and Bo take the appeal.
+fn appeal_to_bo(post: Int) {
+  run("forum", ["APPEAL {post} mal It was a joke"])
+  run("bo", ["MODE appeals", "TAKE"])
+}
+
+test "overturning a strike shrinks or removes the later suspensions" {
+  with_server(() => {
+    for at, rule in ["privacy", "spam", "rudeness"] { strike(at + 1, rule) }
+    scenarios.move_clock(24h * 2)
+    appeal_to_bo(1)
+    expect screen("bo", "OVERTURN") == """
+        strike against mal for post 1 is removed
+        post 2: 7-day suspension disappears, leaving a warning
+        post 3: 7-day suspension shrinks to 1 day
+        before: points=7 suspended_until=TIME
+        after:  points=3 suspended_until=none
+      OK preview; CONFIRM applies it
+      """
+    expect status("forum", "STANDING mal").starts_with("OK points=7")
+
+    run("bo", ["CONFIRM"])
+    expect screen("forum", "STANDING mal") == """
+        post 2: spam, 2 points, warning, given TIME, expires TIME
+        post 3: rudeness, 1 point, 1-day suspension, given TIME, expires TIME
+      OK points=3 suspended_until=none
+      """
+    expect screen("forum", "CASE 1").ends_with("  overturned by bo at TIME\nOK overturned")
+  })
+}
+
+test "a hearing is final, whichever way it goes" {
+  with_server(() => {
+    (verdict, stage, points) = each(("UPHOLD", "upheld", 2), ("OVERTURN", "overturned", 0))
+    strike(1, "spam")
+    appeal_to_bo(1)
+    run("bo", [verdict, "CONFIRM"])
+
+    run("forum", ["REPORT 1 eve Still spam"])
+    expect refusal("forum", "APPEAL 1 mal Please") == "appealed"
+    for mode in ["reports", "appeals"] {
+      run("cy", ["MODE {mode}"])
+      expect refusal("cy", "TAKE 1") == "not_waiting"
+    }
+
+    expect status("forum", "CASE 1") == "OK {stage}"
+    expect status("forum", "STANDING mal") == "OK points={points} suspended_until=none"
+  })
+}
+
+test "an appeal is kept from the moderator who decided, and from the one who appeals" {
+  with_server(() => {
+    report(1, "bo")
+    run("ann", ["TAKE", "RULE spam", "CONFIRM"])
+    run("forum", ["APPEAL 1 bo It was a joke"])
+    for (name, reason) in [("ann", "own_decision"), ("bo", "own_post")] {
+      run(name, ["MODE appeals"])
+      expect refusal(name, "TAKE") == "queue_empty"
+      expect refusal(name, "TAKE 1") == reason
+      expect refusal(name, "OVERTURN") == "not_held"
+    }
+
+    run("cy", ["MODE appeals"])
+    expect status("cy", "QUEUE") == "OK 1 waiting for you"
+    expect status("cy", "TAKE") == "OK you have post 1; OVERTURN, UPHOLD or RELEASE"
+  })
+}
+
+test "each mode has its own queue and verdicts" {
+  with_server(() => {
+    strike(1, "spam")
+    report(2, "mal")
+    appeal_to_bo(1)
+    expect refusal("bo", "DISMISS") == "wrong_mode"
+    run("bo", ["MODE reports"])
+    expect refusal("bo", "OVERTURN") == "wrong_mode"
+    expect refusal("bo", "RULE spam") == "not_waiting"
+    expect status("bo", "TAKE").starts_with("OK you have post 2")
+  })
+}
+
+test "when a strike is overturned as another is confirmed, one needs a new preview" {
+  with_server(() => {
+    strike(1, "spam")
+    report(2, "mal")
+    appeal_to_bo(1)
+    run("ann", ["TAKE", "RULE spam"])
+    run("bo", ["OVERTURN"])
+    answers = confirm_at_once(["ann", "bo"])
+    expect answers[0].starts_with("ERR stale") and answers[1] == "OK confirmed"
+  })
+}
+
+test "whatever fails, a strike is overturned whole or not at all" {
+  with_server(() => {
+    strike(1, "spam")
+    appeal_to_bo(1)
+    run("bo", ["OVERTURN"])
+    answer = simulate(() => status("bo", "CONFIRM"))
+
+    sign_in("after", "forum")
+    (stage, standing) = (status("after", "CASE 1"), status("after", "STANDING mal"))
+    was_saved = stage == "OK overturned" and standing == clean_record
+    was_dropped = stage == "OK appealed" and standing == "OK points=2 suspended_until=none"
+    expect was_saved or (was_dropped and answer != "OK confirmed")
+  })
+}

@@ -21,6 +21,8 @@ pub table Refusal | message: Str {
   stale           | "the member's strikes have changed since that preview, so preview it again"
   no_strike       | "that member has no strike for that post"
   appealed        | "that strike has already been appealed"
+  own_decision    | "you made that decision, so another moderator has to hear the appeal"
+  wrong_mode      | "RULE and DISMISS need MODE reports, and OVERTURN and UPHOLD need MODE appeals"
   too_long        | "the line is too long"
   busy            | "the server is busy, so try again later"
   not_saved       | "nothing was saved, so try again later"

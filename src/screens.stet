@@ -1,7 +1,7 @@
 // What moderators and the forum read. Nothing here changes the state.
-import ./cases { Case }
+import ./cases { Case, Mode }
 import ./fields { Name, PostId }
-import ./history { Standing }
+import ./history { Revision, Standing }
 import ./policy { Penalty, Rule }
 import ./reply { time_text }
 import ./state { State }
@@ -11,10 +11,14 @@ const posts_each_side = 3
 const max_listed = 20
 
 const commands = """
+  MODE reports      judge reported posts
+  MODE appeals      hear appeals
   QUEUE             list the cases that you can take
   TAKE [post]       take that case, or the one that has waited longest
   RULE name         preview a strike for breaking that rule
   DISMISS           preview closing the case with no strike
+  OVERTURN          preview removing the strike that was appealed
+  UPHOLD            preview rejecting the appeal
   CONFIRM           apply what you've just previewed
   RELEASE           put your case back
   RULES             list the forum's rules
@@ -38,27 +42,29 @@ pub fn rules() -> Text {
 
 fn points_text(points: Int) -> Text { points.with_noun("point", "points") }
 
-pub fn queue(state: State, moderator: Name, now: Moment) -> Text {
-  waiting = state.waiting_for(moderator, max_listed + 1, now)
+pub fn queue(state: State, moderator: Name, mode: Mode, now: Moment) -> Text {
+  waiting = state.waiting_for(moderator, mode, max_listed + 1, now)
   lines = waiting.first_items(max_listed).map(((post, case)) => {
-    "post {post} by {case.member}, {reports_text(state, post)}, waiting since {time_text(case.reported)}"
+    since = case.waiting_since(mode) else panic("it came from this queue")
+    "post {post} by {case.member}, {reports_text(state, post)}, waiting since {time_text(since)}"
   })
 
-  reply.ok(
-    "{if waiting.size > max_listed { "over " } else { "" }}{lines.size} waiting for you",
-    lines,
-  )
+  count = if waiting.size > max_listed { "over {max_listed}" } else { "{waiting.size}" }
+  reply.ok("{count} waiting for you", lines)
 }
 
 fn reports_text(state: State, post: PostId) -> Text {
   state.report_count(post).with_noun("report", "reports")
 }
 
-pub fn taken_case(state: State, post: PostId) -> Text {
-  reply.ok(
-    "you have post {post}; RULE name, DISMISS or RELEASE",
-    thread_lines(state, post) + report_lines(state, post),
-  )
+pub fn taken_case(state: State, mode: Mode, post: PostId) -> Text {
+  verdicts = match mode {
+    :reports => "RULE name, DISMISS"
+    :appeals => "OVERTURN, UPHOLD"
+  }
+
+  lines = thread_lines(state, post) + report_lines(state, post) + ruling_lines(state.case(post))
+  reply.ok("you have post {post}; {verdicts} or RELEASE", lines)
 }
 
 pub fn case_record(state: State, post: PostId) -> Text {
@@ -77,6 +83,10 @@ fn ruling_lines(case: Case) -> List<Text> {
   if case.appeal is some(appeal) {
     lines.push("appealed at {time_text(appeal.at)}")
     lines.push("  {case.member}: {appeal.reason}")
+  }
+
+  if case.hearing is some(hearing) {
+    lines.push("{case.stage().name} by {hearing.moderator} at {time_text(hearing.at)}")
   }
 
   lines
@@ -139,7 +149,23 @@ fn outcome_lines(shown: Preview) -> List<Text> {
       "{points_text(rule.points)} + {earlier_points} unexpired: {penalty_text(penalty)}",
     ]
     :dismissed => ["no strike against {member} for post {post}"]
+    :overturned(revisions, before, after) => {
+      var lines: List<Text> = ["strike against {member} for post {post} is removed"]
+      for revision in revisions { lines.push(revision_text(revision)) }
+      if revisions.is_empty() { lines.push("no later penalty changes") }
+      lines + ["before: {standing_text(before)}", "after:  {standing_text(after)}"]
+    }
+    :upheld => ["strike against {member} for post {post} stands"]
   }
+}
+
+fn revision_text(revision: Revision) -> Text {
+  change = match revision.after {
+    :warning => "disappears, leaving a warning"
+    :suspension(days) => "shrinks to {days.with_noun("day", "days")}"
+  }
+
+  "post {revision.post}: {penalty_text(revision.before)} {change}"
 }
 
 fn penalty_text(penalty: Penalty) -> Text {

@@ -3,7 +3,7 @@ import error
 import server/rules
 import server/saved_state
 import server/store
-import ./cases { Case }
+import ./cases { Case, Mode }
 import ./fields { Body, Name, PostId, Reason, ThreadId }
 import ./history { History, Strike }
 import ./holds { Holds }
@@ -19,11 +19,13 @@ PostIndexes is store.Indexes<PostId, Post> {
   fn add_keys(edit self, _id: PostId, post: Post) { @thread.add(post.thread) }
 }
 
-data CaseIndexes { waiting: store.Index<Moment> }
+data CaseIndexes { waiting: store.Index<(Text, Moment)> }
 
 CaseIndexes is store.Indexes<PostId, Case> {
   fn add_keys(edit self, _post: PostId, case: Case) {
-    if case.decision is none { @waiting.add(case.reported) }
+    for mode in Mode.all {
+      if case.waiting_since(mode) is some(since) { @waiting.add((mode.name, since)) }
+    }
   }
 }
 
@@ -100,35 +102,44 @@ pub fn State.add_appeal(edit self, post: PostId, member: Name, reason: Reason, n
   @cases.put(post, case)
 }
 
-// ## The queue
+// ## The queues
 
 // Why this moderator can't take the case, if there's a reason.
-fn State.obstacle(self, moderator: Name, post: PostId, case: Case, now: Moment) -> Refusal? {
-  if case.obstacle(moderator) is some(obstacle) { return obstacle }
+fn State.obstacle(self, moderator: Name, mode: Mode, post: PostId, now: Moment) -> Refusal? {
+  case = @cases.get(post) else return :no_case
+  if case.obstacle(moderator, mode) is some(obstacle) { return obstacle }
   if @holds.is_free_for(moderator, post, now) { none } else { :held }
 }
 
 // Returns up to `count` of the cases that this moderator could take, longest waiting first.
-pub fn State.waiting_for(self, moderator: Name, count: Size, now: Moment) -> List<(PostId, Case)> {
+pub fn State.waiting_for(
+  self,
+  moderator: Name,
+  mode: Mode,
+  count: Size,
+  now: Moment,
+) -> List<(PostId, Case)> {
   var found = List<(PostId, Case)>()
-  for row in @cases.all_by(it => it.waiting) {
+  for row in @cases.all_by(it => it.waiting).under(mode.name) {
     if found.size == count { break }
-    (post, case) = (row.key(), row.value())
-    if @obstacle(moderator, post, case, now) is none { found.push((post, case)) }
+    if @obstacle(moderator, mode, row.key(), now) is none { found.push((row.key(), row.value())) }
   }
 
   found
 }
 
 // A moderator who already has a case, as after a lost connection, carries on with that one.
-pub fn State.next_case(self, moderator: Name, now: Moment) -> PostId {
-  if @holds.held_by(moderator) is some(held) { return held }
-  [(post, _)] = @waiting_for(moderator, 1, now) else fail Refusal.queue_empty
+pub fn State.next_case(self, moderator: Name, mode: Mode, now: Moment) -> PostId {
+  if @holds.held_by(moderator) is some(held) and @obstacle(moderator, mode, held, now) is none {
+    return held
+  }
+
+  [(post, _)] = @waiting_for(moderator, mode, 1, now) else fail Refusal.queue_empty
   post
 }
 
-pub fn State.take_case(edit self, moderator: Name, post: PostId, now: Moment) {
-  if @obstacle(moderator, post, @case(post), now) is some(obstacle) { fail obstacle }
+pub fn State.take_case(edit self, moderator: Name, mode: Mode, post: PostId, now: Moment) {
+  if @obstacle(moderator, mode, post, now) is some(obstacle) { fail obstacle }
   @holds.give(moderator, post, now)
 }
 
@@ -146,7 +157,7 @@ pub fn State.preview(
   now: Moment,
 ) -> Preview {
   case = @case(post)
-  if case.obstacle(moderator) is some(obstacle) { fail obstacle }
+  if case.obstacle(moderator, verdict.mode()) is some(obstacle) { fail obstacle }
   if @holds.held_by(moderator) != post { fail Refusal.not_held }
   outcome = verdict.outcome(post, @history_of(case.member), now)
   Preview { post, member: case.member, verdict, outcome }
@@ -163,6 +174,11 @@ pub fn State.confirm(edit self, moderator: Name, shown: Preview, now: Moment) {
       @histories.put(case.member, @history_of(case.member).plus(Strike(shown.post, rule, now)))
     }
     :dismissed => case.decide(moderator, :no_violation, now)
+    :overturned(_, _, _) => {
+      case.hear(moderator, is_overturned: true, now)
+      @histories.put(case.member, @history_of(case.member).without(shown.post))
+    }
+    :upheld => case.hear(moderator, is_overturned: false, now)
   }
 
   @cases.put(shown.post, case)
