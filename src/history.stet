@@ -1,5 +1,7 @@
 // A member's strikes, and what follows from them. Penalties and standing are never saved. They're
 // replayed from the strikes, so they can't disagree with them.
+part history_proofs
+
 import ./fields { PostId }
 import ./policy { Penalty, Points, Rule }
 
@@ -20,11 +22,15 @@ pub fn Strike.new(post: PostId, rule: Rule, now: Moment) -> Strike {
 pub fn Strike.has_expired(self, now: Moment) -> Bool { now >= @expires }
 
 fn unexpired_points(strikes: [Strike], now: Moment) -> Int {
+  claim result == counted_points(strikes, now)
+
   strikes.sum(strike => if strike.has_expired(now) { 0 } else { strike.points })
 }
 
 // The penalty that a strike earns if it comes after these ones.
 pub fn penalty_after(earlier: [Strike], strike: Strike) -> Penalty {
+  claim result.days_suspended() == days_earned(earlier, strike)
+
   policy.ladder(unexpired_points(earlier, strike.given) + strike.points)
 }
 
@@ -41,8 +47,14 @@ pub fn History.points(self, now: Moment) -> Int { unexpired_points(@strikes, now
 
 // Each suspension starts when its strike is given, so those that overlap are served together.
 pub fn History.standing(self, now: Moment) -> Standing {
+  claim result.points == counted_points(@strikes, now)
+  claim (result.suspended_until else now) == free_from_time(@strikes, now)
+  claim result.suspended_until != now
+
   var free_from = now
   for at, strike in @strikes {
+    invariant free_from == free_from_time(@strikes[..at], now)
+
     if @penalty(at) is :suspension(days) { free_from = max(free_from, strike.given + day * days) }
   }
 
@@ -61,8 +73,14 @@ pub fn History.without(self, post: PostId) -> History {
 // Replays the history without this post's strike, and lists the penalties that come out
 // differently.
 pub fn History.revisions_without(self, post: PostId) -> List<Revision> {
+  claim every revision in result { is_milder(revision) }
+
   var replayed = List<Strike>(), revisions = List<Revision>()
   for at, strike in @strikes {
+    invariant replayed == others(@strikes[..at], post)
+    invariant every revision in revisions { is_milder(revision) }
+
+    proof no_penalty_grows(@strikes[..at], post, strike)
     if strike.post == post { continue }
     (before, after) = (@penalty(at), penalty_after(replayed, strike))
     if after != before {
