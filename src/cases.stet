@@ -24,6 +24,20 @@ pub type Case {
   pub readonly appeal: Appeal? = none,
   pub readonly hearing: Hearing? = none,
 }
+  // Nobody rules on their own post.
+  claim if @decision is some(decision) { decision.moderator != @member }
+  claim if @hearing is some(hearing) { hearing.moderator != @member }
+
+  // Nobody hears an appeal against their own decision.
+  claim if @hearing is some(hearing) {
+    @decision is some(decision) and hearing.moderator != decision.moderator
+  }
+
+  // Only a strike is appealed, and only an appeal is heard.
+  claim if @appeal is not none {
+    @decision is some(decision) and decision.finding is not :no_violation
+  }
+  claim if @hearing is not none { @appeal is not none }
 
 pub Case is store.Row, Equal
 
@@ -35,6 +49,15 @@ pub fn Case.stage(self) -> Stage {
   if @appeal is none { return :struck }
   hearing = @hearing else return :appealed
   if hearing.is_overturned { :overturned } else { :upheld }
+}
+
+// Whether this is the same case as `earlier`, with nothing in it changed or taken out.
+pub fn Case.continues(self, earlier: Case) -> Bool {
+  @member == earlier.member
+    and @reported == earlier.reported
+    and (earlier.decision is none or @decision == earlier.decision)
+    and (earlier.appeal is none or @appeal == earlier.appeal)
+    and (earlier.hearing is none or @hearing == earlier.hearing)
 }
 
 // When the case joined this queue, or none if it isn't in it.
@@ -54,6 +77,8 @@ pub fn Case.obstacle(self, moderator: Name, mode: Mode) -> Refusal? {
 }
 
 pub fn Case.decide(edit self, moderator: Name, finding: Finding, now: Moment) {
+  claim succeeds == (old @stage() is :reported and moderator != @member)
+
   if @obstacle(moderator, :reports) is some(obstacle) { fail obstacle }
   @decision = Decision { moderator, finding, at: now }
 }
@@ -65,6 +90,9 @@ pub fn Case.add_appeal(edit self, member: Name, reason: Reason, now: Moment) {
 }
 
 pub fn Case.hear(edit self, moderator: Name, is_overturned: Bool, now: Moment) {
+  claim succeeds
+    == (old @stage() is :appealed and moderator != @member and @decision?.moderator != moderator)
+
   if @obstacle(moderator, :appeals) is some(obstacle) { fail obstacle }
   @hearing = Hearing { moderator, is_overturned, at: now }
 }

@@ -43,9 +43,41 @@ pub const database = saved_state.Database<State>.new()
 
 pub State is saved_state.Stored {
   fn rules(before: State, after: State, edit tx: saved_state.Tx) {
-    tx.guard_rule("a post is never changed", after.posts.all_old_rows(before.posts, _ => false))
+    posts_are_fixed = after.posts.all_old_rows(before.posts, _ => false)
+    kept_posts = tx.keeps_rule("a post is never changed", posts_are_fixed)
+    proved require kept_posts
+
+    cases_only_grow = after.cases.all_changes(before.cases, (_, old_case, new_case) => {
+      earlier = old_case else return true
+      new_case is some(case) and case.continues(earlier)
+    })
+
+    kept_rulings = tx.keeps_rule("a ruling is never rewritten", cases_only_grow)
+    proved require kept_rulings
+
+    if not tx.skips_proof {
+      proved require if before.strikes_match_cases() { after.strikes_match_cases() }
+    }
   }
 }
+
+// A post's author has one strike for it if it broke a rule and that wasn't overturned. There are no
+// other strikes.
+spec fn State.strikes_match_cases(self) -> Bool {
+  every member: Name, post: PostId { @strike_count(member, post) == @strikes_due(member, post) }
+}
+
+spec fn State.strike_count(self, member: Name, post: PostId) -> Int {
+  past = @histories.row(member) else return 0
+  past.strikes.count(strike => strike.post == post)
+}
+
+spec fn State.strikes_due(self, member: Name, post: PostId) -> Int {
+  case = @cases.row(post) else return 0
+  if case.member == member and case.stage() is :struck | :appealed | :upheld { 1 } else { 0 }
+}
+
+pub proof fn strikes_match_cases_at_first() { claim State {}.strikes_match_cases() }
 
 // Runs `apply` on a draft of the State, and returns once its edits are on disk. If it's refused,
 // they're all discarded. Times are whole seconds, so that what's shown is exactly what's saved.
@@ -165,6 +197,12 @@ pub fn State.preview(
 
 // Since the preview, a strike may have expired, or a colleague may have ruled on the same member.
 pub fn State.confirm(edit self, moderator: Name, shown: Preview, now: Moment) {
+  claim if succeeds {
+    shown.describes(old @history_of(shown.member), @history_of(shown.member), now)
+  }
+
+  claim @histories.differs_only_at(old @histories, shown.member)
+
   if @preview(moderator, shown.post, shown.verdict, now) != shown { fail Refusal.stale }
 
   var case = @case(shown.post)

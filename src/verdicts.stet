@@ -35,3 +35,14 @@ pub fn Verdict.outcome(self, post: PostId, past: History, now: Moment) -> Outcom
     :uphold => :upheld
   }
 }
+
+// Whether the member's history changed in just the way that the moderator was shown.
+pub spec fn Preview.describes(self, before: History, after: History, now: Moment) -> Bool {
+  match @outcome {
+    :struck(rule, _, penalty) => after.strikes == before.strikes + [Strike(@post, rule, now)]
+      and penalty == penalty_after(before.strikes, Strike(@post, rule, now))
+    :overturned(_, _, standing) =>
+      after == before.without(@post) and after.standing(now) == standing
+    :dismissed | :upheld => after == before
+  }
+}
