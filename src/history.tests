@@ -69,3 +69,21 @@ test "of two strikes given in the same second, only the first counts toward the 
   expect history.revisions_without(PostId(1)).size == 1
   expect history.revisions_without(PostId(2)).is_empty()
 }
+
+// The days are in no order, as if the clock had been set back.
+test "the revisions list every penalty that an appeal changes" (
+  strikes: List<(Rule, u8)>,
+  post: u8,
+) {
+  before = history_of(strikes.map(((rule, number)) => (rule, Int(number))))
+  after = before.without(PostId(post))
+  var expected = List<Revision>()
+  for at, strike in after.strikes {
+    (was, now) = (before.penalty(Int(strike.post) - 1), after.penalty(at))
+    if was != now {
+      expected.push(Revision { post: strike.post, before: was, after: now })
+    }
+  }
+
+  expect before.revisions_without(PostId(post)) == expected
+}
