@@ -1,0 +1,99 @@
+// Runs the built server over real sockets, with the largest posts, a pile of reports, a very long
+// history and a restart. It starts in an empty folder, with PROGRAM and PORT set.
+import exec
+import net
+import settings
+
+const report_count = 500
+const strike_count = 1_000
+
+fn main() {
+  port = settings.port("PORT") else panic("PORT isn't set")
+  with_server(port, () => {
+    (forum, ann, bo) = (sign_in(port, "forum"), sign_in(port, "ann"), sign_in(port, "bo"))
+    judge_largest_case(forum, ann)
+    overturn_first_of_many(forum, ann, bo)
+  })
+
+  with_server(port, () => {
+    var clients = List<net.Conn>()
+    for _ in 0..100 { clients.push(sign_in(port, "forum")) }
+    for client in clients {
+      ask(client, "STANDING mal", "OK points={2 * (strike_count - 1)} ")
+    }
+  })
+}
+
+fn judge_largest_case(forum: net.Conn, ann: net.Conn) {
+  // Each of these bytes takes six once it's escaped.
+  (body, reason) = ("\u{1b}".repeat(65_536), "\u{1b}".repeat(8_192))
+  for post in 1..=7 {
+    ask(forum, "POST {post} 1 {"z".repeat(128)} {body}", "OK saved")
+  }
+
+  for i in 0..report_count { ask(forum, "REPORT 4 member-{i} {reason}", "OK reported") }
+  judge(ann, 4)
+  ask(forum, "STANDING {"z".repeat(128)}", "OK points=2 suspended_until=none")
+}
+
+fn overturn_first_of_many(forum: net.Conn, ann: net.Conn, bo: net.Conn) {
+  for post in 100..100 + strike_count {
+    ask(forum, "POST {post} 2 mal Buy my pills", "OK saved")
+    ask(forum, "REPORT {post} dee An advert", "OK reported")
+  }
+
+  ask(ann, "QUEUE", "OK over 20 waiting for you")
+  for post in 100..100 + strike_count { judge(ann, post) }
+
+  ask(forum, "APPEAL 100 mal {"x".repeat(8_192)}", "OK appealed")
+  ask(bo, "MODE appeals", "OK mode appeals")
+  ask(bo, "TAKE", "OK you have post 100;")
+  ask(bo, "OVERTURN", "OK preview")
+  ask(bo, "CONFIRM", "OK confirmed")
+}
+
+fn judge(moderator: net.Conn, post: Int) {
+  ask(moderator, "TAKE", "OK you have post {post};")
+  ask(moderator, "RULE spam", "OK preview")
+  ask(moderator, "CONFIRM", "OK confirmed")
+}
+
+fn token_of(name: Literal) -> Setting { "{name}-0123456789abcdef" }
+
+fn with_server<E>(port: net.Port, work: fn() fails E) {
+  program = Env.get("PROGRAM") else panic("PROGRAM isn't set")
+  command = exec.any_program(program, ["--listen", "127.0.0.1:{port}"])
+  tokens: List<exec.EnvVar> = [
+    exec.EnvVar { name: "MODERATORS", value: "ann:{token_of("ann")},bo:{token_of("bo")}" },
+    exec.EnvVar { name: "FORUM_TOKEN", value: token_of("forum") },
+  ]
+  :started(server) = exec.start(command, exec.Start {
+    settings: tokens,
+    output: :pipe,
+    error: :inherit,
+  }) else panic("the server didn't start")
+
+  if Exec.stream(server, :output)?.next() is none { panic("the server didn't start") }
+  work()
+  if exec.stop(server, :term, 10s) is not :exited(0) { panic("the server didn't stop cleanly") }
+}
+
+fn sign_in(port: net.Port, name: Literal) -> net.Conn {
+  client = net.connect("127.0.0.1", port)
+  ask(client, "LOGIN {token_of(name)}", "OK signed in")
+  client
+}
+
+// Sends a line, and checks how the last line of the reply begins.
+fn ask(client: net.Conn, line: Str, expected: Str) {
+  client.add("{line}\n".bytes)
+  var received = List<u8>()
+  loop {
+    received.extend(client.next() else panic("the server closed the connection"))
+    lines = received.strip_suffix("\n") else continue
+    (first, rest) = lines.cut_last('\n')
+    last = rest else first
+    if last.starts_with(expected) { return }
+    if not last.starts_with(" ") { panic("expected {expected}, but got {last.utf8_lossy()}") }
+  }
+}
