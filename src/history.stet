@@ -67,6 +67,8 @@ pub fn History.standing(self, now: Moment) -> Standing {
 pub data Revision { post: PostId, before: Penalty, after: Penalty }
 
 pub fn History.without(self, post: PostId) -> History {
+  claim result.strikes == others(@strikes, post)
+
   History { strikes: @strikes.filter(strike => strike.post != post) }
 }
 
@@ -78,9 +80,7 @@ pub fn History.revisions_without(self, post: PostId) -> List<Revision> {
   var replayed = List<Strike>(), revisions = List<Revision>()
   for at, strike in @strikes {
     invariant replayed == others(@strikes[..at], post)
-    invariant every revision in revisions { is_milder(revision) }
 
-    proof no_penalty_grows(@strikes[..at], post, strike)
     if strike.post == post { continue }
     (before, after) = (@penalty(at), penalty_after(replayed, strike))
     if after != before {

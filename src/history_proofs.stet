@@ -63,7 +63,7 @@ pub proof fn expired_strikes_never_count(earlier: [Strike], strike: Strike) {
     == penalty_after(earlier.filter(each => each.expires > strike.given), strike)
 }
 
-proof fn no_penalty_grows(earlier: [Strike], post: PostId, strike: Strike) {
+pub proof fn no_penalty_grows(earlier: [Strike], post: PostId, strike: Strike) {
   claim days_earned(others(earlier, post), strike) <= days_earned(earlier, strike)
 }
 
@@ -73,6 +73,8 @@ proof fn no_suspension_ends_later(strikes: [Strike], post: PostId, now: Moment) 
   if strikes.last() is some(last) {
     earlier = strikes[..strikes.size - 1]
     no_suspension_ends_later(earlier, post, now)
+
+    // The last suspension starts at the same time as before, and is no longer.
     no_penalty_grows(earlier, post, last)
   }
 }
