@@ -7,6 +7,8 @@
   warning. So after an appeal a later suspension can shrink or disappear, but its warning stays.
 - **Should a dismissed post be judged again if it's reported again, or edited?** Today a post is
   judged once, on the text that the forum first sent.
+- **If the penalties are changed, should past strikes follow?** Today a strike keeps its points and
+  expiry date, but its penalty is worked out from the current table of totals.
 
 ## Rules that must always hold
 1. However many people report my post, it earns me at most one strike.
@@ -16,3 +18,21 @@
 5. A strike that has expired never counts toward a new penalty.
 6. What I confirm is what I was shown in the preview, and a preview alone changes nothing.
 7. A decision that the server has confirmed is never lost, rewritten or half applied.
+
+## Other rules
+- A suspension starts when it's confirmed. Those that overlap are served together.
+- A strike's time runs from its confirmation. A suspension runs its course even if the strikes that
+  led to it expire.
+- A member may appeal each strike once, at any time, even after it expires. The penalty runs while
+  the appeal waits, and the hearing is final.
+- An appeal gives no credit for days already served.
+- A member's second report of a post adds nothing. A report of a judged post is only recorded.
+- A moderator holds one case at a time, and keeps it through a lost connection, so a bare `TAKE`
+  returns to it. A colleague may take it over 15 minutes after it was last taken.
+- `CONFIRM` is refused as stale if the preview would now come out differently.
+- Names are compared exactly, so a renamed member or moderator is a new person. A name that the
+  server hasn't seen has a clean record.
+- A thread is shown in the order of its posts' numbers. A queue shows its oldest 20 cases, and a case
+  shows 20 reports, in the order of their reporters' names.
+- A connection is closed after a failed sign-in, a line that's too long or an idle hour. The forum's
+  is also closed after a line that isn't a command.

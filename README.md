@@ -1,3 +1,146 @@
 # Forum moderation and appeals
 
-A TCP console where moderators judge reported posts and hear appeals.
+A TCP console where moderators judge reported posts, preview the penalty and confirm it. Another
+moderator can overturn the decision on appeal, and the server replays the member's history to show
+which later penalties shrink or disappear. The forum's software connects too. It sends posts,
+reports and appeals, and asks who is suspended.
+
+## Running it
+
+    stet build
+    export MODERATORS=ann:ann-0123456789abcdef,bo:bo-0123456789abcdef
+    export FORUM_TOKEN=forum-0123456789abcdef
+    tmp/main --listen 127.0.0.1:9000
+
+Connect with any line-based TCP client, such as netcat. Give each moderator their exact name on the
+forum, and in real use make each token from 16 random bytes. Connections aren't encrypted, so use a
+tunnel between machines. Data is saved in the folder that `DATA` names, or else in `data`. All of
+it is also kept in memory, and no post or case is ever removed.
+
+The forum reports two posts (`»` marks what's sent):
+
+    » LOGIN forum-0123456789abcdef
+    OK signed in as the forum
+    » POST 1 7 mal Buy my plugin
+    OK saved
+    » POST 2 7 mal Read the manual, idiot
+    OK saved
+    » REPORT 1 dee An advert
+    OK reported
+    » REPORT 2 dee Rude
+    OK reported
+
+Ann judges them (`…` marks lines left out here):
+
+    » LOGIN ann-0123456789abcdef
+    OK signed in as ann; HELP lists the commands
+    » TAKE
+      thread 7
+      > 1 mal: Buy my plugin
+        2 mal: Read the manual, idiot
+      1 report
+        dee: An advert
+    OK you have post 1; RULE name, DISMISS or RELEASE
+    » RULE spam
+      strike against mal for post 1: spam
+      2 points + 0 unexpired: warning
+    OK preview; CONFIRM applies it
+    » CONFIRM
+    …
+    » TAKE
+    …
+    » RULE rudeness
+    …
+    » CONFIRM
+      strike against mal for post 2: rudeness
+      1 point + 2 unexpired: 1-day suspension
+    OK confirmed
+
+The forum passes on Mal's appeal:
+
+    » LOGIN forum-0123456789abcdef
+    …
+    » APPEAL 1 mal I was asked for a link
+    OK appealed
+
+Bo hears it, since Ann can't:
+
+    » LOGIN bo-0123456789abcdef
+    …
+    » MODE appeals
+    OK mode appeals
+    » TAKE
+    …
+    » OVERTURN
+      strike against mal for post 1 is removed
+      post 2: 1-day suspension disappears, leaving a warning
+      before: points=3 suspended_until=2027-01-08T20:33:19Z
+      after:  points=1 suspended_until=none
+    OK preview; CONFIRM applies it
+    » CONFIRM
+    …
+
+## The protocol
+
+A command is one line of UTF-8, and the first is `LOGIN token`. A reply is any number of indented
+lines, and then `OK …` or `ERR name message`. src/refusal.stet lists the names.
+
+| Who | Command | What it does |
+|-|-|-|
+| Moderator | `MODE reports`, `MODE appeals` | Chooses a queue. A connection starts on reports |
+| | `QUEUE` | Lists the cases that you can take |
+| | `TAKE [post]`, `RELEASE` | Takes a case, by default the oldest, or puts it back |
+| | `RULE name`, `DISMISS` | Previews a verdict on a report |
+| | `OVERTURN`, `UPHOLD` | Previews a verdict on an appeal |
+| | `CONFIRM` | Applies what the command just before it previewed |
+| | `CONTEXT post` | Shows a post, and three on each side of it in its thread |
+| | `RULES`, `HELP`, `QUIT` | |
+| Forum | `POST post thread author text` | Saves a post. Send reported ones, and those around them |
+| | `REPORT post reporter reason` | Opens the post's case, or adds to it |
+| | `APPEAL post member reason` | Appeals against the member's strike |
+| Both | `CASE post` | Ends with `OK` and reported, dismissed, struck, appealed, upheld or overturned |
+| | `STANDING member` | Lists the strikes, and ends with `OK points=N suspended_until=TIME`, or `=none` |
+
+Posts and threads are numbers, and a name is one word. A post's text may take 64 KiB, and a reason
+8 KiB. **The forum has to replace line breaks in both,** or a member could write commands. It also
+has to enforce suspensions, by asking for `STANDING`.
+
+## Penalties
+
+A strike's points are added to those of the member's unexpired strikes, and the total decides the
+penalty. Both tables are in src/policy.stet.
+
+| Rule | Points | Expires after |
+|-|-|-|
+| off_topic | 1 | 30 days |
+| rudeness | 1 | 90 days |
+| spam | 2 | 90 days |
+| piracy | 3 | 180 days |
+| privacy | 4 | 365 days |
+| harassment | 6 | 365 days |
+
+| Total | 1–2 | 3 | 4–5 | 6–7 | 8–11 | 12 or more |
+|-|-|-|-|-|-|-|
+| Penalty | warning | 1 day | 3 days | 7 days | 30 days | 365 days |
+
+## What's proved
+
+These assume that the library's store works as it says.
+- A post has at most one strike, whatever commands arrive. It has none if it was dismissed or
+  overturned.
+- The moderator recorded as hearing an appeal is never the one recorded as deciding the case, and
+  neither is the member that the case is about.
+- Overturning a strike leaves the standing that the member's other strikes would have given without
+  it. It never adds points, makes a penalty harsher or makes a suspension end later.
+- A penalty follows the table of totals, and expired strikes don't count toward it.
+- A confirmation gives the penalty, or leaves the standing, that's in the preview it was given. It
+  touches no other member's strikes.
+- No command changes or removes a saved post, decision, appeal or hearing. That's also checked
+  before each save.
+
+## What's only tested
+
+Signing in, and that a case records the right people's names. Each rule's points and expiry. Parsing,
+and the wording of replies. The queues, and who holds a case. That a preview changes nothing, and
+that an appeal's list of changed penalties is exact. That confirmed rulings survive crashes and bad
+disks, and that moderators can work at the same time.
