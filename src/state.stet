@@ -1,4 +1,6 @@
 // The saved data, and the rules that every change to it has to follow.
+part state_proofs
+
 import error
 import server/rules
 import server/saved_state
@@ -58,28 +60,11 @@ pub State is saved_state.Stored {
     proved require kept_rulings
 
     if not tx.skips_proof {
+      proved require after.keeps_rulings_of(before)
       proved require if before.strikes_match_cases() { after.strikes_match_cases() }
     }
   }
 }
-
-// A post's author has one strike for it if it broke a rule and that wasn't overturned. There are no
-// other strikes.
-spec fn State.strikes_match_cases(self) -> Bool {
-  every member: Name, post: PostId { @strike_count(member, post) == @strikes_due(member, post) }
-}
-
-spec fn State.strike_count(self, member: Name, post: PostId) -> Int {
-  past = @histories.row(member) else return 0
-  past.strikes.count(strike => strike.post == post)
-}
-
-spec fn State.strikes_due(self, member: Name, post: PostId) -> Int {
-  case = @cases.row(post) else return 0
-  if case.member == member and case.stage() is :struck | :appealed | :upheld { 1 } else { 0 }
-}
-
-pub proof fn strikes_match_cases_at_first() { claim State {}.strikes_match_cases() }
 
 // Runs `apply` on a draft of the State, and returns once its edits are on disk. If it's refused,
 // they're all discarded. Times are whole seconds, so that what's shown is exactly what's saved.

@@ -1,26 +1,84 @@
 // These tests break the rules in `State.rules` on purpose, which the commands never do.
+import ./cases { Finding }
 
 const advert = PostId(1)
+const noon = Moment.epoch() + 12h
 
-// Returns whether the rules allow this edit, after Ann has given Mal a strike.
-fn is_allowed(make_edit: fn(edit State) fails Refusal) -> Bool {
-  now = Moment.epoch()
-  var before = State {}
-  before.add_post(advert, Post { thread: ThreadId(1), author: "mal", body: "Buy my pills" })
-  before.add_report(advert, "dee", "An advert", now)
-  before.take_case("ann", :reports, advert, now)
-  before.confirm("ann", before.preview("ann", advert, :strike(:spam), now), now)
+fn State.rule_on(edit self, moderator: Name, post: PostId, verdict: Verdict) {
+  @take_case(moderator, verdict.mode(), post, noon)
+  @confirm(moderator, @preview(moderator, post, verdict, noon), noon)
+}
 
-  var after = copy before, tx = saved_state.fake_tx("", now)
+// Ann has given Mal a strike.
+fn struck() -> State {
+  var state = State {}
+  state.add_post(advert, Post { thread: ThreadId(1), author: "mal", body: "Buy my pills" })
+  state.add_report(advert, "dee", "An advert", noon)
+  state.rule_on("ann", advert, :strike(:spam))
+  state
+}
+
+// Bo has then upheld it.
+fn upheld() -> State {
+  var state = struck()
+  state.add_appeal(advert, "mal", "It was a joke", noon)
+  state.rule_on("bo", advert, :uphold)
+  state
+}
+
+// Returns whether the rules allow this edit.
+fn is_allowed(before: State, make_edit: fn(edit State) fails Refusal) -> Bool {
+  var after = copy before, tx = saved_state.fake_tx("", noon)
   make_edit(edit after)
   saved_state.run_rules(before, after, edit tx)
   tx.broken_rule is none
 }
 
-test "a post can't be removed" { expect not is_allowed(state => state.posts.remove(advert)) }
+test "a post can't be removed" {
+  expect not is_allowed(struck(), state => state.posts.remove(advert))
+}
 
 test "a case can be added to, but can't be reopened or removed" {
-  expect is_allowed(state => state.add_appeal(advert, "mal", "It was a joke", Moment.epoch()))
-  expect not is_allowed(state => state.cases.put(advert, Case("mal", Moment.epoch())))
-  expect not is_allowed(state => state.cases.remove(advert))
+  expect is_allowed(struck(), state => state.add_appeal(advert, "mal", "It was a joke", noon))
+  expect not is_allowed(struck(), state => state.cases.put(advert, Case("mal", noon)))
+  expect not is_allowed(struck(), state => state.cases.remove(advert))
+}
+
+// What happened in a case. The defaults are what `upheld` did.
+data Story {
+  member: Name = "mal",
+  reported: Moment = noon,
+  judge: Name = "ann",
+  finding: Finding = :violation(:spam, :warning),
+  decided: Moment = noon,
+  reason: Reason = "It was a joke",
+  hearer: Name? = "bo",
+  is_overturned: Bool = false,
+  heard: Moment = noon,
+}
+
+fn Story.case(self) -> Case {
+  var case = Case(@member, @reported)
+  case.decide(@judge, @finding, @decided)
+  case.add_appeal(@member, @reason, noon)
+  if @hearer is some(hearer) { case.hear(hearer, @is_overturned, @heard) }
+  case
+}
+
+test "no part of a decision, an appeal or a hearing can be rewritten" {
+  expect upheld().case(advert) == Story {}.case()
+  forged = each(
+    Story { member: "zed" },
+    Story { reported: noon - 1s },
+    Story { judge: "cy" },
+    Story { finding: :violation(:rudeness, :warning) },
+    Story { finding: :violation(:spam, :suspension(1)) },
+    Story { decided: noon + 1s },
+    Story { reason: "I'm sorry" },
+    Story { hearer: none },
+    Story { hearer: "cy" },
+    Story { is_overturned: true },
+    Story { heard: noon + 1s },
+  )
+  expect not is_allowed(upheld(), state => state.cases.put(advert, forged.case()))
 }
