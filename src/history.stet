@@ -16,6 +16,8 @@ pub data History { strikes: List<Strike> = [] }
 pub data Standing { points: Int, suspended_until: Moment? }
 
 pub fn Strike.new(post: PostId, rule: Rule, now: Moment) -> Strike {
+  claim result.is_for(post, rule, now)
+
   Strike { post, rule, points: rule.points, given: now, expires: now + day * rule.days }
 }
 
@@ -30,6 +32,7 @@ fn unexpired_points(strikes: [Strike], now: Moment) -> Int {
 // The penalty that a strike earns if it comes after these ones.
 pub fn penalty_after(earlier: [Strike], strike: Strike) -> Penalty {
   claim result.days_suspended() == days_earned(earlier, strike)
+  claim result == penalty_earned(earlier, strike)
 
   policy.ladder(unexpired_points(earlier, strike.given) + strike.points)
 }
@@ -47,9 +50,7 @@ pub fn History.points(self, now: Moment) -> Int { unexpired_points(@strikes, now
 
 // Each suspension starts when its strike is given, so those that overlap are served together.
 pub fn History.standing(self, now: Moment) -> Standing {
-  claim result.points == counted_points(@strikes, now)
-  claim (result.suspended_until else now) == free_from_time(@strikes, now)
-  claim result.suspended_until != now
+  claim result.follows_from(@strikes, now)
 
   var free_from = now
   for at, strike in @strikes {
@@ -75,11 +76,13 @@ pub fn History.without(self, post: PostId) -> History {
 // Replays the history without this post's strike, and lists the penalties that come out
 // differently.
 pub fn History.revisions_without(self, post: PostId) -> List<Revision> {
+  claim result == revisions_due(@strikes, post)
   claim every revision in result { is_milder(revision) }
 
   var replayed = List<Strike>(), revisions = List<Revision>()
   for at, strike in @strikes {
     invariant replayed == others(@strikes[..at], post)
+    invariant revisions == revisions_due(@strikes[..at], post)
 
     if strike.post == post { continue }
     (before, after) = (@penalty(at), penalty_after(replayed, strike))

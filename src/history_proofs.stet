@@ -2,7 +2,25 @@
 // call none of the code that they check.
 part of history
 
-spec fn counted_points(strikes: [Strike], now: Moment) -> Int {
+// Whether this is the strike that breaking the rule earns at that time.
+pub spec fn Strike.is_for(self, post: PostId, rule: Rule, given: Moment) -> Bool {
+  (points, days) = match rule {
+    :off_topic => (1, 30)
+    :rudeness => (1, 90)
+    :spam => (2, 90)
+    :piracy => (3, 180)
+    :privacy => (4, 365)
+    :harassment => (6, 365)
+  }
+
+  @post == post
+    and @rule == rule
+    and @points == points
+    and @given == given
+    and @expires == given + 24h * days
+}
+
+pub spec fn counted_points(strikes: [Strike], now: Moment) -> Int {
   strikes.sum(strike => if now < strike.expires { strike.points } else { 0 })
 }
 
@@ -16,6 +34,11 @@ spec fn days_earned(earlier: [Strike], strike: Strike) -> Int {
   if points >= 3 { 1 } else { 0 }
 }
 
+pub spec fn penalty_earned(earlier: [Strike], strike: Strike) -> Penalty {
+  days = days_earned(earlier, strike)
+  if days == 0 { :warning } else { :suspension(days) }
+}
+
 // The earliest time, from now on, at which every suspension is over.
 spec fn free_from_time(strikes: [Strike], now: Moment) -> Moment {
   claim result >= now
@@ -26,8 +49,23 @@ spec fn free_from_time(strikes: [Strike], now: Moment) -> Moment {
   max(free_from_time(earlier, now), if days == 0 { now } else { last.given + 24h * days })
 }
 
-spec fn others(strikes: [Strike], post: PostId) -> [Strike] {
+pub spec fn Standing.follows_from(self, strikes: [Strike], now: Moment) -> Bool {
+  @points == counted_points(strikes, now)
+    and (@suspended_until else now) == free_from_time(strikes, now)
+    and @suspended_until != now
+}
+
+pub spec fn others(strikes: [Strike], post: PostId) -> [Strike] {
   strikes.filter(strike => strike.post != post)
+}
+
+// Each other strike whose penalty would have been different without this post's, in order.
+pub spec fn revisions_due(strikes: [Strike], post: PostId) -> [Revision] {
+  last = strikes.last() else return []
+  earlier = strikes[..strikes.size - 1]
+  (before, after) = (penalty_earned(earlier, last), penalty_earned(others(earlier, post), last))
+  if last.post == post or before == after { return revisions_due(earlier, post) }
+  revisions_due(earlier, post) + [Revision { post: last.post, before, after }]
 }
 
 spec fn is_milder(revision: Revision) -> Bool {
