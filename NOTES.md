@@ -25,6 +25,7 @@
   led to it expire.
 - A member may appeal each strike once, at any time, even after it expires. The penalty runs while
   the appeal waits, and the hearing is final.
+- A case shows the penalty as it was confirmed. `STANDING` shows it as later appeals have left it.
 - An appeal gives no credit for days already served.
 - A member's second report of a post adds nothing. A report of a judged post is only recorded.
 - A moderator holds one case at a time, and keeps it through a lost connection, so a bare `TAKE`

@@ -488,6 +488,27 @@ test "overturning a strike shrinks or removes the later suspensions" {
   })
 }
 
+test "whoever hears an appeal sees the penalty that was confirmed, even if it has since shrunk" {
+  with_server(() => {
+    strike(1, "spam")
+    strike(2, "piracy")
+    appeal_to_bo(1)
+    run("bo", ["OVERTURN", "CONFIRM"])
+    run("forum", ["APPEAL 2 mal It was my own key"])
+    run("cy", ["MODE appeals"])
+    expect screen("cy", "TAKE") == """
+        thread 2
+        > 2 mal: Buy my pills
+        1 report
+          dee: An advert
+        judged by ann at TIME, piracy, 3-day suspension
+        appealed at TIME
+          mal: It was my own key
+      OK you have post 2; OVERTURN, UPHOLD or RELEASE
+      """
+  })
+}
+
 test "a hearing is final, whichever way it goes" {
   with_server(() => {
     (verdict, stage, points) = each(("UPHOLD", "upheld", 2), ("OVERTURN", "overturned", 0))

@@ -166,7 +166,11 @@ pub fn State.release_case(edit self, moderator: Name) { @holds.release(moderator
 
 // ## Verdicts
 
-pub fn State.history_of(self, member: Name) -> History { @histories.get(member) else History {} }
+pub fn State.history_of(self, member: Name) -> History {
+  claim result.strikes == @strikes_of(member)
+
+  @histories.get(member) else History {}
+}
 
 pub fn State.preview(
   self,
@@ -175,6 +179,9 @@ pub fn State.preview(
   verdict: Verdict,
   now: Moment,
 ) -> Preview {
+  claim succeeds == (@may_rule(moderator, post, verdict) and @holds.held_by(moderator) == post)
+  claim if succeeds { result.post == post and result.verdict == verdict }
+
   case = @case(post)
   if case.obstacle(moderator, verdict.mode()) is some(obstacle) { fail obstacle }
   if @holds.held_by(moderator) != post { fail Refusal.not_held }
@@ -184,11 +191,24 @@ pub fn State.preview(
 
 // Since the preview, a strike may have expired, or a colleague may have ruled on the same member.
 pub fn State.confirm(edit self, moderator: Name, shown: Preview, now: Moment) {
+  // A preview that still stands is always accepted.
+  claim if (old self).preview(moderator, shown.post, shown.verdict, now) returns fresh {
+    succeeds == (fresh == shown)
+  }
+
   claim if succeeds {
-    shown.describes(old @history_of(shown.member), @history_of(shown.member), now)
+    (old self).may_rule(moderator, shown.post, shown.verdict)
+      and shown.describes(old @strikes_of(shown.member), @strikes_of(shown.member), now)
+  }
+
+  claim if succeeds {
+    (old self).cases.row(shown.post) is some(before)
+      and @cases.row(shown.post) is some(after)
+      and shown.is_recorded(before, after, moderator, now)
   }
 
   claim @histories.differs_only_at(old @histories, shown.member)
+  claim @cases.differs_only_at(old @cases, shown.post)
 
   if @preview(moderator, shown.post, shown.verdict, now) != shown { fail Refusal.stale }
 

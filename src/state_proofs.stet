@@ -2,6 +2,22 @@
 // don't call the checks that run before each save.
 part of state
 
+spec fn State.strikes_of(self, member: Name) -> [Strike] {
+  past = @histories.row(member) else return []
+  past.strikes
+}
+
+// Whether the case is waiting for that kind of verdict, and this moderator is impartial.
+spec fn State.may_rule(self, moderator: Name, post: PostId, verdict: Verdict) -> Bool {
+  case = @cases.row(post) else return false
+  if moderator == case.member { return false }
+  decision = case.decision else return verdict is :strike(_) | :dismiss
+  verdict is :overturn | :uphold
+    and case.appeal is not none
+    and case.hearing is none
+    and moderator != decision.moderator
+}
+
 // Every case is still there, with any decision, appeal and hearing that it had.
 spec fn State.keeps_rulings_of(self, earlier: State) -> Bool {
   every post: PostId {

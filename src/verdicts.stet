@@ -1,5 +1,5 @@
 // What a moderator can say about a case, and what that would do to the member.
-import ./cases { Mode }
+import ./cases { Case, Decision, Hearing, Mode }
 import ./fields { Name, PostId }
 import ./history { History, Revision, Standing, Strike, penalty_after }
 import ./policy { Penalty, Rule }
@@ -36,13 +36,45 @@ pub fn Verdict.outcome(self, post: PostId, past: History, now: Moment) -> Outcom
   }
 }
 
-// Whether the member's history changed in just the way that the moderator was shown.
-pub spec fn Preview.describes(self, before: History, after: History, now: Moment) -> Bool {
+// Whether all that the moderator was shown is true of this change to the member's strikes, and is
+// what their verdict calls for.
+pub spec fn Preview.describes(self, before: [Strike], after: [Strike], now: Moment) -> Bool {
   match @outcome {
-    :struck(rule, _, penalty) => after.strikes == before.strikes + [Strike(@post, rule, now)]
-      and penalty == penalty_after(before.strikes, Strike(@post, rule, now))
-    :overturned(_, _, standing) =>
-      after == before.without(@post) and after.standing(now) == standing
-    :dismissed | :upheld => after == before
+    :struck(rule, earlier_points, penalty) => @verdict == :strike(rule)
+      and after.last() is some(strike)
+      and after == before + [strike]
+      and strike.is_for(@post, rule, now)
+      and earlier_points == history.counted_points(before, now)
+      and penalty == history.penalty_earned(before, strike)
+    :dismissed => @verdict is :dismiss and after == before
+    :overturned(revisions, old_standing, new_standing) => @verdict is :overturn
+      and after == history.others(before, @post)
+      and revisions == history.revisions_due(before, @post)
+      and old_standing.follows_from(before, now)
+      and new_standing.follows_from(after, now)
+    :upheld => @verdict is :uphold and after == before
   }
+}
+
+// Whether the case gained a record of what this moderator was shown, in their name, and no more.
+pub spec fn Preview.is_recorded(
+  self,
+  before: Case,
+  after: Case,
+  moderator: Name,
+  now: Moment,
+) -> Bool {
+  (decision, hearing) = match @outcome {
+    :struck(rule, _, penalty) =>
+      (some(Decision { moderator, finding: :violation(rule, penalty), at: now }), before.hearing)
+    :dismissed => (some(Decision { moderator, finding: :no_violation, at: now }), before.hearing)
+    :overturned(_, _, _) =>
+      (before.decision, some(Hearing { moderator, is_overturned: true, at: now }))
+    :upheld => (before.decision, some(Hearing { moderator, is_overturned: false, at: now }))
+  }
+
+  after.member == @member
+    and after.decision == decision
+    and after.appeal == before.appeal
+    and after.hearing == hearing
 }
