@@ -44,6 +44,12 @@ pub Case is store.Row, Equal
 pub fn Case.new(member: Name, now: Moment) -> Case { Case { member, reported: now } }
 
 pub fn Case.stage(self) -> Stage {
+  claim (result is :reported) == (@decision is none)
+  claim (result is :dismissed) == (@decision?.finding is some(:no_violation))
+  claim (result is :appealed) == (@appeal is not none and @hearing is none)
+  claim (result is :upheld) == (@hearing?.is_overturned == false)
+  claim (result is :overturned) == (@hearing?.is_overturned == true)
+
   decision = @decision else return :reported
   if decision.finding is :no_violation { return :dismissed }
   if @appeal is none { return :struck }

@@ -61,6 +61,8 @@ pub State is saved_state.Stored {
 
     if not tx.skips_proof {
       proved require after.keeps_rulings_of(before)
+      proved require after.keeps_strikes_of(before)
+      proved require if before.cases_name_authors() { after.cases_name_authors() }
       proved require if before.strikes_match_cases() { after.strikes_match_cases() }
     }
   }

@@ -31,6 +31,41 @@ spec fn State.keeps_rulings_of(self, earlier: State) -> Bool {
   }
 }
 
+// A member's strikes stay just as they were, and in the same order, unless a new decision adds one
+// at the end or a hearing takes one out.
+spec fn State.keeps_strikes_of(self, earlier: State) -> Bool {
+  every member: Name {
+    @strikes_of(member) == earlier.strikes_of(member)
+      or @adds_strike(earlier, member)
+      or any post: PostId {
+        @is_overturned(post)
+          and @strikes_of(member) == history.others(earlier.strikes_of(member), post)
+      }
+  }
+}
+
+// The new strike has its decision's rule and time, and earns the penalty that the case records.
+spec fn State.adds_strike(self, earlier: State, member: Name) -> Bool {
+  strike = @strikes_of(member).last() else return false
+  decision = @cases.row(strike.post)?.decision else return false
+  :violation(rule, imposed) = decision.finding else return false
+  earlier.cases.row(strike.post)?.decision is none
+    and @strikes_of(member) == earlier.strikes_of(member) + [strike]
+    and strike.is_for(strike.post, rule, decision.at)
+    and imposed == history.penalty_earned(earlier.strikes_of(member), strike)
+}
+
+spec fn State.is_overturned(self, post: PostId) -> Bool {
+  @cases.row(post)?.hearing is some(hearing) and hearing.is_overturned
+}
+
+// A Case keeps its own member from ruling on it, so that member has to be the post's author.
+spec fn State.cases_name_authors(self) -> Bool {
+  every post: PostId {
+    if @cases.row(post) is some(case) { @posts.row(post)?.author == case.member }
+  }
+}
+
 // A post's author has one strike for it if it broke a rule and that wasn't overturned. There are no
 // other strikes.
 spec fn State.strikes_match_cases(self) -> Bool {
@@ -38,13 +73,16 @@ spec fn State.strikes_match_cases(self) -> Bool {
 }
 
 spec fn State.strike_count(self, member: Name, post: PostId) -> Int {
-  past = @histories.row(member) else return 0
-  past.strikes.count(strike => strike.post == post)
+  @strikes_of(member).count(strike => strike.post == post)
 }
 
 spec fn State.strikes_due(self, member: Name, post: PostId) -> Int {
   case = @cases.row(post) else return 0
-  if case.member == member and case.stage() is :struck | :appealed | :upheld { 1 } else { 0 }
+  is_violation = case.decision?.finding is some(:violation(_, _))
+  if case.member == member and is_violation and not @is_overturned(post) { 1 } else { 0 }
 }
 
-pub proof fn strikes_match_cases_at_first() { claim State {}.strikes_match_cases() }
+pub proof fn a_new_state_follows_the_rules() {
+  claim State {}.cases_name_authors()
+  claim State {}.strikes_match_cases()
+}
