@@ -116,3 +116,9 @@ proof fn no_suspension_ends_later(strikes: [Strike], post: PostId, now: Moment) 
     no_penalty_grows(earlier, post, last)
   }
 }
+
+pub proof fn removals_commute(strikes: [Strike], one: PostId, another: PostId) {
+  about others(others(strikes, one), another)
+  claim others(others(strikes, one), another) == others(others(strikes, another), one)
+  claim others(others(strikes, one), one) == others(strikes, one)
+}

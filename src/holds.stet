@@ -18,7 +18,11 @@ pub Holds is store.Tables
 
 pub fn Holds.new() -> Holds { Holds {} }
 
+pub spec fn Holds.on(self, post: PostId) -> Hold? { @by_post.row(post) }
+
 pub fn Holds.held_by(self, moderator: Name) -> PostId? {
+  claim every post: PostId { (result == post) == (@on(post)?.moderator == moderator) }
+
   @by_post.find(it => it.moderator, moderator).map(((post, _)) => post)
 }
 
@@ -29,11 +33,23 @@ pub fn Holds.is_free_for(self, moderator: Name, post: PostId, now: Moment) -> Bo
 
 pub fn Holds.give(edit self, moderator: Name, post: PostId, now: Moment) {
   require @is_free_for(moderator, post, now)
+  claim @on(post) == Hold { moderator, until: now + 15m }
+  claim every other: PostId {
+    if other != post {
+      @on(other) == (old self).left_after_release(moderator, other)
+    }
+  }
 
   @release(moderator)
   @by_post.put(post, Hold { moderator, until: now + hold_time })
 }
 
 pub fn Holds.release(edit self, moderator: Name) {
+  claim every post: PostId { @on(post) == (old self).left_after_release(moderator, post) }
+
   if @held_by(moderator) is some(post) { @by_post.remove(post) }
+}
+
+spec fn Holds.left_after_release(self, moderator: Name, post: PostId) -> Hold? {
+  if @on(post)?.moderator == moderator { none } else { @on(post) }
 }

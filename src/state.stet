@@ -1,5 +1,5 @@
 // The saved data, and the rules that every change to it has to follow.
-part state_proofs
+part state_proofs, replay_proofs
 
 import error
 import server/rules

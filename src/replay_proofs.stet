@@ -1,0 +1,106 @@
+// Proves that an overturned strike leaves no trace on anyone's record, by running the real commands
+// on two servers side by side. The program never calls this code.
+part of state
+
+// Each change that a caller can make. `rule` is a preview and its confirmation, since a preview
+// alone changes nothing, and only one that's up to date is confirmed.
+pub type Command =
+  | add_post(id: PostId, post: Post)
+  | report(post: PostId, reporter: Name, reason: Reason)
+  | appeal(post: PostId, member: Name, reason: Reason)
+  | take_case(moderator: Name, mode: Mode, post: PostId)
+  | release(moderator: Name)
+  | rule(moderator: Name, post: PostId, verdict: Verdict)
+
+// One server is sent any commands, at any times. A second is sent those that the first accepted,
+// but never hears that this post was reported. It accepts them all, and once the post's strike has
+// been overturned on the first, every member has the same strikes and standing on both.
+pub fn overturning_is_as_if_never_reported(
+  commands: [(Command, Moment)],
+  post: PostId,
+  member: Name,
+  now: Moment,
+) -> Bool fails nothing {
+  claim result
+
+  var actual = State {}, spared = State {}
+  for (command, at) in commands {
+    invariant spared.mirrors(actual, post)
+    invariant actual.strikes_match_cases()
+
+    if not send_to_both(edit actual, edit spared, post, command, at) { return false }
+  }
+
+  if actual.cases.get(post)?.stage() != :overturned { return true }
+  prove actual.strike_count(member, post) == 0
+  (won, never_struck) = (actual.history_of(member), spared.history_of(member))
+  won == never_struck and won.standing(now) == never_struck.standing(now)
+}
+
+// Returns false if the second server refuses a command that the first accepted.
+fn send_to_both(
+  edit actual: State,
+  edit spared: State,
+  post: PostId,
+  command: Command,
+  now: Moment,
+) -> Bool {
+  proved require spared.mirrors(actual, post)
+  proved require actual.strikes_match_cases()
+  claim result by { cases command }
+  claim spared.mirrors(actual, post) by { cases command }
+  claim actual.strikes_match_cases()
+
+  var draft = copy actual
+  draft.carry_out(command, now) catch _ { return true }
+  actual = draft
+  spared.carry_out(command.without(post) else return true, now) catch _ { return false }
+  true
+}
+
+fn State.carry_out(edit self, command: Command, now: Moment) {
+  claim if succeeds and (old self).strikes_match_cases() { @strikes_match_cases() }
+
+  match command {
+    :add_post(id, post) => @add_post(id, post)
+    :report(post, reporter, reason) => @add_report(post, reporter, reason, now)
+    :appeal(post, member, reason) => @add_appeal(post, member, reason, now)
+    :take_case(moderator, mode, post) => @take_case(moderator, mode, post, now)
+    :release(moderator) => @release_case(moderator)
+    :rule(moderator, post, verdict) =>
+      @confirm(moderator, @preview(moderator, post, verdict, now), now)
+  }
+}
+
+// What's left of the command if this post has no case. Taking a case also puts back the last one.
+fn Command.without(self, unreported: PostId) -> Command? {
+  match self {
+    :report(post, _, _) | :appeal(post, _, _) | :rule(_, post, _) if post == unreported => none
+    :take_case(moderator, _, post) if post == unreported => :release(moderator)
+    else => self
+  }
+}
+
+// This server knows nothing of the post's case, and is otherwise at the same point as the other.
+spec fn State.mirrors(self, actual: State, post: PostId) -> Bool {
+  @cases.row(post) is none
+    and @holds.on(post) is none
+    and (every id: PostId { @posts.row(id) == actual.posts.row(id) })
+    and (every id: PostId {
+      id == post or are_alike(@cases.row(id), actual.cases.row(id))
+    })
+    and (every id: PostId { id == post or @holds.on(id) == actual.holds.on(id) })
+    and (every member: Name {
+      @strikes_of(member) == history.others(actual.strikes_of(member), post)
+    })
+}
+
+// The penalties on record may differ, since the extra strike counted toward some of them.
+spec fn are_alike(one: Case?, another: Case?) -> Bool {
+  one?.member == another?.member
+    and one?.decision?.moderator == another?.decision?.moderator
+    and (one?.decision?.finding is some(:no_violation))
+      == (another?.decision?.finding is some(:no_violation))
+    and one?.appeal == another?.appeal
+    and one?.hearing == another?.hearing
+}
