@@ -5,12 +5,12 @@ import ./policy { Rule }
 import ./refusal { Refusal }
 import ./reply
 import ./screens
-import ./state { change, database }
+import ./state { State, change, database }
 import ./verdicts { Preview, Verdict }
 
 // What one connection remembers between commands.
 pub type Session {
-  moderator: Name,
+  pub readonly moderator: Name,
   mode: Mode = :reports,
   // the case that was last shown here, which a colleague may have taken over
   taken: PostId? = none,
@@ -60,6 +60,22 @@ fn parse(line: [u8]) -> Command {
 }
 
 pub fn Session.respond(edit self, line: [u8]) -> Text fails Refusal {
+  claim @moderator == old @moderator
+
+  // A preview saves nothing. The one that's kept for CONFIRM was asked for, and is in the reply.
+  claim if parse returned :preview(_) { change never called }
+  claim if @shown is some(preview) {
+    (any parse(_) returned command { command == :preview(preview.verdict) })
+      and preview.post == old @taken
+      and succeeds
+      and result == screens.preview(preview)
+  }
+
+  // Only CONFIRM makes a ruling. It's the one that the last reply showed, in this moderator's name.
+  claim before State.confirm(_, moderator, shown, _) {
+    parse returned :confirm and moderator == old @moderator and shown == old @shown
+  }
+
   // A preview lasts for one command, so a mistyped second RULE can't leave the first in force.
   shown = @shown.take()
   match parse(line) {
@@ -112,6 +128,9 @@ fn Session.preview(edit self, verdict: Verdict) -> Text {
 }
 
 fn Session.confirm(edit self, shown: Preview) -> Text {
+  // The moderator is only told that it's confirmed once it's saved.
+  claim if succeeds { change returned _ and result == screens.confirmed(shown) }
+
   change((draft, now) => draft.confirm(@moderator, shown, now))
   @taken = none
   screens.confirmed(shown)

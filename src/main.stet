@@ -9,8 +9,13 @@ import tasks
 import server/listener
 import server/saved_state
 import ./accounts { Accounts }
-import ./state { database }
+import ./console { Session }
+import ./state { State, database }
 import ./talk
+
+// Nothing makes a ruling but a moderator's command, on a connection that has signed in.
+claim never uses State.confirm except [Session.respond]
+claim never uses Session.respond except [talk.handle_connection]
 
 data Options is cli.Cli {
   listen: net.Address,  // where the moderators and the forum connect

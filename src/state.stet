@@ -73,6 +73,8 @@ pub State is saved_state.Stored {
 pub fn change<T: Copy + Owned>(
   apply: pure fn(edit State, Moment) -> T fails Refusal uses nothing,
 ) -> T fails Refusal {
+  claim if succeeds { saved_state.Database.change returned _ }
+
   database.change(
     rules.no_caller(),
     (state, tx) => apply(edit state, tx.now.round_down(1s)),

@@ -22,6 +22,12 @@ pub const options: listener.Options = listener.Options {
 }
 
 pub fn handle_connection(edit connection: Connection, accounts: Accounts) {
+  // Each caller gets just the commands, and the name, that they signed in for.
+  claim before forum.respond(_) { Accounts.sign_in returned :forum }
+  claim before Session.respond(session, _) {
+    any Accounts.sign_in(_, _, _) returned caller { caller == :moderator(session.moderator) }
+  }
+
   line = next_line(edit connection, max_login_size)
   caller = sign_in(accounts, connection.socket, line) catch refusal {
     return connection.send(reply.refused(refusal))
