@@ -1,0 +1,124 @@
+// The proofs stop at the values in a preview or a case. These tests check the words that show them,
+// with a different number or time in every place, so that no two can be swapped unnoticed.
+import ./fields { ThreadId }
+import ./state { Post }
+import ./verdicts { Verdict }
+
+fn january(day: Int) -> Moment { Moment.epoch() + 24h * (day - 1) }
+
+// Returns the preview that the moderator confirmed.
+fn State.rule_on(edit self, moderator: Name, post: Int, verdict: Verdict, day: Int) -> Preview {
+  @take_case(moderator, verdict.mode(), PostId(post), january(day))
+  shown = @preview(moderator, PostId(post), verdict, january(day))
+  @confirm(moderator, shown, january(day))
+  shown
+}
+
+// Mal has three strikes, and has appealed against the first and the last. Post 14 isn't judged yet.
+fn forum() -> State {
+  var state = State.new()
+  for post in 11..=14 {
+    state.add_post(PostId(post), Post { thread: ThreadId(7), author: "mal", body: "Hello" })
+    state.add_report(PostId(post), "dee", "Look at this", january(1))
+  }
+
+  _ = state.rule_on("ann", 11, :strike(:privacy), day: 2)
+  _ = state.rule_on("ann", 12, :strike(:spam), day: 3)
+  _ = state.rule_on("cy", 13, :strike(:piracy), day: 4)
+  for post in [11, 13] {
+    state.add_appeal(PostId(post), "mal", "It wasn't me", january(5))
+  }
+
+  state
+}
+
+fn outcomes() -> List<(Int, Verdict, Text)> {
+  [
+    (14, :dismiss, "  no strike against mal for post 14"),
+    (11, :uphold, "  strike against mal for post 11 stands"),
+    (
+      14,
+      :strike(:rudeness),
+      """
+          strike against mal for post 14: rudeness
+          1 point + 9 unexpired: 30-day suspension
+        """,
+    ),
+    (
+      11,
+      :overturn,
+      """
+          strike against mal for post 11 is removed
+          post 12: 7-day suspension disappears, leaving a warning
+          post 13: 30-day suspension shrinks to 3 days
+          before: points=9 suspended_until=1970-02-03T00:00:00Z
+          after:  points=5 suspended_until=1970-01-07T00:00:00Z
+        """,
+    ),
+    (
+      13,
+      :overturn,
+      """
+          strike against mal for post 13 is removed
+          no later penalty changes
+          before: points=9 suspended_until=1970-02-03T00:00:00Z
+          after:  points=6 suspended_until=1970-01-10T00:00:00Z
+        """,
+    ),
+  ]
+}
+
+test "a preview and its confirmation both say what the verdict does" {
+  (post, verdict, outcome) = each(outcomes())
+  var state = forum()
+  shown = state.rule_on("bo", post, verdict, day: 6)
+  expect preview(shown) == "{outcome}\nOK preview; CONFIRM applies it\n"
+  expect confirmed(shown) == "{outcome}\nOK confirmed\n"
+}
+
+test "a case says who decided and who heard it, what they found and when" {
+  (verdict, stage) = each((Verdict.uphold, "upheld"), (Verdict.overturn, "overturned"))
+  var state = forum()
+  _ = state.rule_on("bo", 13, verdict, day: 6)
+  expect case_record(state, PostId(13)).trim_end() == """
+      1 report
+        dee: Look at this
+      judged by cy at 1970-01-04T00:00:00Z, piracy, 30-day suspension
+      appealed at 1970-01-05T00:00:00Z
+        mal: It wasn't me
+      {stage} by bo at 1970-01-06T00:00:00Z
+    OK {stage}
+    """
+}
+
+test "a dismissed case says that no rule was broken" {
+  var state = forum()
+  _ = state.rule_on("bo", 14, :dismiss, day: 6)
+  expect case_record(state, PostId(14)).trim_end() == """
+      1 report
+        dee: Look at this
+      judged by bo at 1970-01-06T00:00:00Z, no rule was broken
+    OK dismissed
+    """
+}
+
+test "a case lists 20 reports in the order of their reporters, and counts the rest" {
+  var state = forum()
+  for number in reverse 10..31 {
+    reporter = Name.of("eve{number}") else panic("this is a valid name")
+    state.add_report(PostId(14), reporter, "Spam", january(6))
+  }
+
+  listed = List.filled_by(19, at => "    eve{10 + at}: Spam\n").join("")
+  expect case_record(state, PostId(14))
+    == "  22 reports\n    dee: Look at this\n{listed}    and 2 more\nOK reported\n"
+}
+
+test "a standing gives each strike's penalty and dates" {
+  expect standing(forum(), "mal", january(3) + 24h * 90).replace("T00:00:00Z", "").trim_end() == """
+      post 11: privacy, 4 points, 3-day suspension, given 1970-01-02, expires 1971-01-02
+      post 12: spam, 2 points, 7-day suspension, given 1970-01-03, expired 1970-04-03
+      post 13: piracy, 3 points, 30-day suspension, given 1970-01-04, expires 1970-07-03
+    OK points=7 suspended_until=none
+    """
+}
