@@ -2,6 +2,7 @@
 import tasks
 import time
 import server/scenarios { checkpoint, power_loss, send_sigterm, set_disk_fault, start, write_bytes }
+import ./model { Model, Person, Step, author_of }
 
 with scenarios
 
@@ -571,6 +572,26 @@ test "when a strike is overturned as another is confirmed, one needs a new previ
   })
 }
 
+test "when an appeal is upheld and overturned at once, only the confirmed verdict is applied" {
+  with_server(() => {
+    strike(1, "spam")
+    appeal_to_bo(1)
+    sign_in("laptop", "bo")
+    run("bo", ["UPHOLD"])
+    run("laptop", ["MODE appeals", "TAKE", "OVERTURN"])
+    answers = simulate(only: [], () => tasks.map(["bo", "laptop"], name => status(name, "CONFIRM")))
+    (loser, stage, points) = if answers[0] == "OK confirmed" {
+      (1, "upheld", 2)
+    } else {
+      (0, "overturned", 0)
+    }
+
+    expect answers[1 - loser] == "OK confirmed" and answers[loser].starts_with("ERR not_waiting")
+    expect status("forum", "CASE 1") == "OK {stage}"
+    expect status("forum", "STANDING mal") == "OK points={points} suspended_until=none"
+  })
+}
+
 test "whatever fails, a strike is overturned whole or not at all" {
   with_server(() => {
     strike(1, "spam")
@@ -583,5 +604,74 @@ test "whatever fails, a strike is overturned whole or not at all" {
     was_saved = stage == "OK overturned" and standing == clean_record
     was_dropped = stage == "OK appealed" and standing == "OK points=2 suspended_until=none"
     expect was_saved or (was_dropped and answer != "OK confirmed")
+  })
+}
+
+// ## Against the model
+
+// Each step may be followed by a power failure.
+type Steps = List<(Step, Bool)> where it.size <= 12
+
+// Returns whether a ruling was confirmed, or true for a wait.
+fn send_step(step: Step) -> Bool {
+  match step {
+    :judge(moderator, post, rule) => {
+      report(post, author_of(post).name)
+      verdict = if rule is some(broken) { "RULE {broken.name}" } else { "DISMISS" }
+      try_ruling(moderator.name, "reports", post, verdict)
+    }
+    :hear(moderator, post, overturns) => {
+      _ = send("forum", "APPEAL {post} {author_of(post).name} Please")
+      try_ruling(moderator.name, "appeals", post, if overturns { "OVERTURN" } else { "UPHOLD" })
+    }
+    :wait(pause) => {
+      scenarios.move_clock(24h * pause.days)
+      true
+    }
+  }
+}
+
+// It carries on after a refusal, as a careless moderator would.
+fn try_ruling(moderator: Str, mode: Str, post: Int, verdict: Str) -> Bool {
+  for line in ["MODE {mode}", "TAKE {post}"] { _ = send(moderator, line) }
+  shown = send(moderator, verdict)
+  outcome = send(moderator, "CONFIRM").strip_suffix("OK confirmed") else return false
+  expect shown == "{outcome}OK preview; CONFIRM applies it"
+  expect send("forum", "CASE {post}").contains(" by {moderator} at ")
+  true
+}
+
+// Returns a member's points, and how many days of suspension they have left.
+fn standing_of(member: Person) -> (Int, Int) {
+  answer = status("forum", "STANDING {member.name}").replace("=", " ")
+  ["OK", "points", points, "suspended_until", until] = answer.words().list() else panic("refused")
+  end = if until == "none" { Clock.now() } else { time.parse(until) else panic("not a time") }
+  (points.to_int() else panic("not a number"), (end - Clock.now() + 12h) / 24h)
+}
+
+fn all_records() -> List<Text> {
+  List.filled_by(6, post => send("forum", "CASE {post}"))
+    + Person.all.map(member => send("forum", "STANDING {member.name}"))
+}
+
+test "the server agrees with the model, and a power failure changes no record" (steps: Steps) {
+  with_server(() => {
+    var expected = Model {}
+    for (step, loses_power) in steps {
+      expect send_step(step) == expected.apply(step)
+      if loses_power {
+        records = all_records()
+        power_loss()
+        start([])
+        for name in ["forum", "ann", "bo", "cy"] {
+          scenarios.close(name)
+          sign_in(name, name)
+        }
+
+        expect all_records() == records
+      }
+
+      for member in Person.all { expect standing_of(member) == expected.standing(member) }
+    }
   })
 }

@@ -1,29 +1,29 @@
 // Runs generated days at the forum through the State and through a plain model of README.md, which
-// calls none of the program's rules.
+// calls none of the program's rules. src/main.tests runs them through the whole server too.
 import ./fields { Name, PostId, ThreadId }
 import ./policy { Rule }
 import ./state { Post, State }
 import ./verdicts { Verdict }
 
 // With so few people and posts, steps often collide. Everyone is both a member and a moderator.
-type Person = ann | bo | cy
-type Number = Int where 0 <= it <= 5
+pub type Person = ann | bo | cy
+pub type Number = Int where 0 <= it <= 5
 
-table Pause | days: Int {
-  day       | 1
-  week      | 7
-  month     | 30
-  quarter   | 89
+pub table Pause | days: Int {
+  day           | 1
+  week          | 7
+  month         | 30
+  quarter       | 89
 }
 
-type Step =
+pub type Step =
   | judge(moderator: Person, post: Number, rule: Rule?)
   | hear(moderator: Person, post: Number, overturns: Bool)
   | wait(Pause)
 
 fn Person.login(self) -> Name { Name.of(@name) else panic("these are valid names") }
 
-fn author_of(post: Number) -> Person {
+pub fn author_of(post: Number) -> Person {
   if post == 5 { :bo } else { :cy }
 }
 
@@ -31,9 +31,9 @@ fn on_day(day: Int) -> Moment { Moment.epoch() + 24h * day }
 
 // ## The model
 
-data Mark { post: Number, judge: Person, points: Int, day: Int, last_day: Int }
+pub data Mark { post: Number, judge: Person, points: Int, day: Int, last_day: Int }
 
-data Model {
+pub data Model {
   today: Int = 0,
   judged: Set<Int> = Set(),
   heard: Set<Int> = Set(),
@@ -50,7 +50,7 @@ table points_and_days(rule: Rule) -> (Int, Int) {
 }
 
 // Returns whether the step is allowed.
-fn Model.apply(edit self, step: Step) -> Bool {
+pub fn Model.apply(edit self, step: Step) -> Bool {
   match step {
     :judge(moderator, post, rule) => {
       if moderator == author_of(post) or not @judged.add(post) { return false }
@@ -70,7 +70,7 @@ fn Model.apply(edit self, step: Step) -> Bool {
 }
 
 // Returns a member's points, and how many days of suspension they have left.
-fn Model.standing(self, member: Person) -> (Int, Int) {
+pub fn Model.standing(self, member: Person) -> (Int, Int) {
   days_by_points = [0, 0, 0, 1, 3, 3, 7, 7, 30, 30, 30, 30, 365]
   var live = List<Mark>(), days_left = 0
   for mark in @marks.filter(each => author_of(each.post) == member) {
