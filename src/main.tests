@@ -26,7 +26,9 @@ fn sign_in(connection: Str, name: Str) {
 
 // Sends a line on the named connection, which stays open, and returns the whole reply.
 fn send(connection: Str, line: Str) -> Text {
-  write_bytes(connection, "{line}\n", 10s).bytes().utf8_lossy().trim_end()
+  answer = write_bytes(connection, "{line}\n", 10s).bytes().utf8_lossy()
+  expect not answer.contains("0123456789abcdef")  // No reply gives away a token.
+  answer.trim_end()
 }
 
 // Sends a line, and returns the name of the refusal, or else the whole reply.
@@ -80,6 +82,38 @@ test "a caller who doesn't begin with a valid token is cut off" {
     answer = write_bytes("stranger", "{line}\nLOGIN ann-0123456789abcdef\n", 1s)
     expect answer.bytes().starts_with("ERR {name} ") and not answer.bytes().contains("OK")
     expect answer.is_closed()
+  })
+}
+
+test "a stranger is told the same however close their guess is, and whatever is saved" {
+  with_server(() => {
+    if each(false, true) { strike(1, "spam") }
+    for guess in ["zed", "ann-0123456789abcde", "ann-0123456789abcdef0", "ANN-0123456789ABCDEF"] {
+      expect send(guess, "LOGIN {guess}") == "ERR bad_token nobody has that token"
+    }
+
+    for line in ["CASE 1", "STANDING mal", "CONTEXT 1"] {
+      expect send(line, line) == "ERR login begin with LOGIN and your token"
+    }
+  })
+}
+
+test "each token signs in its own moderator" {
+  with_server(() => {
+    for name in ["ann", "bo", "cy"] {
+      expect send("{name} again", "LOGIN {name}-0123456789abcdef")
+        == "OK signed in as {name}; HELP lists the commands"
+    }
+  })
+}
+
+test "the server doesn't start if two moderators share a token, or one's name isn't valid" {
+  with_server(() => {
+    send_sigterm()
+    since = checkpoint()
+    second = each("bo:ann-0123456789abcdef", "{"b".repeat(129)}:bo-0123456789abcdef")
+    start(["MODERATORS=ann:ann-0123456789abcdef,{second}"])
+    expect since.exit_codes() == [2]
   })
 }
 
