@@ -7,6 +7,7 @@ import ./state { Post, change, database }
 
 pub fn respond(line: [u8]) -> Text fails Refusal {
   var words = Words(line)
+  if words.is_empty() { fail Refusal.unknown }
   match words.keyword() {
     "post" => {
       id = words.post()

@@ -205,7 +205,7 @@ test "a malformed post is refused" {
 
 test "a line from the forum that isn't a command closes its connection" {
   with_server(() => {
-    answer = write_bytes("forum", "second line\nPOST 1 7 mal Hi\n", 1s)
+    answer = write_bytes("forum", "{each("second line", "", " \r")}\nPOST 1 7 mal Hi\n", 1s)
     expect answer.bytes() == "ERR unknown there's no such command\n"
     expect answer.is_closed()
   })
