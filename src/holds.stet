@@ -20,13 +20,17 @@ pub fn Holds.new() -> Holds { Holds {} }
 
 pub spec fn Holds.on(self, post: PostId) -> Hold? { @by_post.row(post) }
 
+pub spec fn Holds.holder_of(self, post: PostId) -> Name? { @on(post)?.moderator }
+
 pub fn Holds.held_by(self, moderator: Name) -> PostId? {
-  claim every post: PostId { (result == post) == (@on(post)?.moderator == moderator) }
+  claim every post: PostId { (result == post) == (@holder_of(post) == moderator) }
 
   @by_post.find(it => it.moderator, moderator).map(((post, _)) => post)
 }
 
 pub fn Holds.is_free_for(self, moderator: Name, post: PostId, now: Moment) -> Bool {
+  claim if @on(post) is none { result }
+
   hold = @by_post.get(post) else return true
   hold.moderator == moderator or now >= hold.until
 }
@@ -51,5 +55,5 @@ pub fn Holds.release(edit self, moderator: Name) {
 }
 
 spec fn Holds.left_after_release(self, moderator: Name, post: PostId) -> Hold? {
-  if @on(post)?.moderator == moderator { none } else { @on(post) }
+  if @holder_of(post) == moderator { none } else { @on(post) }
 }

@@ -48,7 +48,10 @@ fn send_to_both(
   proved require spared.mirrors(actual, post)
   proved require actual.strikes_match_cases()
   claim result by { cases command }
-  claim spared.mirrors(actual, post) by { cases command }
+  claim spared.mirrors_posts(actual) by { cases command }
+  claim spared.mirrors_cases(actual, post) by { cases command }
+  claim spared.mirrors_holds(actual, post) by { cases command }
+  claim spared.mirrors_strikes(actual, post) by { cases command }
   claim actual.strikes_match_cases()
 
   var draft = copy actual
@@ -81,18 +84,34 @@ fn Command.without(self, unreported: PostId) -> Command? {
   }
 }
 
-// This server knows nothing of the post's case, and is otherwise at the same point as the other.
+// The two servers are at the same point, but for this post's case, its hold and its strike.
 spec fn State.mirrors(self, actual: State, post: PostId) -> Bool {
-  @cases.row(post) is none
-    and @holds.on(post) is none
-    and (every id: PostId { @posts.row(id) == actual.posts.row(id) })
-    and (every id: PostId {
-      id == post or are_alike(@cases.row(id), actual.cases.row(id))
-    })
-    and (every id: PostId { id == post or @holds.on(id) == actual.holds.on(id) })
-    and (every member: Name {
-      @strikes_of(member) == history.others(actual.strikes_of(member), post)
-    })
+  @mirrors_posts(actual)
+    and @mirrors_cases(actual, post)
+    and @mirrors_holds(actual, post)
+    and @mirrors_strikes(actual, post)
+}
+
+spec fn State.mirrors_posts(self, actual: State) -> Bool {
+  every id: PostId { @posts.row(id) == actual.posts.row(id) }
+}
+
+spec fn State.mirrors_cases(self, actual: State, post: PostId) -> Bool {
+  every id: PostId {
+    id == post or are_alike(@cases.row(id), actual.cases.row(id))
+  }
+}
+
+spec fn State.mirrors_holds(self, actual: State, post: PostId) -> Bool {
+  every id: PostId {
+    @holds.on(id) == if id == post { none } else { actual.holds.on(id) }
+  }
+}
+
+spec fn State.mirrors_strikes(self, actual: State, post: PostId) -> Bool {
+  every member: Name {
+    @strikes_of(member) == history.others(actual.strikes_of(member), post)
+  }
 }
 
 // The penalties on record may differ, since the extra strike counted toward some of them.

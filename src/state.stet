@@ -106,6 +106,8 @@ pub fn State.posts_around(self, id: PostId, count: Size) -> List<(PostId, Post)>
 
 // The first report opens the post's case. A member's second report of a post adds nothing.
 pub fn State.add_report(edit self, post: PostId, reporter: Name, reason: Reason, now: Moment) {
+  claim if @posts.row(post) is not none { succeeds and @cases.row(post) is not none }
+
   if not @cases.has(post) { @cases.insert(post, Case(@post(post).author, now)) }
   if not @reports.has((post, reporter)) { @reports.insert((post, reporter), Report { reason }) }
 }
@@ -120,6 +122,11 @@ pub fn State.reports_of(self, post: PostId, count: Size) -> List<(Name, Report)>
 pub fn State.case(self, post: PostId) -> Case { @cases.get(post) else fail Refusal.no_case }
 
 pub fn State.add_appeal(edit self, post: PostId, member: Name, reason: Reason, now: Moment) {
+  claim succeeds == (old self).may_appeal(member, post)
+  claim if succeeds {
+    @cases.row(post)?.appeal is some(appeal) and appeal.reason == reason
+  }
+
   var case = @case(post)
   case.add_appeal(member, reason, now)
   @cases.put(post, case)
@@ -162,6 +169,10 @@ pub fn State.next_case(self, moderator: Name, mode: Mode, now: Moment) -> PostId
 }
 
 pub fn State.take_case(edit self, moderator: Name, mode: Mode, post: PostId, now: Moment) {
+  claim succeeds
+    == ((old self).may_rule(moderator, post, mode) and old @holds.is_free_for(moderator, post, now))
+  claim if succeeds { @holds.holder_of(post) == moderator }
+
   if @obstacle(moderator, mode, post, now) is some(obstacle) { fail obstacle }
   @holds.give(moderator, post, now)
 }
@@ -183,7 +194,8 @@ pub fn State.preview(
   verdict: Verdict,
   now: Moment,
 ) -> Preview {
-  claim succeeds == (@may_rule(moderator, post, verdict) and @holds.held_by(moderator) == post)
+  claim succeeds
+    == (@may_rule(moderator, post, verdict.mode()) and @holds.held_by(moderator) == post)
   claim if succeeds { result.post == post and result.verdict == verdict }
 
   case = @case(post)
@@ -201,7 +213,7 @@ pub fn State.confirm(edit self, moderator: Name, shown: Preview, now: Moment) {
   }
 
   claim if succeeds {
-    (old self).may_rule(moderator, shown.post, shown.verdict)
+    (old self).may_rule(moderator, shown.post, shown.verdict.mode())
       and shown.describes(old @strikes_of(shown.member), @strikes_of(shown.member), now)
   }
 

@@ -7,15 +7,20 @@ spec fn State.strikes_of(self, member: Name) -> [Strike] {
   past.strikes
 }
 
-// Whether the case is waiting for that kind of verdict, and this moderator is impartial.
-spec fn State.may_rule(self, moderator: Name, post: PostId, verdict: Verdict) -> Bool {
+// Whether the case is waiting in that queue, and this moderator is impartial.
+spec fn State.may_rule(self, moderator: Name, post: PostId, mode: Mode) -> Bool {
   case = @cases.row(post) else return false
   if moderator == case.member { return false }
-  decision = case.decision else return verdict is :strike(_) | :dismiss
-  verdict is :overturn | :uphold
+  decision = case.decision else return mode is :reports
+  mode is :appeals
     and case.appeal is not none
     and case.hearing is none
     and moderator != decision.moderator
+}
+
+spec fn State.may_appeal(self, member: Name, post: PostId) -> Bool {
+  case = @cases.row(post) else return false
+  case.member == member and case.decision?.finding is some(:violation(_, _)) and case.appeal is none
 }
 
 // Every case is still there, with any decision, appeal and hearing that it had.

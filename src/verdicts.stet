@@ -16,6 +16,8 @@ pub type Outcome =
 pub data Preview { post: PostId, member: Name, verdict: Verdict, outcome: Outcome }
 
 pub fn Verdict.mode(self) -> Mode {
+  claim (result is :appeals) == (self is :overturn | :uphold)
+
   match self {
     :strike(_) | :dismiss => :reports
     :overturn | :uphold => :appeals
