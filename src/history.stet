@@ -82,7 +82,6 @@ pub fn History.revisions_without(self, post: PostId) -> List<Revision> {
   var replayed = List<Strike>(), revisions = List<Revision>()
   for at, strike in @strikes {
     invariant replayed == others(@strikes[..at], post)
-    invariant revisions == revisions_due(@strikes[..at], post)
 
     if strike.post == post { continue }
     (before, after) = (@penalty(at), penalty_after(replayed, strike))

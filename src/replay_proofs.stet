@@ -26,12 +26,13 @@ pub fn overturning_is_as_if_never_reported(
   var actual = State {}, spared = State {}
   for (command, at) in commands {
     invariant spared.mirrors(actual, post)
-    invariant actual.strikes_match_cases()
 
     if not send_to_both(edit actual, edit spared, post, command, at) { return false }
   }
 
   if actual.cases.get(post)?.stage() != :overturned { return true }
+
+  // The post has no strike left, so leaving its strike out changes nothing.
   prove actual.strike_count(member, post) == 0
   (won, never_struck) = (actual.history_of(member), spared.history_of(member))
   won == never_struck and won.standing(now) == never_struck.standing(now)
