@@ -29,7 +29,7 @@ pub fn Holds.held_by(self, moderator: Name) -> PostId? {
 }
 
 pub fn Holds.is_free_for(self, moderator: Name, post: PostId, now: Moment) -> Bool {
-  claim if @on(post) is none { result }
+  claim result == not (@on(post) is some(hold) and hold.moderator != moderator and now < hold.until)
 
   hold = @by_post.get(post) else return true
   hold.moderator == moderator or now >= hold.until
