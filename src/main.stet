@@ -9,11 +9,14 @@ import tasks
 import server/listener
 import server/saved_state
 import ./accounts { Accounts }
+import ./cases { Case }
 import ./console { Session }
 import ./state { State, database }
 import ./talk
 
 // Nothing makes a ruling but a moderator's command, on a connection that has signed in.
+claim never uses Case.decide except [State.confirm]
+claim never uses Case.hear except [State.confirm]
 claim never uses State.confirm except [Session.respond]
 claim never uses Session.respond except [talk.handle_connection]
 
