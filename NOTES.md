@@ -36,5 +36,5 @@
 - A thread is shown in the order of its posts' numbers. A queue shows its oldest 20 cases, and a case
   shows 20 reports, in the order of their reporters' names.
 - A connection is closed after a failed sign-in, a line that's too long or an idle hour. The forum's
-  is also closed after a line that isn't a command, even a blank one. A command with bad arguments,
-  or a line that isn't UTF-8, is only refused.
+  is also closed after a line that isn't a command, even a blank one. A command with bad
+  arguments, or a line that isn't UTF-8, is only refused.

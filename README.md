@@ -125,22 +125,53 @@ penalty. Both tables are in src/policy.stet.
 
 ## What's proved
 
-These assume that the library's store works as it says.
-- A post has at most one strike, whatever commands arrive. It has none if it was dismissed or
-  overturned.
+**Of every change that's saved,** including those of commands that are added later:
+- A post has one strike if it broke a rule and that wasn't overturned, and otherwise none.
+- No saved post, decision, appeal or hearing is changed or removed. That's also checked before each
+  save, and the proof doesn't rely on that check.
+- A new strike has its decision's rule and time, that rule's points and expiry from the table above,
+  and the penalty that its case records. It keeps its rule, points, dates and place in the member's
+  history until it's overturned.
 - The moderator recorded as hearing an appeal is never the one recorded as deciding the case, and
-  neither is the member that the case is about.
-- Overturning a strike leaves the standing that the member's other strikes would have given without
-  it. It never adds points, makes a penalty harsher or makes a suspension end later.
+  neither is the post's author.
+
+**Of a preview and its confirmation:**
+- A preview saves nothing. Only `CONFIRM` makes a ruling, and only the one that the command just
+  before it previewed on that connection.
+- Every value in that preview is true of what's then done: the rule, the unexpired points and the
+  penalty, or for an overturn, the standing before and after and the exact list of penalties that
+  change. No other member's strikes change, and no other case.
+- The case records that verdict and penalty, under the name that the connection signed in with.
+  The reply that it's confirmed is only made once the store says that it's saved.
+
+**Of penalties and appeals:**
 - A penalty follows the table of totals, and expired strikes don't count toward it.
-- A confirmation gives the penalty, or leaves the standing, that's in the preview it was given. It
-  touches no other member's strikes.
-- No command changes or removes a saved post, decision, appeal or hearing. That's also checked
-  before each save.
+- Take any run of today's commands in which a post's strike is overturned. Repeat those that were
+  accepted, at the same times, as if that post had never been reported. They're all accepted again,
+  and every member ends with the same strikes and standing.
+- Overturning a strike never adds points, makes a penalty harsher or makes a suspension end later.
+
+**The rules don't refuse what's valid:** a report of a saved post, a member's first appeal against
+their strike, an impartial moderator's `TAKE` of a free, waiting case, its holder's preview, or the
+confirmation of a preview that would still come out the same.
+
+### Where the proofs stop
+- They assume that the library's store works as it says, and that the data was saved by this
+  program. They don't rule out a panic, or a refusal because the disk failed.
+- They begin at a parsed command and a signed-in name, and end at the values that a reply is written
+  from. A person is just their name, so a moderator who posts under another one isn't recognized.
+- The two runs are of the commands listed in src/replay_proofs.stet, called directly on the data.
+  Only the strikes and standing are the same in both. A case keeps the penalty as it was confirmed.
 
 ## What's only tested
 
-Signing in, and that a case records the right people's names. Each rule's points and expiry. Parsing,
-and the wording of replies. The queues, and who holds a case. That a preview changes nothing, and
-that an appeal's list of changed penalties is exact. That confirmed rulings survive crashes and bad
-disks, and that moderators can work at the same time.
+- Which name a token signs in, and that no reply contains a token.
+- Parsing, and the wording of replies. Each kind of preview is compared word for word.
+- That each command is given the current time, and that the forum's commands and `STANDING` and
+  `CASE` are passed on to the proved code.
+- The order of the queues, a post's context and its list of reports.
+- That confirmed rulings survive crashes and bad disks, and that moderators can work at the same
+  time.
+
+Generated rulings, appeals and power failures are also run through the whole server, and compared
+with a plain model. test/run.stet runs the built program with the largest inputs.

@@ -4,7 +4,7 @@ pub type Points = Int where 1 <= it <= 100
 pub type Days = Int where 1 <= it <= 36_500
 
 // A strike keeps the points and the expiry date that it was given, so a change to those two columns
-// only applies to new strikes.
+// only applies to new strikes. src/history_proofs.stet restates both tables, for the proofs.
 pub table Rule | points: Points | days: Days | summary: Str {
   off_topic    | 1              | 30         | "derailing a thread"
   rudeness     | 1              | 90         | "insulting other members or staff"
