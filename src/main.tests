@@ -443,12 +443,36 @@ test "neither a preview nor a dismissal affects the member" {
   })
 }
 
+// A save can outlast the connection that asked for it. Any change is answered after those before
+// it, so this makes one that has no effect.
+fn wait_for_saves() {
+  sign_in("waiting", "cy")
+  run("waiting", ["RELEASE"])
+}
+
+test "a strike whose connection is lost during a slow save isn't shown until it's on disk" {
+  with_server(() => {
+    report(1, "mal")
+    run("ann", ["TAKE", "RULE spam"])
+    set_disk_fault(:slow(2s))
+    _ = write_bytes("ann", "CONFIRM\n", 100ms)
+    scenarios.close("ann")
+    expect send("forum", "STANDING mal") == clean_record
+    expect status("forum", "CASE 1") == "OK reported"
+
+    wait_for_saves()
+    expect status("forum", "STANDING mal") == "OK points=2 suspended_until=none"
+    expect status("forum", "CASE 1") == "OK struck"
+  })
+}
+
 test "whatever fails, a strike is saved whole or not at all, and a confirmed one is kept" {
   with_server(() => {
     report(1, "mal")
     run("ann", ["TAKE", "RULE spam"])
     answer = simulate(() => status("ann", "CONFIRM"))
 
+    wait_for_saves()
     sign_in("after", "ann")
     (standing, retake) = (status("after", "STANDING mal"), status("after", "TAKE 1"))
     was_saved =
@@ -633,6 +657,7 @@ test "whatever fails, a strike is overturned whole or not at all" {
     run("bo", ["OVERTURN"])
     answer = simulate(() => status("bo", "CONFIRM"))
 
+    wait_for_saves()
     sign_in("after", "forum")
     (stage, standing) = (status("after", "CASE 1"), status("after", "STANDING mal"))
     was_saved = stage == "OK overturned" and standing == clean_record
