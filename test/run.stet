@@ -1,26 +1,32 @@
 // Runs the built server over real sockets, with the largest posts, a pile of reports, a very long
-// history and a restart. It starts in an empty folder, with PROGRAM and PORT set.
+// history, full memory and restarts. It starts in an empty folder, with PROGRAM and PORT set.
 import exec
 import net
 import settings
 
 const report_count = 500
 const strike_count = 1_000
+const backlog_size = 500
 
 fn main() {
   port = settings.port("PORT") else panic("PORT isn't set")
-  with_server(port, () => {
+  with_server(port, "1G", () => {
     (forum, ann, bo) = (sign_in(port, "forum"), sign_in(port, "ann"), sign_in(port, "bo"))
     judge_largest_case(forum, ann)
     overturn_first_of_many(forum, ann, bo)
   })
 
-  with_server(port, () => {
+  with_server(port, "1G", () => {
     var clients = List<net.Conn>()
     for _ in 0..100 { clients.push(sign_in(port, "forum")) }
     for client in clients {
       ask(client, "STANDING mal", "OK points={2 * (strike_count - 1)} ")
     }
+  })
+
+  with_server(port, "64M", () => {
+    (forum, ann, bo) = (sign_in(port, "forum"), sign_in(port, "ann"), sign_in(port, "bo"))
+    work_with_full_memory(forum, ann, bo)
   })
 }
 
@@ -37,19 +43,45 @@ fn judge_largest_case(forum: net.Conn, ann: net.Conn) {
 }
 
 fn overturn_first_of_many(forum: net.Conn, ann: net.Conn, bo: net.Conn) {
-  for post in 100..100 + strike_count {
-    ask(forum, "POST {post} 2 mal Buy my pills", "OK saved")
-    ask(forum, "REPORT {post} dee An advert", "OK reported")
-  }
-
+  for post in 100..100 + strike_count { report(forum, post, "mal") }
   ask(ann, "QUEUE", "OK over 20 waiting for you")
   for post in 100..100 + strike_count { judge(ann, post) }
 
   ask(forum, "APPEAL 100 mal {"x".repeat(8_192)}", "OK appealed")
-  ask(bo, "MODE appeals", "OK mode appeals")
-  ask(bo, "TAKE", "OK you have post 100;")
-  ask(bo, "OVERTURN", "OK preview")
-  ask(bo, "CONFIRM", "OK confirmed")
+  hear(bo, 100, "OVERTURN")
+}
+
+fn work_with_full_memory(forum: net.Conn, ann: net.Conn, bo: net.Conn) {
+  posts = List.filled_by(backlog_size, at => 5_000 + at)
+  for post in posts {
+    report(forum, post, "member-{post}")
+    judge(ann, post)
+    ask(forum, "APPEAL {post} member-{post} It wasn't me", "OK appealed")
+  }
+
+  fill_memory(forum)
+  for post in posts { hear(bo, post, "OVERTURN") }
+}
+
+// Sends long posts and reports until the server keeps refusing them, and then short ones.
+fn fill_memory(forum: net.Conn) {
+  var number = 10_000
+  for size in [8_192, 1] {
+    var refusals = 0
+    while refusals < 200 {
+      number += 1
+      if number > 200_000 { panic("the server's memory never filled up") }
+      for start in ["POST {number} 3 zed", "REPORT 4 member-{number}"] {
+        answer = status(forum, "{start} {"x".repeat(size)}")
+        refusals = if answer.starts_with("ERR not_saved") { refusals + 1 } else { 0 }
+      }
+    }
+  }
+}
+
+fn report(forum: net.Conn, post: Int, author: Str) {
+  ask(forum, "POST {post} 2 {author} Buy my pills", "OK saved")
+  ask(forum, "REPORT {post} dee An advert", "OK reported")
 }
 
 fn judge(moderator: net.Conn, post: Int) {
@@ -58,17 +90,25 @@ fn judge(moderator: net.Conn, post: Int) {
   ask(moderator, "CONFIRM", "OK confirmed")
 }
 
+fn hear(moderator: net.Conn, post: Int, verdict: Str) {
+  ask(moderator, "MODE appeals", "OK mode appeals")
+  ask(moderator, "TAKE", "OK you have post {post};")
+  ask(moderator, verdict, "OK preview")
+  ask(moderator, "CONFIRM", "OK confirmed")
+}
+
 fn token_of(name: Literal) -> Setting { "{name}-0123456789abcdef" }
 
-fn with_server<E>(port: net.Port, work: fn() fails E) {
+fn with_server<E>(port: net.Port, memory: Setting, work: fn() fails E) {
   program = Env.get("PROGRAM") else panic("PROGRAM isn't set")
   command = exec.any_program(program, ["--listen", "127.0.0.1:{port}"])
-  tokens: List<exec.EnvVar> = [
+  variables: List<exec.EnvVar> = [
     exec.EnvVar { name: "MODERATORS", value: "ann:{token_of("ann")},bo:{token_of("bo")}" },
     exec.EnvVar { name: "FORUM_TOKEN", value: token_of("forum") },
+    exec.EnvVar { name: "STET_MEMORY", value: memory },
   ]
   :started(server) = exec.start(command, exec.Start {
-    settings: tokens,
+    settings: variables,
     output: :pipe,
     error: :inherit,
   }) else panic("the server didn't start")
@@ -86,6 +126,12 @@ fn sign_in(port: net.Port, name: Literal) -> net.Conn {
 
 // Sends a line, and checks how the last line of the reply begins.
 fn ask(client: net.Conn, line: Str, expected: Str) {
+  answer = status(client, line)
+  if not answer.starts_with(expected) { panic("expected {expected}, but got {answer}") }
+}
+
+// Sends a line, and returns the last line of the reply.
+fn status(client: net.Conn, line: Str) -> Text {
   client.add("{line}\n".bytes)
   var received = List<u8>()
   loop {
@@ -93,7 +139,6 @@ fn ask(client: net.Conn, line: Str, expected: Str) {
     lines = received.strip_suffix("\n") else continue
     (first, rest) = lines.cut_last('\n')
     last = rest else first
-    if last.starts_with(expected) { return }
-    if not last.starts_with(" ") { panic("expected {expected}, but got {last.utf8_lossy()}") }
+    if not last.starts_with(" ") { return last.utf8_lossy() }
   }
 }
