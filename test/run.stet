@@ -51,17 +51,36 @@ fn overturn_first_of_many(forum: net.Conn, ann: net.Conn, bo: net.Conn) {
   hear(bo, 100, "OVERTURN")
 }
 
+// Whatever members send, the moderators can make every kind of change, for their whole backlog.
 fn work_with_full_memory(forum: net.Conn, ann: net.Conn, bo: net.Conn) {
-  posts = List.filled_by(backlog_size, at => 5_000 + at)
-  for post in posts {
-    report(forum, post, "member-{post}")
-    judge(ann, post)
-    ask(forum, "APPEAL {post} member-{post} It wasn't me", "OK appealed")
+  (appealed, struck, reported) = (backlog(5_000), backlog(6_000), backlog(7_000))
+  for post in appealed + struck + reported { report(forum, post, "member-{post}") }
+  for post in appealed + struck { judge(ann, post) }
+  for post in appealed {
+    ask(forum, "APPEAL {post} member-{post} Please", "OK appealed")
   }
 
   fill_memory(forum)
-  for post in posts { hear(bo, post, "OVERTURN") }
+  for post in struck {
+    _ = status(forum, "APPEAL {post} member-{post} {"x".repeat(8_192)}")
+  }
+
+  for post in reported {
+    ask(ann, "TAKE {post}", "OK you have post {post};")
+    ask(ann, "RELEASE", "OK you have no case")
+    judge(ann, post, if post % 2 == 0 { "DISMISS" } else { "RULE spam" })
+  }
+
+  for post in appealed {
+    hear(bo, post, if post % 2 == 0 { "OVERTURN" } else { "UPHOLD" })
+  }
+
+  for post in appealed + reported {
+    ask(forum, "STANDING member-{post}", "OK points={2 * (post % 2)} suspended_until=none")
+  }
 }
+
+fn backlog(first_post: Int) -> List<Int> { List.filled_by(backlog_size, at => first_post + at) }
 
 // Sends long posts and reports until the server keeps refusing them, and then short ones.
 fn fill_memory(forum: net.Conn) {
@@ -84,17 +103,15 @@ fn report(forum: net.Conn, post: Int, author: Str) {
   ask(forum, "REPORT {post} dee An advert", "OK reported")
 }
 
-fn judge(moderator: net.Conn, post: Int) {
+fn judge(moderator: net.Conn, post: Int, verdict: Str = "RULE spam") {
   ask(moderator, "TAKE", "OK you have post {post};")
-  ask(moderator, "RULE spam", "OK preview")
+  ask(moderator, verdict, "OK preview")
   ask(moderator, "CONFIRM", "OK confirmed")
 }
 
 fn hear(moderator: net.Conn, post: Int, verdict: Str) {
   ask(moderator, "MODE appeals", "OK mode appeals")
-  ask(moderator, "TAKE", "OK you have post {post};")
-  ask(moderator, verdict, "OK preview")
-  ask(moderator, "CONFIRM", "OK confirmed")
+  judge(moderator, post, verdict)
 }
 
 fn token_of(name: Literal) -> Setting { "{name}-0123456789abcdef" }
