@@ -35,6 +35,8 @@
   server hasn't seen has a clean record.
 - A thread is shown in the order of its posts' numbers. A queue shows its oldest 20 cases, and a case
   shows 20 reports, in the order of their reporters' names.
+- Once memory is nearly full, new posts, reports and appeals are refused. A small reserve lets the
+  moderators go on with the cases that are waiting.
 - A connection is closed after a failed sign-in, a line that's too long or an idle hour. The forum's
   is also closed after a line that isn't a command, even a blank one. A command with bad
   arguments, or a line that isn't UTF-8, is only refused.

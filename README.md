@@ -15,7 +15,8 @@ reports and appeals, and asks who is suspended.
 Connect with any line-based TCP client, such as netcat. Give each moderator their exact name on the
 forum, and in real use make each token from 16 random bytes. Connections aren't encrypted, so use a
 tunnel between machines. Data is saved in the folder that `DATA` names, or else in `data`. All of
-it is also kept in memory, and no post or case is ever removed.
+it is also kept in memory, and no post or case is ever removed. `STET_MEMORY=2G` sets a limit, and
+the log warns when half of it is used.
 
 The forum reports two posts (`»` marks what's sent):
 

@@ -104,7 +104,7 @@ pub fn Session.respond(edit self, line: [u8]) -> Text fails Refusal {
 }
 
 fn Session.take_case(edit self, wanted: PostId?) -> Text {
-  taken = change((draft, now) => {
+  taken = change(:moderator, (draft, now) => {
     post = wanted else draft.next_case(@moderator, @mode, now)
     draft.take_case(@moderator, @mode, post, now)
     post
@@ -115,7 +115,7 @@ fn Session.take_case(edit self, wanted: PostId?) -> Text {
 }
 
 fn Session.release(edit self) {
-  change((draft, _) => draft.release_case(@moderator))
+  change(:moderator, (draft, _) => draft.release_case(@moderator))
   @taken = none
 }
 
@@ -131,7 +131,7 @@ fn Session.confirm(edit self, shown: Preview) -> Text {
   // The moderator is only told that it's confirmed once it's saved.
   claim if succeeds { change returned _ and result == screens.confirmed(shown) }
 
-  change((draft, now) => draft.confirm(@moderator, shown, now))
+  change(:moderator, (draft, now) => draft.confirm(@moderator, shown, now))
   @taken = none
   screens.confirmed(shown)
 }

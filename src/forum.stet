@@ -12,17 +12,17 @@ pub fn respond(line: [u8]) -> Text fails Refusal {
     "post" => {
       id = words.post()
       post = Post { thread: words.thread(), author: words.name(), body: words.body() }
-      change((draft, _) => draft.add_post(id, post))
+      change(:forum, (draft, _) => draft.add_post(id, post))
       reply.ok("saved")
     }
     "report" => {
       (post, reporter, reason) = (words.post(), words.name(), words.reason())
-      change((draft, now) => draft.add_report(post, reporter, reason, now))
+      change(:forum, (draft, now) => draft.add_report(post, reporter, reason, now))
       reply.ok("reported")
     }
     "appeal" => {
       (post, member, reason) = (words.post(), words.name(), words.reason())
-      change((draft, now) => draft.add_appeal(post, member, reason, now))
+      change(:forum, (draft, now) => draft.add_appeal(post, member, reason, now))
       reply.ok("appealed")
     }
     "case" => {

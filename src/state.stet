@@ -68,17 +68,22 @@ pub State is saved_state.Stored {
   }
 }
 
+// Members can send any amount of text through the forum. So once memory or the disk is nearly full,
+// the store's reserve is kept for the moderators, whose changes are small.
+pub type Sender = forum | moderator
+
 // Runs `apply` on a draft of the State, and returns once its edits are on disk. If it's refused,
 // they're all discarded. Times are whole seconds, so that what's shown is exactly what's saved.
 pub fn change<T: Copy + Owned>(
+  sender: Sender,
   apply: pure fn(edit State, Moment) -> T fails Refusal uses nothing,
 ) -> T fails Refusal {
   claim if succeeds { saved_state.Database.change returned _ }
 
-  database.change(
-    rules.no_caller(),
-    (state, tx) => apply(edit state, tx.now.round_down(1s)),
-  ) catch error.Error(failure) {
+  database.change(rules.no_caller(), (state, tx) => {
+    if sender is :moderator { tx.allow_when_full() }
+    apply(edit state, tx.now.round_down(1s))
+  }) catch error.Error(failure) {
     Log.line("can't save a change: {failure}")
     fail if failure.had_no_effect() { Refusal.not_saved } else { Refusal.unsure }
   }
