@@ -220,6 +220,16 @@ test "a post that can't be saved is refused" {
   })
 }
 
+test "a reply isn't held back while the commands after it are saved" {
+  with_server(() => {
+    (connection, slow_line) = each(("forum", "POST 2 7 mal Hi"), ("ann", "TAKE"))
+    report(1, "mal")
+    set_disk_fault(:slow(2s))
+    answer = write_bytes(connection, "STANDING mal\n{slow_line}\n", 1s)
+    expect answer.bytes().utf8_lossy() == "{clean_record}\n"
+  })
+}
+
 test "a shutdown doesn't wait for an idle client" {
   with_server(() => {
     expect send("forum", "POST 1 7 mal Hi") == "OK saved"
