@@ -41,6 +41,7 @@ pub fn handle_connection(edit connection: Connection, accounts: Accounts) {
 }
 
 fn next_line(edit connection: Connection, max_size: Int) -> List<u8> {
+  connection.flush()      // Or the last reply would wait while the next command is saved.
   connection.mark_idle()  // A shutdown doesn't wait for a connection that is between requests.
   connection.read_line(max_size)
 }
