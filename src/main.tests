@@ -198,7 +198,6 @@ test "a malformed post is refused" {
     expect refusal("forum", "POST 1 7 m\u{1b}l Hi") == "bad_name"
     expect refusal("forum", "POST 1 7 {"m".repeat(129)} Hi") == "bad_name"
     expect refusal("forum", "POST 1 7 mal {"x".repeat(65_537)}") == "bad_text"
-    expect write_bytes("forum", [0xff, '\n'], 1s).bytes().starts_with("ERR bad_encoding")
     expect refusal("forum", "POST 1 7 mal {"x".repeat(70_000)}") == "too_long"
   })
 }
@@ -207,6 +206,14 @@ test "a line from the forum that isn't a command closes its connection" {
   with_server(() => {
     answer = write_bytes("forum", "{each("second line", "", " \r")}\nPOST 1 7 mal Hi\n", 1s)
     expect answer.bytes() == "ERR unknown there's no such command\n"
+    expect answer.is_closed()
+  })
+}
+
+test "a line from the forum that isn't UTF-8 closes its connection" {
+  with_server(() => {
+    answer = write_bytes("forum", concat([[0xff], "\nPOST 1 7 dee Forged\n"]), 1s)
+    expect answer.bytes().utf8_lossy() == "ERR bad_encoding a line has to be UTF-8\n"
     expect answer.is_closed()
   })
 }
