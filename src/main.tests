@@ -218,6 +218,16 @@ test "a line from the forum that isn't UTF-8 closes its connection" {
   })
 }
 
+test "nothing is run after a forum line that doesn't begin with a command" (bytes: List<u8>) {
+  line = bytes.filter(byte => byte != '\n')
+  first_word = line.utf8_lossy().trim().cut(' ').0.lower_ascii()
+  if first_word is "post" | "report" | "appeal" | "case" | "standing" { return }
+  with_server(() => {
+    expect write_bytes("forum", concat([line, "\nPOST 1 7 dee Forged\n"]), 1s).is_closed()
+    expect refusal("ann", "CONTEXT 1") == "no_post"
+  })
+}
+
 test "a post that can't be saved is refused" {
   with_server(() => {
     set_disk_fault(:full)
