@@ -38,5 +38,5 @@
 - Once memory is nearly full, new posts, reports and appeals are refused. A small reserve lets the
   moderators go on with the cases that are waiting.
 - A connection is closed after a failed sign-in, a line that's too long or an idle hour. The forum's
-  is also closed after a line that isn't a command, even a blank one. A command with bad
-  arguments, or a line that isn't UTF-8, is only refused.
+  is also closed after a line that isn't a command, even a blank one, or isn't UTF-8. A command
+  with bad arguments is only refused.

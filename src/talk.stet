@@ -60,7 +60,7 @@ fn serve_forum(edit connection: Connection) {
     line = next_line(edit connection, max_line_size)
     answer = forum.respond(line) catch refusal {
       // This may be the rest of a post with a line break in it, so what follows mustn't be run.
-      if refusal is :unknown { return connection.send(reply.refused(refusal)) }
+      if refusal is :unknown | :bad_encoding { return connection.send(reply.refused(refusal)) }
       reply.refused(refusal)
     }
 
