@@ -107,6 +107,15 @@ test "each token signs in its own moderator" {
   })
 }
 
+test "a token may be several words, or as long as the settings allow" {
+  with_server(() => {
+    token = each("correct horse battery staple", "x".repeat(16_384))
+    send_sigterm()
+    start(["MODERATORS=ann:{token}"])
+    expect send("again", "LOGIN {token}") == "OK signed in as ann; HELP lists the commands"
+  })
+}
+
 test "the server doesn't start if two moderators share a token, or one's name isn't valid" {
   with_server(() => {
     send_sigterm()
