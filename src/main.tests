@@ -116,6 +116,17 @@ test "a token may be several words, or as long as the settings allow" {
   })
 }
 
+test "any token that the server starts with signs in its owner" (token: Text, is_forum: Bool) {
+  with_server(() => {
+    send_sigterm()
+    since = checkpoint()
+    start([if is_forum { "FORUM_TOKEN={token}" } else { "MODERATORS=ann:{token}" }])
+    if since.exit_codes() == [2] { return }
+    owner = if is_forum { "the forum" } else { "ann" }
+    expect send("again", "LOGIN {token}").starts_with("OK signed in as {owner}")
+  })
+}
+
 test "the server doesn't start if two moderators share a token, or one's name isn't valid" {
   with_server(() => {
     send_sigterm()
