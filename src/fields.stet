@@ -44,13 +44,13 @@ pub fn Words.word(edit self) -> Text {
   word
 }
 
+pub fn Words.remainder(edit self) -> Text { replace(edit @rest, "") }
+
 fn Words.number(edit self) -> Int { @word().parse_digits(10) else fail Refusal.bad_id }
 
 pub fn Words.post(edit self) -> PostId { PostId(@number()) }
 pub fn Words.thread(edit self) -> ThreadId { ThreadId(@number()) }
 pub fn Words.name(edit self) -> Name { Name.of(@word()) else fail Refusal.bad_name }
-pub fn Words.body(edit self) -> Body { Body.of(replace(edit @rest, "")) else fail Refusal.bad_text }
+pub fn Words.body(edit self) -> Body { Body.of(@remainder()) else fail Refusal.bad_text }
 
-pub fn Words.reason(edit self) -> Reason {
-  Reason.of(replace(edit @rest, "")) else fail Refusal.bad_text
-}
+pub fn Words.reason(edit self) -> Reason { Reason.of(@remainder()) else fail Refusal.bad_text }

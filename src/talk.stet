@@ -8,7 +8,7 @@ import ./forum
 import ./refusal { Refusal }
 import ./reply
 
-const max_login_size = 1_024
+const max_login_size = 16_384 + 1_024  // server/config accepts tokens of up to 16,384 bytes.
 const max_line_size = fields.max_body_size + 1_024
 
 // People stop to read and think. A caller who hasn't signed in gets the listener's shorter limit.
@@ -49,9 +49,8 @@ fn next_line(edit connection: Connection, max_size: Int) -> List<u8> {
 fn sign_in(accounts: Accounts, socket: net.Conn, line: [u8]) -> Caller {
   var words = Words(line)
   if words.is_empty() or words.keyword() != "login" { fail Refusal.login }
-  token = words.word()
-  words.finish()
-  accounts.sign_in(socket, token)
+  if words.is_empty() { fail Refusal.usage }
+  accounts.sign_in(socket, words.remainder())
 }
 
 fn serve_forum(edit connection: Connection) {
