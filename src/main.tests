@@ -1,4 +1,5 @@
 // These tests run the real main on a simulated network, disk and clock.
+import net
 import tasks
 import time
 import server/scenarios { checkpoint, power_loss, send_sigterm, set_disk_fault, start, write_bytes }
@@ -124,6 +125,25 @@ test "any token that the server starts with signs in its owner" (token: Text, is
     if since.exit_codes() == [2] { return }
     owner = if is_forum { "the forum" } else { "ann" }
     expect send("again", "LOGIN {token}").starts_with("OK signed in as {owner}")
+  })
+}
+
+// Sends LOGIN from a public address, where tries of a token under 16 bytes are limited.
+fn sign_in_from_afar(token: Str) -> Text {
+  peer = net.PeerKey { network: 7, subnet: 7, is_public: true }
+  for _ in 0..10 { Net.peer_key.answer_next(peer) }
+  answer = refusal("afar", "LOGIN {token}")
+  scenarios.close("afar")
+  answer
+}
+
+test "signing in correctly doesn't count as a wrong try" {
+  with_server(() => {
+    send_sigterm()
+    start(["MODERATORS=ann:ann-01234567"])
+    for _ in 0..40 {
+      expect sign_in_from_afar("ann-01234567").starts_with("OK signed in as ann")
+    }
   })
 }
 
