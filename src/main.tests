@@ -137,13 +137,16 @@ fn sign_in_from_afar(token: Str) -> Text {
   answer
 }
 
-test "signing in correctly doesn't count as a wrong try" {
+test "an address gets 30 wrong tries, however many right ones it makes" {
   with_server(() => {
     send_sigterm()
-    start(["MODERATORS=ann:ann-01234567"])
-    for _ in 0..40 {
-      expect sign_in_from_afar("ann-01234567").starts_with("OK signed in as ann")
-    }
+    start(["MODERATORS=ann:ann-01234567", "FORUM_TOKEN=forum-01234567"])
+    (token, count) = each(("", 0), ("ann-01234567", 40), ("forum-01234567", 40))
+    for _ in 0..count { expect sign_in_from_afar(token).starts_with("OK signed in") }
+    for _ in 0..30 { expect sign_in_from_afar("guess") == "bad_token" }
+
+    // It earns another try every 2 seconds.
+    expect List.filled_by(5, _ => sign_in_from_afar("guess")).has("busy")
   })
 }
 
