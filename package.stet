@@ -6,3 +6,4 @@ limits src/main.stet
   may read $BACKUP_SENT
   may edit $DATA, data
   nobody may use saved_state.Tx.skip_proof
+  only src/accounts may use auth.verify_token_text

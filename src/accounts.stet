@@ -1,5 +1,6 @@
 // Who may sign in.
 import net
+import server/auth
 import server/auth_throttle
 import server/config
 import ./fields { Name }
@@ -23,16 +24,18 @@ pub fn Accounts.from_env() -> Accounts {
   Accounts { moderators, forum }
 }
 
+// Both lists are checked in one try, so that only a token that's in neither counts as a wrong one.
 pub fn Accounts.sign_in(self, socket: net.Conn, token: Str) -> Caller fails Refusal {
-  if owner_of(token, @forum, socket) is not none { return :forum }
-  name = owner_of(token, @moderators, socket) else fail Refusal.bad_token
-  :moderator(Name.of(name) else panic("from_env checked the names"))
-}
-
-fn owner_of(token: Str, tokens: config.Tokens, socket: net.Conn) -> Text? fails Refusal {
-  match auth_throttle.verify_token_text(socket, token, tokens) {
-    :valid(name) => name
-    :invalid => none
+  source = auth_throttle.from_conn(socket).unless_long_token_text(token)
+  match auth_throttle.attempt(source, () => @owner_of(token)) {
+    :valid(caller) => caller
+    :invalid => fail Refusal.bad_token
     :try_later => fail Refusal.busy
   }
+}
+
+fn Accounts.owner_of(self, token: Str) -> Caller? {
+  if auth.verify_token_text(token, @forum) is not none { return :forum }
+  owner = try auth.verify_token_text(token, @moderators)
+  :moderator(Name.of(owner.subject) else panic("from_env checked the names"))
 }

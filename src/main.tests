@@ -140,13 +140,14 @@ fn sign_in_from_afar(token: Str) -> Text {
 test "an address gets 30 wrong tries, however many right ones it makes" {
   with_server(() => {
     send_sigterm()
-    start(["MODERATORS=ann:ann-01234567", "FORUM_TOKEN=forum-01234567"])
+    start(["MODERATORS=ann:ann-01234567,bo:bo-0123456789abcdef", "FORUM_TOKEN=forum-01234567"])
     (token, count) = each(("", 0), ("ann-01234567", 40), ("forum-01234567", 40))
     for _ in 0..count { expect sign_in_from_afar(token).starts_with("OK signed in") }
     for _ in 0..30 { expect sign_in_from_afar("guess") == "bad_token" }
 
     // It earns another try every 2 seconds.
     expect List.filled_by(5, _ => sign_in_from_afar("guess")).has("busy")
+    expect sign_in_from_afar("bo-0123456789abcdef").starts_with("OK signed in as bo")
   })
 }
 
