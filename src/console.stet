@@ -128,8 +128,9 @@ fn Session.preview(edit self, verdict: Verdict) -> Text {
 }
 
 fn Session.confirm(edit self, shown: Preview) -> Text {
-  // The moderator is only told that it's confirmed once it's saved.
+  // The moderator is only told that it's confirmed once the ruling has been made and saved.
   claim if succeeds { change returned _ and result == screens.confirmed(shown) }
+  claim before screens.confirmed(told) { State.confirm(shown: told) returned _ }
 
   change(:moderator, (draft, now) => draft.confirm(@moderator, shown, now))
   @taken = none

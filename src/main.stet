@@ -11,6 +11,7 @@ import server/saved_state
 import ./accounts { Accounts }
 import ./cases { Case }
 import ./console { Session }
+import ./screens
 import ./state { State, database }
 import ./talk
 
@@ -19,6 +20,9 @@ claim never uses Case.decide except [State.confirm]
 claim never uses Case.hear except [State.confirm]
 claim never uses State.confirm except [Session.respond]
 claim never uses Session.respond except [talk.handle_connection]
+
+// Nothing else tells a moderator that a ruling was made.
+claim never uses screens.confirmed except [Session.confirm]
 
 data Options is cli.Cli {
   listen: net.Address,  // where the moderators and the forum connect
