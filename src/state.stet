@@ -60,6 +60,7 @@ pub State is saved_state.Stored {
     proved require kept_rulings
 
     if not tx.skips_proof {
+      proved require after.keeps_evidence_of(before)
       proved require after.keeps_rulings_of(before)
       proved require after.keeps_strikes_of(before)
       proved require if before.cases_name_authors() { after.cases_name_authors() }
@@ -112,6 +113,10 @@ pub fn State.posts_around(self, id: PostId, count: Size) -> List<(PostId, Post)>
 // The first report opens the post's case. A member's second report of a post adds nothing.
 pub fn State.add_report(edit self, post: PostId, reporter: Name, reason: Reason, now: Moment) {
   claim if @posts.row(post) is not none { succeeds and @cases.row(post) is not none }
+  claim if succeeds {
+    @reports.row((post, reporter))
+      == ((old self).reports.row((post, reporter)) else Report { reason })
+  }
 
   if not @cases.has(post) { @cases.insert(post, Case(@post(post).author, now)) }
   if not @reports.has((post, reporter)) { @reports.insert((post, reporter), Report { reason }) }

@@ -23,6 +23,19 @@ spec fn State.may_appeal(self, member: Name, post: PostId) -> Bool {
   case.member == member and case.decision?.finding is some(:violation(_, _)) and case.appeal is none
 }
 
+// Every post and report is still there, just as it was sent.
+spec fn State.keeps_evidence_of(self, earlier: State) -> Bool {
+  keeps_posts = every id: PostId {
+    earlier.posts.row(id) is none or @posts.row(id) == earlier.posts.row(id)
+  }
+
+  keeps_reports = every key: (PostId, Name) {
+    earlier.reports.row(key) is none or @reports.row(key) == earlier.reports.row(key)
+  }
+
+  keeps_posts and keeps_reports
+}
+
 // Every case is still there, with any decision, appeal and hearing that it had.
 spec fn State.keeps_rulings_of(self, earlier: State) -> Bool {
   every post: PostId {
