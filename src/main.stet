@@ -11,6 +11,7 @@ import server/saved_state
 import ./accounts { Accounts }
 import ./cases { Case }
 import ./console { Session }
+import ./forum
 import ./screens
 import ./state { State, database }
 import ./talk
@@ -20,6 +21,14 @@ claim never uses Case.decide except [State.confirm]
 claim never uses Case.hear except [State.confirm]
 claim never uses State.confirm except [Session.respond]
 claim never uses Session.respond except [talk.handle_connection]
+
+// Only the forum speaks for members, and only a moderator takes or releases a case.
+claim never uses State.add_post except [forum.respond]
+claim never uses State.add_report except [forum.respond]
+claim never uses State.add_appeal except [forum.respond]
+claim never uses forum.respond except [talk.handle_connection]
+claim never uses State.take_case except [Session.respond]
+claim never uses State.release_case except [Session.respond]
 
 // Nothing else tells a moderator that a ruling was made.
 claim never uses screens.confirmed except [Session.confirm]

@@ -172,8 +172,18 @@ test "the server doesn't start if the forum has a moderator's token" {
 
 test "moderators and the forum can't use each other's commands" {
   with_server(() => {
-    expect refusal("ann", "POST 1 7 mal Hi") == "unknown"
-    expect refusal("forum", "CONTEXT 1") == "unknown"
+    for line in ["POST 1 7 mal Hi", "REPORT 1 dee Spam", "APPEAL 1 mal Please"] {
+      expect refusal("ann", line) == "unknown"
+    }
+
+    browsing: List<Text> = ["HELP", "RULES", "MODE appeals", "QUEUE", "CONTEXT 1", "QUIT"]
+    ruling: List<Text> = [
+      "TAKE", "RELEASE", "RULE spam", "DISMISS", "OVERTURN", "UPHOLD", "CONFIRM",
+    ]
+    for line in browsing + ruling {
+      sign_in(line, "forum")
+      expect refusal(line, line) == "unknown"
+    }
   })
 }
 
