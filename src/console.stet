@@ -104,6 +104,14 @@ pub fn Session.respond(edit self, line: [u8]) -> Text fails Refusal {
 }
 
 fn Session.take_case(edit self, wanted: PostId?) -> Text {
+  // The next verdict is about the case that was asked for, taken and shown.
+  claim if succeeds {
+    @taken is some(post)
+      and (wanted is none or wanted == post)
+      and State.take_case(post: post) returned _
+      and screens.taken_case(post: post) returned _
+  }
+
   taken = change(:moderator, (draft, now) => {
     post = wanted else draft.next_case(@moderator, @mode, now)
     draft.take_case(@moderator, @mode, post, now)
