@@ -456,6 +456,19 @@ test "a preview can't be confirmed once a strike that it counted has expired" {
   })
 }
 
+test "a ruling that couldn't be saved is confirmed after a new preview" {
+  with_server(() => {
+    report(1, "mal")
+    run("ann", ["TAKE", "RULE spam"])
+    set_disk_fault(:full)
+    expect refusal("ann", "CONFIRM") == "not_saved"
+    set_disk_fault(:ok)
+    expect refusal("ann", "CONFIRM") == "no_preview"
+    run("ann", ["RULE spam", "CONFIRM"])
+    expect status("forum", "STANDING mal") == "OK points=2 suspended_until=none"
+  })
+}
+
 test "a moderator can't confirm a case that a colleague has taken over" {
   with_server(() => {
     report(1, "mal")
@@ -683,6 +696,37 @@ test "an appeal is kept from the moderator who decided, and from the one who app
     run("cy", ["MODE appeals"])
     expect status("cy", "QUEUE") == "OK 1 waiting for you"
     expect status("cy", "TAKE") == "OK you have post 1; OVERTURN, UPHOLD or RELEASE"
+  })
+}
+
+test "appeals wait in the order that they were made, whatever the order of their reports" {
+  with_server(() => {
+    for post in [1, 2] {
+      strike(post, "spam")
+      scenarios.move_clock(1m)
+    }
+
+    for post in [2, 1] {
+      run("forum", ["APPEAL {post} mal Please"])
+      scenarios.move_clock(1m)
+    }
+
+    run("bo", ["MODE appeals"])
+    expect screen("bo", "QUEUE") == """
+        post 2 by mal, 1 report, waiting since TIME
+        post 1 by mal, 1 report, waiting since TIME
+      OK 2 waiting for you
+      """
+  })
+}
+
+test "a post with the lowest or the highest number can be struck and overturned" {
+  with_server(() => {
+    post = each(0, Int.max_value())
+    strike(post, "spam")
+    appeal_to_bo(post)
+    run("bo", ["OVERTURN", "CONFIRM"])
+    expect send("forum", "STANDING mal") == clean_record
   })
 }
 
