@@ -128,22 +128,27 @@ penalty. Both tables are in src/policy.stet.
 
 **Of every change that's saved,** including those of commands that are added later:
 - A post has one strike if it broke a rule and that wasn't overturned, and otherwise none.
-- No saved post, decision, appeal or hearing is changed or removed. That's also checked before each
-  save, and the proof doesn't rely on that check.
+- No saved post, report, decision, appeal or hearing is changed or removed. All but the reports are
+  also checked before each save, and the proof doesn't rely on that check.
 - A new strike has its decision's rule and time, that rule's points and expiry from the table above,
   and the penalty that its case records. It keeps its rule, points, dates and place in the member's
   history until it's overturned.
 - The moderator recorded as hearing an appeal is never the one recorded as deciding the case, and
   neither is the post's author.
 
+**Of who may do what:** only a connection that signed in as the forum can use the code that adds a
+post, a report or an appeal, and only a moderator's can take, release or rule on a case.
+
 **Of a preview and its confirmation:**
+- A `TAKE` makes the case that it shows the connection's current one, and a preview is of that case.
 - A preview saves nothing. Only `CONFIRM` makes a ruling, and only the one that the command just
   before it previewed on that connection.
 - Every value in that preview is true of what's then done: the rule, the unexpired points and the
   penalty, or for an overturn, the standing before and after and the exact list of penalties that
   change. No other member's strikes change, and no other case.
 - The case records that verdict and penalty, under the name that the connection signed in with.
-  The reply that it's confirmed is only made once the store says that it's saved.
+  The reply that it's confirmed is only made once the ruling has been accepted, and the store says
+  that the change is saved.
 
 **Of penalties and appeals:**
 - A penalty follows the table of totals, and expired strikes don't count toward it.
@@ -154,11 +159,12 @@ penalty. Both tables are in src/policy.stet.
 
 **The rules don't refuse what's valid:** a report of a saved post, a member's first appeal against
 their strike, an impartial moderator's `TAKE` of a free, waiting case, its holder's preview, or the
-confirmation of a preview that would still come out the same.
+confirmation of a preview that would still come out the same. That's proved of src/state.stet. That
+the commands pass every such request on to it is only tested.
 
 ### Where the proofs stop
 - They assume that the library's store works as it says, and that the data was saved by this
-  program. They don't rule out a panic, or a refusal because the disk failed.
+  program. They don't rule out a panic, or a refusal because the disk failed or memory is full.
 - They begin at a parsed command and a signed-in name, and end at the values that a reply is written
   from. A person is just their name, so a moderator who posts under another one isn't recognized.
 - The two runs are of the commands listed in src/replay_proofs.stet, called directly on the data.
@@ -166,13 +172,13 @@ confirmation of a preview that would still come out the same.
 
 ## What's only tested
 
-- Which name a token signs in, and that no reply contains a token.
+- Which name a token signs in, the limit on guesses, and that no reply contains a token.
 - Parsing, and the wording of replies. Each kind of preview is compared word for word.
 - That each command is given the current time, and that the forum's commands and `STANDING` and
   `CASE` are passed on to the proved code.
 - The order of the queues, a post's context and its list of reports.
 - That confirmed rulings survive crashes and bad disks, and that moderators can work at the same
-  time.
+  time, and when members have filled the memory.
 
 Generated rulings, appeals and power failures are also run through the whole server, and compared
 with a plain model. test/run.stet runs the built program with the largest inputs.
