@@ -1,4 +1,5 @@
 // These tests run the real main on a simulated network, disk and clock.
+import json
 import net
 import tasks
 import time
@@ -108,11 +109,16 @@ test "each token signs in its own moderator" {
   })
 }
 
+// Only this form of the setting can hold any token, such as one with a comma.
+fn setting_for_ann(token: Text) -> Text {
+  "MODERATORS=\{{json.encode(token).replace("}", `\u007d`)}:\"ann\"}"
+}
+
 test "a token may be several words, or as long as the settings allow" {
   with_server(() => {
-    token = each("correct horse battery staple", "x".repeat(16_384))
+    token = each("correct horse battery staple", "1,a:a", "x".repeat(16_384))
     send_sigterm()
-    start(["MODERATORS=ann:{token}"])
+    start([setting_for_ann(token)])
     expect send("again", "LOGIN {token}") == "OK signed in as ann; HELP lists the commands"
   })
 }
@@ -121,7 +127,7 @@ test "any token that the server starts with signs in its owner" (token: Text, is
   with_server(() => {
     send_sigterm()
     since = checkpoint()
-    start([if is_forum { "FORUM_TOKEN={token}" } else { "MODERATORS=ann:{token}" }])
+    start([if is_forum { "FORUM_TOKEN={token}" } else { setting_for_ann(token) }])
     if since.exit_codes() == [2] { return }
     owner = if is_forum { "the forum" } else { "ann" }
     expect send("again", "LOGIN {token}").starts_with("OK signed in as {owner}")
@@ -131,7 +137,7 @@ test "any token that the server starts with signs in its owner" (token: Text, is
 // Sends LOGIN from a public address, where tries of a token under 16 bytes are limited.
 fn sign_in_from_afar(token: Str) -> Text {
   peer = net.PeerKey { network: 7, subnet: 7, is_public: true }
-  for _ in 0..10 { Net.peer_key.answer_next(peer) }
+  for _ in 0..3 { Net.peer_key.answer_next(peer) }  // for the listener, and then the sign-in
   answer = refusal("afar", "LOGIN {token}")
   scenarios.close("afar")
   answer
