@@ -78,6 +78,7 @@ test "a caller who doesn't begin with a valid token is cut off" {
     (line, name) = each(
       ("POST 1 7 mal Hi", "login"),
       ("", "login"),
+      ("POST / HTTP/1.1\r\nHost: localhost\r\n\r", "login"),
       ("LOGIN", "usage"),
       ("LOGIN ann", "bad_token"),
     )
@@ -116,7 +117,7 @@ fn setting_for_ann(token: Text) -> Text {
 
 test "a token may be several words, or as long as the settings allow" {
   with_server(() => {
-    token = each("correct horse battery staple", "1,a:a", "x".repeat(16_384))
+    token = each("correct horse battery staple", "1,a:a", "a HTTP/", "x".repeat(16_384))
     send_sigterm()
     start([setting_for_ann(token)])
     expect send("again", "LOGIN {token}") == "OK signed in as ann; HELP lists the commands"
