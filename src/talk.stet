@@ -15,6 +15,8 @@ const max_line_size = fields.max_body_size + 1_024
 const signed_in_idle_timeout = 1h
 
 pub const options: listener.Options = listener.Options {
+  // A token may look like HTTP. A browser is still cut off, since its first line doesn't sign in.
+  http: true,
   request_read_timeout: 5m,
   shutdown_timeout: 4s,
   files_per_connection: 0,
