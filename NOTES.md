@@ -57,5 +57,5 @@
   moderators go on with the cases that are waiting.
 - A public address gets 30 wrong tries at a token under 16 bytes, and then one every 2 seconds.
 - A connection is closed after a failed sign-in, a line that's too long or an idle hour. The forum's
-  is also closed after a line that isn't a command, even a blank one, or isn't UTF-8. A command
-  with bad arguments is only refused.
+  is also closed after a line that isn't a command, even a blank one, or isn't UTF-8. A command with
+  bad arguments is only refused.
