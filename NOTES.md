@@ -1,31 +1,14 @@
 # Notes
 
 ## Open questions
-- **What are the forum's rules and penalties?** SPEC.md gives none, so the program has its own:
-  each rule is worth some points for some days, and the points decide the penalty.
-- **Can a later penalty disappear altogether?** A strike that stands always earns at least a
-  warning. So after an appeal a later suspension can shrink or disappear, but its warning stays.
-- **Should a dismissed post be judged again if it's reported again, or edited?** Today a post is
-  judged once, on the text that the forum first sent, even if that was only as another's context.
-  So a member can edit abuse into a harmless post, and no moderator will see it.
-- **If the penalties are changed, should past strikes follow?** Today a strike keeps its points and
-  expiry date, but its penalty is worked out from the current table of totals. So a harsher table
-  would bring back suspensions that had ended.
 - **Can the forum be trusted to remove line breaks from members' text, and spaces from their
   names?** Today the server can't tell if it fails to. A line break lets a member forge a post, or
   use up someone else's one appeal, and a post by "John Smith" is saved as John's. Sending each
   command as JSON would end both, but the forum's side would have to change.
-- **Should a member's reports be limited?** Today they aren't, and all are kept in memory. About
-  11,000 of the longest fill 128 MB, and then nobody can report or appeal until the server is given
-  more. The alternatives are a quota for each member, or keeping the text on disk.
-- **May a moderator rule on a post that they reported, or hear its appeal?** Today they may.
-  Refusing would need a third moderator for such a case, and a fourth if the author is one too.
 - **May a moderator see who reported their own post?** Today `CASE` shows them the names and
   reasons. It could hide both from the author.
 - **Should a moderator be able to read all of a post's reports?** Today only the first 20 by name
   can be read, so 20 accounts can hide the rest. A command could page through them.
-- **What should happen if the machine's clock was fast, and is put right?** Today saved times stand,
-  so a suspension or a hold that began meanwhile lasts that much longer. They could be moved back.
 
 ## Rules that must always hold
 1. However many people report my post, it earns me at most one strike.
@@ -43,7 +26,11 @@
 - A member may appeal each strike once, at any time, even after it expires. The penalty runs while
   the appeal waits, and the hearing is final.
 - A case shows the penalty as it was confirmed. `STANDING` shows it as later appeals have left it.
+- A strike that stands earns at least a warning, even if an appeal takes its suspension away.
 - An appeal gives no credit for days already served.
+- A post is judged once, on the text that the forum first sent, even if that was only as another's
+  context. An edit is refused, and a dismissed post isn't judged again.
+- A moderator may judge a post that they reported, and hear its appeal if a colleague judged it.
 - A member's second report of a post adds nothing. A report of a judged post is only recorded.
 - A moderator holds one case at a time, and keeps it through a lost connection, so a bare `TAKE`
   returns to it. A colleague may take it over 15 minutes after it was last taken.

@@ -81,6 +81,14 @@ Bo hears it, since Ann can't:
     » CONFIRM
     …
 
+### Warnings for the operator
+- **Reports have no quota, so the forum has to limit floods.** About 11,000 of the longest fill
+  128 MB, and then nobody can report or appeal until the server is given more memory.
+- **Saved times stand after a clock is put right.** If it was fast, a suspension or a hold that
+  began meanwhile lasts that much longer.
+- **A changed table of totals re-scores past strikes.** They keep their points and expiry dates, but
+  a harsher table can bring back suspensions that had ended.
+
 ## The protocol
 
 A command is one line of UTF-8, and the first is `LOGIN token`. A reply is any number of indented
