@@ -92,7 +92,9 @@ Bo hears it, since Ann can't:
 ## The protocol
 
 A command is one line of UTF-8, and the first is `LOGIN token`. A reply is any number of indented
-lines, and then `OK …` or `ERR name message`. src/refusal.stet lists the names.
+lines, and then `OK …` or `ERR name message`. src/refusal.stet lists the names. After each LF or
+CRLF in a member's text, the reply goes on in a line that begins with six spaces, `|` and a space.
+Other unprintable characters are escaped, as in `\u{1b}`.
 
 | Who | Command | What it does |
 |-|-|-|

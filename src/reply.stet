@@ -3,11 +3,17 @@ import error
 import time
 import ./refusal { Refusal }
 
-// Members write some of what's in `details`, so it's escaped before it reaches a terminal.
 pub fn ok(summary: Str, details: [Text] = []) -> Text {
   var text = ""
-  for line in details { text.add("  {error.printable(line, Int.max_value())}\n") }
+  for detail in details { text.add("  {displayed(detail)}\n") }
   text + "OK {summary}\n"
+}
+
+// Members write some of what's in a detail. So each line after its first is marked, and can't pass
+// for one of the server's, and whatever else could control a terminal is escaped.
+fn displayed(detail: Str) -> Text {
+  text = detail.replace("\r\n", "\n")
+  text.split('\n').map(line => error.printable(line, Int.max_value())).join("\n      | ")
 }
 
 pub fn refused(refusal: Refusal) -> Text { "ERR {refusal.name} {refusal.message}\n" }
