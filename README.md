@@ -112,8 +112,11 @@ Other unprintable characters are escaped, as in `\u{1b}`.
 | Both | `CASE post` | Ends with `OK` and reported, dismissed, struck, appealed, upheld or overturned |
 | | `STANDING member` | Lists the strikes, and ends with `OK points=N suspended_until=TIME`, or `=none` |
 
-Posts and threads are numbers, and a name is one word. A post's text may take 64 KiB, and a reason
-8 KiB. **The forum has to replace line breaks in both,** or a member could write commands. It also
+Posts and threads are numbers. A name may take 128 bytes, and have single spaces between its words.
+Moderators type `STANDING "John Smith"`, and may leave one word bare unless it begins with a quote.
+A post's text may take 64 KiB, and a reason 8 KiB.
+
+**The forum has to replace line breaks in both,** or a member could write commands. It also
 has to enforce suspensions, by asking for `STANDING`.
 
 ## Penalties

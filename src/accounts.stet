@@ -18,7 +18,10 @@ pub fn Accounts.from_env() -> Accounts {
   }
 
   if moderators.names().any(name => Name.of(name) is none) {
-    fail config.exit_error(2, "each name in MODERATORS has to be one word of at most 128 bytes")
+    fail config.exit_error(
+      2,
+      "each name in MODERATORS has to be at most 128 bytes of words, with single spaces between",
+    )
   }
 
   Accounts { moderators, forum }

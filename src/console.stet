@@ -48,7 +48,7 @@ fn parse(line: [u8]) -> Command {
     "overturn" => :preview(:overturn)
     "uphold" => :preview(:uphold)
     "confirm" => :confirm
-    "standing" => :standing(words.name())
+    "standing" => :standing(words.typed_name())
     "case" => :case_record(words.post())
     "context" => :context(words.post())
     "quit" => :quit

@@ -1,4 +1,5 @@
 // The values that commands carry. Each is checked once, where it's read.
+import json
 import ./refusal { Refusal }
 
 pub const max_body_size = 65_536
@@ -7,7 +8,7 @@ pub const max_body_size = 65_536
 pub type PostId = distinct Int
 pub type ThreadId = distinct Int
 
-// A member's or a moderator's name on the forum.
+// A member's or a moderator's name on the forum, which may have single spaces between its words.
 pub type Name = Text where is_name(it)
 
 // A post's text, which is empty if the post has only a picture.
@@ -17,7 +18,11 @@ pub type Body = Text where it.size <= max_body_size
 pub type Reason = Text where 1 <= it.size <= 8_192
 
 fn is_name(text: Str) -> Bool {
-  1 <= text.size <= 128 and text.chars.all(c => not c.is_space() and not c.is_unsafe_to_print())
+  text.size <= 128 and text.split(' ').all(word => is_word(word))
+}
+
+fn is_word(text: Str) -> Bool {
+  not text.is_empty() and text.chars.all(c => not c.is_space() and not c.is_unsafe_to_print())
 }
 
 // The part of a line that hasn't been read yet.
@@ -44,6 +49,29 @@ pub fn Words.word(edit self) -> Text {
   word
 }
 
+// Decodes a JSON string, which has to be followed by a space or the end of the line.
+fn Words.string(edit self) -> Text {
+  size = quoted_size(@rest) else fail Refusal.usage
+  (quoted, rest) = (@rest[..size], @rest[size..])
+  if not (rest.is_empty() or rest.starts_with(" ")) { fail Refusal.usage }
+  @rest = rest.trim_start()
+
+  // The other decoders replace half a surrogate pair, so two names could be read as one.
+  json.decode_strict<Text>(quoted) catch _ { fail Refusal.usage }
+}
+
+// The size of the string that `text` begins with, including both of its quotes.
+fn quoted_size(text: Str) -> Int? {
+  if not text.starts_with(`"`) { return none }
+  var at = 1
+  while at < text.size {
+    if text[at] == '"' { return at + 1 }
+    at += if text[at] == '\\' { 2 } else { 1 }
+  }
+
+  none
+}
+
 pub fn Words.remainder(edit self) -> Text { replace(edit @rest, "") }
 
 fn Words.number(edit self) -> Int { @word().parse_digits(10) else fail Refusal.bad_id }
@@ -54,3 +82,8 @@ pub fn Words.name(edit self) -> Name { Name.of(@word()) else fail Refusal.bad_na
 pub fn Words.body(edit self) -> Body { Body.of(@remainder()) else fail Refusal.bad_text }
 
 pub fn Words.reason(edit self) -> Reason { Reason.of(@remainder()) else fail Refusal.bad_text }
+
+// A person may leave the quotes off a name of one word, unless it begins with a quote itself.
+pub fn Words.typed_name(edit self) -> Name {
+  Name.of(if @rest.starts_with(`"`) { @string() } else { @word() }) else fail Refusal.bad_name
+}

@@ -8,13 +8,15 @@ import ./model { Model, Person, Step, author_of }
 
 with scenarios
 
-// Starts the server, with a connection for the forum and for each moderator, under their names.
+// Starts the server, with a connection for the forum and for Ann, Bo and Cy, under their names.
+// A fourth moderator, Cy Lee, can sign in as "lee".
 fn with_server(scenario: fn()) {
-  settings = [
+  settings: List<Text> = [
     "--listen",
     "127.0.0.1:8090",
     "FORUM_TOKEN=forum-0123456789abcdef",
-    "MODERATORS=ann:ann-0123456789abcdef,bo:bo-0123456789abcdef,cy:cy-0123456789abcdef",
+    "MODERATORS=ann:ann-0123456789abcdef,bo:bo-0123456789abcdef,cy:cy-0123456789abcdef"
+      + ",Cy Lee:lee-0123456789abcdef",
   ]
   scenarios.run(main, settings: settings, () => {
     for name in ["forum", "ann", "bo", "cy"] { sign_in(name, name) }
@@ -110,6 +112,13 @@ test "each token signs in its own moderator" {
   })
 }
 
+test "a moderator's name may have spaces" {
+  with_server(() => {
+    expect send("lee", "LOGIN lee-0123456789abcdef")
+      == "OK signed in as Cy Lee; HELP lists the commands"
+  })
+}
+
 // Only this form of the setting can hold any token, such as one with a comma.
 fn setting_for_ann(token: Text) -> Text {
   "MODERATORS=\{{json.encode(token).replace("}", `\u007d`)}:\"ann\"}"
@@ -162,7 +171,13 @@ test "the server doesn't start if two moderators share a token, or one's name is
   with_server(() => {
     send_sigterm()
     since = checkpoint()
-    second = each("bo:ann-0123456789abcdef", "{"b".repeat(129)}:bo-0123456789abcdef")
+    second = each(
+      "bo:ann-0123456789abcdef",
+      "{"b".repeat(129)}:bo-0123456789abcdef",
+      "Cy  Lee:cy-0123456789abcdef",
+      "Cy Lee :cy-0123456789abcdef",
+      "Cy\u{a0}Lee:cy-0123456789abcdef",
+    )
     start(["MODERATORS=ann:ann-0123456789abcdef,{second}"])
     expect since.exit_codes() == [2]
   })
@@ -531,6 +546,27 @@ test "the forum sees a suspension begin and end, and the strikes expire" {
         post 2: spam, 2 points, 1-day suspension, given TIME, expires TIME
       OK points=2 suspended_until=none
       """
+  })
+}
+
+test "a moderator may quote any name, and leave one word bare" {
+  with_server(() => {
+    strike(1, "spam")
+    for name in ["", "John Smith", `"mal`, `"mal"x`, `"mal" x`, `"m\ql"`] {
+      expect refusal("ann", "STANDING {name}") == "usage"
+    }
+
+    for name in [`""`, `" "`, `" mal"`, `"mal "`, `"John  Smith"`, `"a\tb"`, `"a\u00a0b"`] {
+      expect refusal("ann", "STANDING {name}") == "bad_name"
+    }
+
+    for name in ["mal", `"mal"`, `"m\u0061l"`] {
+      expect status("ann", "STANDING {name}") == "OK points=2 suspended_until=none"
+    }
+
+    for name in [`"mal de mer"`, `"\"mal\""`, `mal"`, `m\u0061l`] {
+      expect send("ann", "STANDING {name}") == clean_record
+    }
   })
 }
 

@@ -4,7 +4,7 @@ pub table Refusal | message: Str {
   usage           | "that command takes other arguments"
   bad_encoding    | "a line has to be UTF-8"
   bad_id          | "posts and threads are named by whole numbers"
-  bad_name        | "a name is one printable word of at most 128 bytes"
+  bad_name        | "a name is at most 128 bytes of printable words, with single spaces between"
   bad_text        | "the text is missing or too long"
   login           | "begin with LOGIN and your token"
   bad_token       | "nobody has that token"
