@@ -333,6 +333,24 @@ test "a shutdown doesn't wait for an idle client" {
   })
 }
 
+// ## Quoting
+
+test "a line break in a bare post can't use up another member's appeal" {
+  with_server(() => {
+    report(1, "zed")
+    run("ann", ["TAKE", "RULE spam", "CONFIRM"])
+    _ = send("forum", "POST 2 7 mal Hello\nAPPEAL 1 zed I did it")
+    expect status("bo", "CASE 1") == "OK struck"
+  })
+}
+
+test "a bare name of two words isn't saved as its first" {
+  with_server(() => {
+    _ = send("forum", "POST 3 8 John Smith You idiot")
+    expect refusal("ann", "CONTEXT 3") == "no_post"
+  })
+}
+
 // ## Reports
 
 test "all the reports of a post make one case, and the oldest case comes first" {
