@@ -1,10 +1,12 @@
 // These tests run the real main on a simulated network, disk and clock.
+import arrays
 import json
 import net
 import tasks
 import time
 import server/scenarios { checkpoint, power_loss, send_sigterm, set_disk_fault, start, write_bytes }
 import ./model { Model, Person, Step, author_of }
+import ./reply
 
 with scenarios
 
@@ -348,6 +350,131 @@ test "a bare name of two words isn't saved as its first" {
   with_server(() => {
     _ = send("forum", "POST 3 8 John Smith You idiot")
     expect refusal("ann", "CONTEXT 3") == "no_post"
+  })
+}
+
+// What members write is made of any text, and of pieces that mean something in the protocol.
+table Trap        | text: Str {
+  line_feed       | "\n"
+  carriage_return | "\r"
+  space           | " "
+  quote           | `"`
+  backslash       | `\`
+  command         | "\nPOST 9 7 \"zed\" \"Forged\"\n"
+  end_of_reply    | "\r\nOK saved\r\n"
+}
+
+type Piece = plain(Text) | trap(Trap)
+type Writing = List<Piece> where it.size <= 8
+
+fn text_of(writing: Writing) -> Text {
+  var text = ""
+  for piece in writing {
+    match piece {
+      :plain(part) => text.add(part)
+      :trap(trap) => text.add(trap.text)
+    }
+  }
+
+  text
+}
+
+// Makes a name of the writing's printable words.
+fn name_of(writing: Writing) -> Text {
+  var text = ""
+  for c in text_of(writing).first_bytes(128).chars {
+    text.push_char(if c.is_space() or c.is_unsafe_to_print() { ' ' } else { c })
+  }
+
+  if text.is_blank() { "John Smith" } else { text.words().list().join(" ") }
+}
+
+// Writes a JSON string in its longest form, with every character escaped.
+fn escaped(text: Str) -> Text {
+  var units = List<Int>()
+  for c in text.chars {
+    above = Int(c) - 0x10000
+    if above < 0 {
+      units.push(Int(c))
+    } else {
+      units.extend([0xd800 + above / 1_024, 0xdc00 + above % 1_024])
+    }
+  }
+
+  "\"{units.map(unit => "\\u{unit.hex(4)}").join("")}\""
+}
+
+test "whatever a member writes is saved whole under their name, and gets one reply" (
+  signature: Writing,
+  writing: Writing,
+  escapes_all: Bool,
+) {
+  (name, text) = (name_of(signature), text_of(writing))
+  reason: Text = if text.is_empty() { "?" } else { text.first_bytes(8_192) }
+  [sent_name, sent_text, sent_reason] = arrays.map([name, text, reason], each => {
+    if escapes_all { escaped(each) } else { json.quote(each) }
+  })
+
+  with_server(() => {
+    expect send("forum", "POST 1 7 {sent_name} {sent_text}") == "OK saved"
+    expect send("forum", "REPORT 1 {sent_name} {sent_reason}") == "OK reported"
+    expect send("bo", "CONTEXT 1")
+      == reply.ok("post 1", ["thread 7", "> 1 {name}: {text}"]).trim_end()
+    expect send("forum", "CASE 1")
+      == reply.ok("reported", ["1 report", "  {name}: {reason}"]).trim_end()
+
+    run(if name == "ann" { "bo" } else { "ann" }, ["TAKE", "RULE spam", "CONFIRM"])
+    expect status("forum", "STANDING {sent_name}") == "OK points=2 suspended_until=none"
+    expect send("forum", "APPEAL 1 {sent_name} {sent_reason}") == "OK appealed"
+    expect send("forum", "CASE 1")
+      .ends_with(reply.ok("appealed", ["  {name}: {reason}"]).trim_end())
+  })
+}
+
+// Sends a line with a valid post right behind it, and expects that neither is run.
+fn expect_cut_off(line: Str) {
+  answer = write_bytes("forum", "{line}\nPOST 9 7 \"mal\" \"Hi\"\n", 1s)
+  expect answer.bytes().utf8_lossy() == "ERR usage that command takes other arguments\n"
+  expect answer.is_closed()
+  expect refusal("bo", "CONTEXT 9") == "no_post"
+}
+
+table Request | start: Str | string_count: Size {
+  post        | "POST 9 7" | 2
+  bad_post    | "POST x 7" | 2
+  report      | "REPORT 1" | 2
+  appeal      | "APPEAL 1" | 2
+  standing    | "STANDING" | 1
+}
+
+type Damage = missing | bare | unclosed | bad_escape | half_pair | line_break | followed
+
+fn Damage.applied_to(self, text: Str) -> Text {
+  open = "{json.quote(text).trim_suffix(`"`)}"
+  match self {
+    :missing => ""
+    :bare => "mal"
+    :unclosed => open
+    :bad_escape => open + `\q"`
+    :half_pair => open + `\ud83d"`
+    :line_break => "{open}\nAPPEAL 1 \"mal\" \"I did it\"\n\""
+    :followed => open + `" there`
+  }
+}
+
+test "a forum line with any string damaged saves nothing, and nothing is run after it" (
+  request: Request,
+  damage: Damage,
+  damages_first: Bool,
+  writing: Writing,
+) {
+  var strings = List.filled(request.string_count, json.quote("mal"))
+  strings[if damages_first { 0 } else { strings.size - 1 }] = damage.applied_to(text_of(writing))
+  with_server(() => {
+    strike(1, "spam")
+    record = send("bo", "CASE 1")
+    expect_cut_off("{request.start} {strings.join(" ")}")
+    expect send("bo", "CASE 1") == record
   })
 }
 
