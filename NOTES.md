@@ -1,10 +1,6 @@
 # Notes
 
 ## Open questions
-- **Can the forum be trusted to remove line breaks from members' text, and spaces from their
-  names?** Today the server can't tell if it fails to. A line break lets a member forge a post, or
-  use up someone else's one appeal, and a post by "John Smith" is saved as John's. Sending each
-  command as JSON would end both, but the forum's side would have to change.
 - **May a moderator see who reported their own post?** Today `CASE` shows them the names and
   reasons. It could hide both from the author.
 - **Should a moderator be able to read all of a post's reports?** Today only the first 20 by name
@@ -18,6 +14,8 @@
 5. A strike that has expired never counts toward a new penalty.
 6. What I confirm is what I was shown in the preview, and a preview alone changes nothing.
 7. A decision that the server has confirmed is never lost, rewritten or half applied.
+8. Whatever I write, within the limits, is saved whole under my own name, and is never run as a
+   command or read as the end of a reply.
 
 ## Other rules
 - A suspension starts when it's confirmed. Those that overlap are served together.
@@ -44,5 +42,7 @@
   moderators go on with the cases that are waiting.
 - A public address gets 30 wrong tries at a token under 16 bytes, and then one every 2 seconds.
 - A connection is closed after a failed sign-in, a line that's too long or an idle hour. The forum's
-  is also closed after a line that isn't a command, even a blank one, or isn't UTF-8. A command with
-  bad arguments is only refused.
+  is also closed after a line that isn't a command, even a blank one, isn't UTF-8 or has bad quoting.
+  Any other mistake, including one in the forum's `CASE`, is only refused.
+- A JSON string is invalid if it has half a surrogate pair, and strings need a space between them.
+- A text is saved exactly as it's decoded, with any spaces and line breaks at its ends.

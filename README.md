@@ -22,13 +22,13 @@ The forum reports two posts (`»` marks what's sent):
 
     » LOGIN forum-0123456789abcdef
     OK signed in as the forum
-    » POST 1 7 mal Buy my plugin
+    » POST 1 7 "mal" "Buy my plugin"
     OK saved
-    » POST 2 7 mal Read the manual, idiot
+    » POST 2 7 "mal" "Read the manual, idiot"
     OK saved
-    » REPORT 1 dee An advert
+    » REPORT 1 "dee" "An advert"
     OK reported
-    » REPORT 2 dee Rude
+    » REPORT 2 "dee" "Rude"
     OK reported
 
 Ann judges them (`…` marks lines left out here):
@@ -61,7 +61,7 @@ The forum passes on Mal's appeal:
 
     » LOGIN forum-0123456789abcdef
     …
-    » APPEAL 1 mal I was asked for a link
+    » APPEAL 1 "mal" "I was asked for a link"
     OK appealed
 
 Bo hears it, since Ann can't:
@@ -82,6 +82,8 @@ Bo hears it, since Ann can't:
     …
 
 ### Warnings for the operator
+- **The forum has to use a real JSON encoder.** If it only puts quotes around a member's text, that
+  member can close them and write commands, which the server can't tell from the forum's own.
 - **Reports have no quota, so the forum has to limit floods.** About 11,000 of the longest fill
   128 MB, and then nobody can report or appeal until the server is given more memory.
 - **Saved times stand after a clock is put right.** If it was fast, a suspension or a hold that
@@ -106,18 +108,20 @@ Other unprintable characters are escaped, as in `\u{1b}`.
 | | `CONFIRM` | Applies what the command just before it previewed |
 | | `CONTEXT post` | Shows a post, and three on each side of it in its thread |
 | | `RULES`, `HELP`, `QUIT` | |
-| Forum | `POST post thread author text` | Saves a post. Send reported ones, and those around them |
-| | `REPORT post reporter reason` | Opens the post's case, or adds to it |
-| | `APPEAL post member reason` | Appeals against the member's strike |
+| Forum | `POST post thread "author" "text"` | Saves a post. Send reported ones, and those around them |
+| | `REPORT post "reporter" "reason"` | Opens the post's case, or adds to it |
+| | `APPEAL post "member" "reason"` | Appeals against the member's strike |
 | Both | `CASE post` | Ends with `OK` and reported, dismissed, struck, appealed, upheld or overturned |
-| | `STANDING member` | Lists the strikes, and ends with `OK points=N suspended_until=TIME`, or `=none` |
+| | `STANDING "member"` | Lists the strikes, and ends with `OK points=N suspended_until=TIME`, or `=none` |
 
 Posts and threads are numbers. A name may take 128 bytes, and have single spaces between its words.
 Moderators type `STANDING "John Smith"`, and may leave one word bare unless it begins with a quote.
-A post's text may take 64 KiB, and a reason 8 KiB.
+A post's text may take 64 KiB, and a reason 8 KiB. These limits count decoded bytes.
 
-**The forum has to replace line breaks in both,** or a member could write commands. It also
-has to enforce suspensions, by asking for `STANDING`.
+The forum sends each name, text and reason as a JSON string, and an empty text as `""`. If a string
+is missing, bare, unclosed or invalid, or more follows the last, the reply is `ERR usage`, nothing
+is saved and the connection closes. A well-formed line with a bad number, name or text is only
+refused. The forum has to enforce suspensions, by asking for `STANDING`.
 
 ## Penalties
 

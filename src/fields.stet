@@ -39,6 +39,21 @@ pub fn Words.finish(self) {
   if not @is_empty() { fail Refusal.usage }
 }
 
+// A line without the JSON strings that its command takes, or with more after them.
+pub data BadQuoting {}
+
+// Checks that what's left is that many words and then that many strings, whatever their values.
+pub fn Words.check_quoting(self, numbers: Size, strings: Size) fails BadQuoting {
+  var ahead = copy self
+  {
+    for _ in 0..numbers { _ = ahead.word() }
+    for _ in 0..strings { _ = ahead.string() }
+    ahead.finish()
+  } catch _ {
+    fail BadQuoting {}
+  }
+}
+
 // A command's name, or another word that may be typed in either case.
 pub fn Words.keyword(edit self) -> Text { @word().lower_ascii() }
 
@@ -78,10 +93,9 @@ fn Words.number(edit self) -> Int { @word().parse_digits(10) else fail Refusal.b
 
 pub fn Words.post(edit self) -> PostId { PostId(@number()) }
 pub fn Words.thread(edit self) -> ThreadId { ThreadId(@number()) }
-pub fn Words.name(edit self) -> Name { Name.of(@word()) else fail Refusal.bad_name }
-pub fn Words.body(edit self) -> Body { Body.of(@remainder()) else fail Refusal.bad_text }
-
-pub fn Words.reason(edit self) -> Reason { Reason.of(@remainder()) else fail Refusal.bad_text }
+pub fn Words.name(edit self) -> Name { Name.of(@string()) else fail Refusal.bad_name }
+pub fn Words.body(edit self) -> Body { Body.of(@string()) else fail Refusal.bad_text }
+pub fn Words.reason(edit self) -> Reason { Reason.of(@string()) else fail Refusal.bad_text }
 
 // A person may leave the quotes off a name of one word, unless it begins with a quote itself.
 pub fn Words.typed_name(edit self) -> Name {

@@ -11,3 +11,11 @@ test "a name's size counts its spaces, in bytes" {
   expect Name.of("{"é".repeat(63)} a") is not none
   expect Name.of("{"é".repeat(63)} ab") is none
 }
+
+test "a text is read back exactly as it was encoded" (middle: Text) {
+  for text in [middle, " \r\n{middle}\"\\", "\u{feff}{middle}\u{0} "] {
+    line = json.quote(text)
+    var words = Words(line)
+    expect words.body() == text and words.is_empty()
+  }
+}

@@ -1,26 +1,30 @@
 // The commands that the forum's own software sends.
-import ./fields { Words }
+import ./fields { BadQuoting, Words }
 import ./refusal { Refusal }
 import ./reply
 import ./screens
 import ./state { Post, change, database }
 
-pub fn respond(line: [u8]) -> Text fails Refusal {
+// A line's quoting is checked before its values, so that a bad value can't hide bad quoting.
+pub fn respond(line: [u8]) -> Text fails Refusal | BadQuoting {
   var words = Words(line)
   if words.is_empty() { fail Refusal.unknown }
   match words.keyword() {
     "post" => {
+      words.check_quoting(numbers: 2, strings: 2)
       id = words.post()
       post = Post { thread: words.thread(), author: words.name(), body: words.body() }
       change(:forum, (draft, _) => draft.add_post(id, post))
       reply.ok("saved")
     }
     "report" => {
+      words.check_quoting(numbers: 1, strings: 2)
       (post, reporter, reason) = (words.post(), words.name(), words.reason())
       change(:forum, (draft, now) => draft.add_report(post, reporter, reason, now))
       reply.ok("reported")
     }
     "appeal" => {
+      words.check_quoting(numbers: 1, strings: 2)
       (post, member, reason) = (words.post(), words.name(), words.reason())
       change(:forum, (draft, now) => draft.add_appeal(post, member, reason, now))
       reply.ok("appealed")
@@ -31,6 +35,7 @@ pub fn respond(line: [u8]) -> Text fails Refusal {
       screens.case_record(database.state(), post)
     }
     "standing" => {
+      words.check_quoting(numbers: 0, strings: 1)
       member = words.name()
       words.finish()
       screens.standing(database.state(), member, Clock.now())

@@ -31,8 +31,13 @@ fn sign_in(connection: Str, name: Str) {
 }
 
 // Sends a line on the named connection, which stays open, and returns the whole reply.
+fn exchange(connection: Str, line: Str) -> Text {
+  write_bytes(connection, "{line}\n", 10s).bytes().utf8_lossy()
+}
+
+// The same, without the last line break, for tests in which no member writes part of a token.
 fn send(connection: Str, line: Str) -> Text {
-  answer = write_bytes(connection, "{line}\n", 10s).bytes().utf8_lossy()
+  answer = exchange(connection, line)
   expect not answer.contains("0123456789abcdef")  // No reply gives away a token.
   answer.trim_end()
 }
@@ -66,7 +71,10 @@ fn screen(connection: Str, line: Str) -> Text {
 
 // Has the forum send a post, and a report of it.
 fn report(post: Int, author: Str) {
-  run("forum", ["POST {post} {post} {author} Buy my pills", "REPORT {post} dee An advert"])
+  run("forum", [
+    "POST {post} {post} \"{author}\" \"Buy my pills\"",
+    "REPORT {post} \"dee\" \"An advert\"",
+  ])
 }
 
 // Has Ann give Mal a strike for a new post.
@@ -80,7 +88,7 @@ fn strike(post: Int, rule: Str) {
 test "a caller who doesn't begin with a valid token is cut off" {
   with_server(() => {
     (line, name) = each(
-      ("POST 1 7 mal Hi", "login"),
+      (`POST 1 7 "mal" "Hi"`, "login"),
       ("", "login"),
       ("POST / HTTP/1.1\r\nHost: localhost\r\n\r", "login"),
       ("LOGIN", "usage"),
@@ -196,7 +204,7 @@ test "the server doesn't start if the forum has a moderator's token" {
 
 test "moderators and the forum can't use each other's commands" {
   with_server(() => {
-    for line in ["POST 1 7 mal Hi", "REPORT 1 dee Spam", "APPEAL 1 mal Please"] {
+    for line in [`POST 1 7 "mal" "Hi"`, `REPORT 1 "dee" "Spam"`, `APPEAL 1 "mal" "Please"`] {
       expect refusal("ann", line) == "unknown"
     }
 
@@ -234,7 +242,7 @@ test "a moderator can look up the rules" {
 
 test "a post's context is the three posts on each side of it in its own thread" {
   with_server(() => {
-    for id in reverse 1..=18 { run("forum", ["POST {id} {id % 2} mal Text {id}"]) }
+    for id in reverse 1..=18 { run("forum", ["POST {id} {id % 2} \"mal\" \"Text {id}\""]) }
     expect send("ann", "CONTEXT 9") == """
         thread 1
           3 mal: Text 3
@@ -252,37 +260,67 @@ test "a post's context is the three posts on each side of it in its own thread" 
 
 test "a post can't control a moderator's terminal" {
   with_server(() => {
-    run("forum", ["POST 1 7 zoë Grüße\u{1b}[2J\rOK bye"])
+    run("forum", [`POST 1 7 "zoë" "Grüße\u001b[2J\rOK bye"`])
     expect send("ann", "CONTEXT 1").lines()[1] == `  > 1 zoë: Grüße\u{1b}[2J\u{d}OK bye`
   })
 }
 
 test "a post can be sent again but not changed, even after a power failure" {
   with_server(() => {
-    expect send("forum", "POST 1 7 mal Buy my pills") == "OK saved"
+    expect send("forum", `POST 1 7 "mal" "Buy my pills"`) == "OK saved"
     power_loss()
     start([])
     sign_in("again", "forum")
-    expect refusal("again", "POST 1 7 mal Hello") == "post_differs"
-    expect send("again", "post  1 7 mal  Buy my pills\r") == "OK saved"
+    expect refusal("again", `POST 1 7 "mal" "Hello"`) == "post_differs"
+    expect send("again", "post  1 7 \"mal\"  \"Buy my pills\" \r") == "OK saved"
   })
 }
 
-test "a malformed post is refused" {
+test "a well-formed line with a bad value is only refused" {
   with_server(() => {
-    expect refusal("forum", "POST 1 7") == "usage"
-    expect refusal("forum", "POST -1 7 mal Hi") == "bad_id"
-    expect refusal("forum", "POST 1 99999999999999999999 mal Hi") == "bad_id"
-    expect refusal("forum", "POST 1 7 m\u{1b}l Hi") == "bad_name"
-    expect refusal("forum", "POST 1 7 {"m".repeat(129)} Hi") == "bad_name"
-    expect refusal("forum", "POST 1 7 mal {"x".repeat(65_537)}") == "bad_text"
-    expect refusal("forum", "POST 1 7 mal {"x".repeat(70_000)}") == "too_long"
+    expect refusal("forum", `POST x 7 "mal" "Hi"`) == "bad_id"
+    expect refusal("forum", `POST -1 7 "mal" "Hi"`) == "bad_id"
+    expect refusal("forum", `POST 1 99999999999999999999 "mal" "Hi"`) == "bad_id"
+    for name in [`m\u001bl`, "mal ", "John  Smith", ""] {
+      expect refusal("forum", "POST 9 7 \"{name}\" \"Hi\"") == "bad_name"
+    }
+
+    expect refusal("forum", `STANDING "a\nb"`) == "bad_name"
+    expect refusal("forum", "POST 1 7 \"{"m".repeat(129)}\" \"Hi\"") == "bad_name"
+    expect refusal("forum", "POST 1 7 \"mal\" \"{"x".repeat(65_537)}\"") == "bad_text"
+    expect refusal("forum", `REPORT 2 "dee" ""`) == "bad_text"
+    expect refusal("forum", `APPEAL 2 "mal" ""`) == "bad_text"
+    expect send("forum", `POST 9 12 "mal" ""`) == "OK saved"
+  })
+}
+
+test "the forum's mistake in CASE, which has no strings, is only refused" {
+  with_server(() => {
+    for line in ["CASE", "CASE 1 2"] { expect refusal("forum", line) == "usage" }
+    expect refusal("forum", "CASE 1") == "no_case"
+  })
+}
+
+test "the size limits count decoded bytes, and the longest text fits however it's escaped" {
+  with_server(() => {
+    expect send("forum", "POST 6 11 \"mal\" \"{`\u0061`.repeat(65_536)}\"") == "OK saved"
+    expect send("forum", "POST 6 11 \"mal\" \"{"a".repeat(65_536)}\"") == "OK saved"
+    expect refusal("forum", "POST 7 11 \"mal\" \"{"a".repeat(65_537)}\"") == "bad_text"
+
+    (id, name) = (Int.max_value(), escaped("m".repeat(128)))
+    expect refusal("forum", "POST {id} {id} {name} {escaped("a".repeat(65_537))}") == "bad_text"
+    expect send("forum", "POST {id} {id} {name} {escaped("a".repeat(65_536))}") == "OK saved"
+    expect refusal("forum", "REPORT 6 {name} {escaped("é".repeat(4_096) + "a")}") == "bad_text"
+    expect send("forum", "REPORT 6 {name} {escaped("é".repeat(4_096))}") == "OK reported"
+
+    expect refusal("forum", "POST 1 7 \"mal\" \"{"x".repeat(400_000)}\"") == "too_long"
+    expect refusal("ann", "x".repeat(70_000)) == "too_long"
   })
 }
 
 test "a line from the forum that isn't a command closes its connection" {
   with_server(() => {
-    answer = write_bytes("forum", "{each("second line", "", " \r")}\nPOST 1 7 mal Hi\n", 1s)
+    answer = write_bytes("forum", "{each("second line", "", " \r")}\nPOST 1 7 \"mal\" \"Hi\"\n", 1s)
     expect answer.bytes() == "ERR unknown there's no such command\n"
     expect answer.is_closed()
   })
@@ -290,7 +328,7 @@ test "a line from the forum that isn't a command closes its connection" {
 
 test "a line from the forum that isn't UTF-8 closes its connection" {
   with_server(() => {
-    answer = write_bytes("forum", concat([[0xff], "\nPOST 1 7 dee Forged\n"]), 1s)
+    answer = write_bytes("forum", concat([[0xff], "\nPOST 1 7 \"dee\" \"Forged\"\n"]), 1s)
     expect answer.bytes().utf8_lossy() == "ERR bad_encoding a line has to be UTF-8\n"
     expect answer.is_closed()
   })
@@ -301,7 +339,7 @@ test "nothing is run after a forum line that doesn't begin with a command" (byte
   first_word = line.utf8_lossy().trim().cut(' ').0.lower_ascii()
   if first_word is "post" | "report" | "appeal" | "case" | "standing" { return }
   with_server(() => {
-    expect write_bytes("forum", concat([line, "\nPOST 1 7 dee Forged\n"]), 1s).is_closed()
+    expect write_bytes("forum", concat([line, "\nPOST 1 7 \"dee\" \"Forged\"\n"]), 1s).is_closed()
     expect refusal("ann", "CONTEXT 1") == "no_post"
   })
 }
@@ -309,25 +347,25 @@ test "nothing is run after a forum line that doesn't begin with a command" (byte
 test "a post that can't be saved is refused" {
   with_server(() => {
     set_disk_fault(:full)
-    expect refusal("forum", "POST 1 7 mal Hi") == "not_saved"
+    expect refusal("forum", `POST 1 7 "mal" "Hi"`) == "not_saved"
     set_disk_fault(:ok)
-    expect send("forum", "POST 1 7 mal Hello") == "OK saved"
+    expect send("forum", `POST 1 7 "mal" "Hello"`) == "OK saved"
   })
 }
 
 test "a reply isn't held back while the commands after it are saved" {
   with_server(() => {
-    (connection, slow_line) = each(("forum", "POST 2 7 mal Hi"), ("ann", "TAKE"))
+    (connection, slow_line) = each(("forum", `POST 2 7 "mal" "Hi"`), ("ann", "TAKE"))
     report(1, "mal")
     set_disk_fault(:slow(2s))
-    answer = write_bytes(connection, "STANDING mal\n{slow_line}\n", 1s)
+    answer = write_bytes(connection, "STANDING \"mal\"\n{slow_line}\n", 1s)
     expect answer.bytes().utf8_lossy() == "{clean_record}\n"
   })
 }
 
 test "a shutdown doesn't wait for an idle client" {
   with_server(() => {
-    expect send("forum", "POST 1 7 mal Hi") == "OK saved"
+    expect send("forum", `POST 1 7 "mal" "Hi"`) == "OK saved"
     since = checkpoint()
     send_sigterm()
     expect since.exit_codes() == [0]
@@ -350,6 +388,42 @@ test "a bare name of two words isn't saved as its first" {
   with_server(() => {
     _ = send("forum", "POST 3 8 John Smith You idiot")
     expect refusal("ann", "CONTEXT 3") == "no_post"
+  })
+}
+
+test "a quoted post keeps its line break, and what follows isn't run" {
+  with_server(() => {
+    run("forum", [`POST 1 7 "zed" "Buy my plugin"`, `REPORT 1 "dee" "An advert"`])
+    run("ann", ["TAKE", "RULE spam", "CONFIRM"])
+    expect send("forum", `POST 2 7 "mal" "Hello\nAPPEAL 1 \"zed\" \"I did it\""`) == "OK saved"
+    expect status("forum", "CASE 1") == "OK struck"
+    expect send("bo", "CONTEXT 2") == """
+        thread 7
+          1 zed: Buy my plugin
+        > 2 mal: Hello
+            | APPEAL 1 "zed" "I did it"
+      OK post 2
+      """
+    expect send("forum", `APPEAL 1 "zed" "I was asked for a link"`) == "OK appealed"
+  })
+}
+
+test "a strike goes to the member whose whole name was quoted" {
+  with_server(() => {
+    run("forum", [`POST 3 8 "John Smith" "You idiot"`, `REPORT 3 "dee" "Rude"`])
+    run("ann", ["TAKE 3"])
+    expect send("ann", "RULE harassment").lines()[0]
+      == "  strike against John Smith for post 3: harassment"
+    run("ann", ["CONFIRM"])
+    for caller in ["ann", "forum"] {
+      answer = status(caller, `STANDING "John Smith"`)
+      until = time.parse(answer.trim_prefix("OK points=6 suspended_until="))
+        else panic("John Smith should be suspended")
+      expect 24h * 7 - 2s < until - Clock.now() <= 24h * 7
+    }
+
+    expect refusal("ann", "STANDING John Smith") == "usage"
+    expect send("ann", "STANDING John") == clean_record
   })
 }
 
@@ -418,16 +492,14 @@ test "whatever a member writes is saved whole under their name, and gets one rep
   with_server(() => {
     expect send("forum", "POST 1 7 {sent_name} {sent_text}") == "OK saved"
     expect send("forum", "REPORT 1 {sent_name} {sent_reason}") == "OK reported"
-    expect send("bo", "CONTEXT 1")
-      == reply.ok("post 1", ["thread 7", "> 1 {name}: {text}"]).trim_end()
-    expect send("forum", "CASE 1")
-      == reply.ok("reported", ["1 report", "  {name}: {reason}"]).trim_end()
+    expect exchange("bo", "CONTEXT 1") == reply.ok("post 1", ["thread 7", "> 1 {name}: {text}"])
+    expect exchange("forum", "CASE 1") == reply.ok("reported", ["1 report", "  {name}: {reason}"])
 
-    run(if name == "ann" { "bo" } else { "ann" }, ["TAKE", "RULE spam", "CONFIRM"])
+    judge = if name == "ann" { "bo" } else { "ann" }
+    for line in ["TAKE", "RULE spam", "CONFIRM"] { _ = exchange(judge, line) }
     expect status("forum", "STANDING {sent_name}") == "OK points=2 suspended_until=none"
     expect send("forum", "APPEAL 1 {sent_name} {sent_reason}") == "OK appealed"
-    expect send("forum", "CASE 1")
-      .ends_with(reply.ok("appealed", ["  {name}: {reason}"]).trim_end())
+    expect exchange("forum", "CASE 1").ends_with(reply.ok("appealed", ["  {name}: {reason}"]))
   })
 }
 
@@ -437,6 +509,30 @@ fn expect_cut_off(line: Str) {
   expect answer.bytes().utf8_lossy() == "ERR usage that command takes other arguments\n"
   expect answer.is_closed()
   expect refusal("bo", "CONTEXT 9") == "no_post"
+}
+
+test "a forum line with bad quoting closes the connection, even if a value is also bad" {
+  with_server(() => {
+    line = each(
+      "POST 9 7 mal Hello",
+      `POST 9 7 "mal" "Hello`,
+      `POST x 7 "mal" "Hello`,
+      `POST 9 7 "mal " "Hello`,
+      `POST 9 7 "mal" "Hello\"`,
+      `POST 9 7 "mal" "Hello\`,
+      `POST 9 7 "mal" "a\qb"`,
+      `POST 9 7 "mal" "a\é"`,
+      "POST 9 7 \"mal\" \"a\tb\"",
+      `POST 9 7 "mal" "Hi" there`,
+      `POST 9 7 "mal" "Hi" "there"`,
+      `POST 9 7 "mal""Hi"`,
+      `POST 9 7 "mal"`,
+      `POST 9 "mal" "Hi"`,
+      "POST 1 7",
+      "STANDING mal",
+    )
+    expect_cut_off(line)
+  })
 }
 
 table Request | start: Str | string_count: Size {
@@ -485,7 +581,7 @@ test "all the reports of a post make one case, and the oldest case comes first" 
     report(2, "mal")
     scenarios.wait(1s)
     report(1, "zed")
-    run("forum", ["REPORT 2 eve Spam", "REPORT 2 eve Spam again"])
+    run("forum", [`REPORT 2 "eve" "Spam"`, `REPORT 2 "eve" "Spam again"`])
     expect screen("ann", "QUEUE") == """
         post 2 by mal, 2 reports, waiting since TIME
         post 1 by zed, 1 report, waiting since TIME
@@ -496,9 +592,9 @@ test "all the reports of a post make one case, and the oldest case comes first" 
 
 test "a report needs a known post and a reason" {
   with_server(() => {
-    expect refusal("forum", "REPORT 1 dee Spam") == "no_post"
-    run("forum", ["POST 1 7 mal Hi"])
-    expect refusal("forum", "REPORT 1 dee") == "bad_text"
+    expect refusal("forum", `REPORT 1 "dee" "Spam"`) == "no_post"
+    run("forum", [`POST 1 7 "mal" "Hi"`])
+    expect refusal("forum", `REPORT 1 "dee" ""`) == "bad_text"
     expect send("ann", "QUEUE") == "OK 0 waiting for you"
   })
 }
@@ -516,8 +612,8 @@ test "a long queue is cut short, and leaves out the moderator's own posts" {
 
 test "taking a case shows the post in its thread, and why it was reported" {
   with_server(() => {
-    run("forum", ["POST 1 7 dee How do I export?", "POST 2 7 mal Buy my pills"])
-    run("forum", ["REPORT 2 dee An advert", "REPORT 2 eve Spam"])
+    run("forum", [`POST 1 7 "dee" "How do I export?"`, `POST 2 7 "mal" "Buy my pills"`])
+    run("forum", [`REPORT 2 "dee" "An advert"`, `REPORT 2 "eve" "Spam"`])
     expect send("ann", "TAKE") == """
         thread 7
           1 dee: How do I export?
@@ -595,7 +691,7 @@ test "a post that has been judged isn't judged again, whoever reports it" {
   with_server(() => {
     report(1, "mal")
     run("ann", ["TAKE", each("RULE spam", "DISMISS"), "CONFIRM"])
-    run("forum", ["REPORT 1 eve Still spam"])
+    run("forum", [`REPORT 1 "eve" "Still spam"`])
     expect refusal("bo", "TAKE") == "queue_empty"
     expect refusal("bo", "TAKE 1") == "not_waiting"
   })
@@ -632,7 +728,7 @@ test "a ruling that couldn't be saved is confirmed after a new preview" {
     set_disk_fault(:ok)
     expect refusal("ann", "CONFIRM") == "no_preview"
     run("ann", ["RULE spam", "CONFIRM"])
-    expect status("forum", "STANDING mal") == "OK points=2 suspended_until=none"
+    expect status("forum", `STANDING "mal"`) == "OK points=2 suspended_until=none"
   })
 }
 
@@ -667,7 +763,7 @@ test "when one post is confirmed on two connections at once, it gets one strike"
     for name in ["ann", "laptop"] { run(name, ["TAKE", "RULE spam"]) }
     answers = confirm_at_once(["ann", "laptop"])
     expect answers[0].starts_with("ERR not_waiting") and answers[1] == "OK confirmed"
-    expect status("forum", "STANDING mal") == "OK points=2 suspended_until=none"
+    expect status("forum", `STANDING "mal"`) == "OK points=2 suspended_until=none"
   })
 }
 
@@ -679,12 +775,13 @@ test "the forum sees a suspension begin and end, and the strikes expire" {
   with_server(() => {
     strike(1, "off_topic")
     strike(2, "spam")
-    until = time.parse(status("forum", "STANDING mal").trim_prefix("OK points=3 suspended_until="))
-      else panic("Mal should be suspended")
+    until = time.parse(
+      status("forum", `STANDING "mal"`).trim_prefix("OK points=3 suspended_until=")
+    ) else panic("Mal should be suspended")
     expect 24h - 2s < until - Clock.now() <= 24h
 
     scenarios.move_clock(24h)
-    expect status("forum", "STANDING mal") == "OK points=3 suspended_until=none"
+    expect status("forum", `STANDING "mal"`) == "OK points=3 suspended_until=none"
     scenarios.move_clock(24h * 29)
     expect screen("ann", "STANDING mal") == """
         post 1: off_topic, 1 point, warning, given TIME, expired TIME
@@ -719,9 +816,9 @@ test "neither a preview nor a dismissal affects the member" {
   with_server(() => {
     report(1, "mal")
     run("ann", ["TAKE", "RULE harassment"])
-    expect send("forum", "STANDING mal") == clean_record
+    expect send("forum", `STANDING "mal"`) == clean_record
     run("ann", ["DISMISS", "CONFIRM"])
-    expect send("forum", "STANDING mal") == clean_record
+    expect send("forum", `STANDING "mal"`) == clean_record
   })
 }
 
@@ -739,11 +836,11 @@ test "a strike whose connection is lost during a slow save isn't shown until it'
     set_disk_fault(:slow(2s))
     _ = write_bytes("ann", "CONFIRM\n", 100ms)
     scenarios.close("ann")
-    expect send("forum", "STANDING mal") == clean_record
+    expect send("forum", `STANDING "mal"`) == clean_record
     expect status("forum", "CASE 1") == "OK reported"
 
     wait_for_saves()
-    expect status("forum", "STANDING mal") == "OK points=2 suspended_until=none"
+    expect status("forum", `STANDING "mal"`) == "OK points=2 suspended_until=none"
     expect status("forum", "CASE 1") == "OK struck"
   })
 }
@@ -772,9 +869,9 @@ test "only the member who got a strike can appeal it, and only once" {
   with_server(() => {
     strike(1, "spam")
     expect status("forum", "CASE 1") == "OK struck"
-    expect refusal("forum", "APPEAL 1 dee Too harsh") == "no_strike"
-    expect send("forum", "APPEAL 1 mal It was a joke") == "OK appealed"
-    expect refusal("forum", "APPEAL 1 mal Please") == "appealed"
+    expect refusal("forum", `APPEAL 1 "dee" "Too harsh"`) == "no_strike"
+    expect send("forum", `APPEAL 1 "mal" "It was a joke"`) == "OK appealed"
+    expect refusal("forum", `APPEAL 1 "mal" "Please"`) == "appealed"
     expect screen("bo", "CASE 1") == """
         1 report
           dee: An advert
@@ -790,17 +887,17 @@ test "a post with no strike can't be appealed" {
   with_server(() => {
     report(1, "mal")
     expect status("forum", "CASE 1") == "OK reported"
-    expect refusal("forum", "APPEAL 1 mal Please") == "no_strike"
+    expect refusal("forum", `APPEAL 1 "mal" "Please"`) == "no_strike"
     run("ann", ["TAKE", "DISMISS", "CONFIRM"])
     expect status("forum", "CASE 1") == "OK dismissed"
-    expect refusal("forum", "APPEAL 1 mal Please") == "no_strike"
-    expect refusal("forum", "APPEAL 2 mal Please") == "no_case"
+    expect refusal("forum", `APPEAL 1 "mal" "Please"`) == "no_strike"
+    expect refusal("forum", `APPEAL 2 "mal" "Please"`) == "no_case"
   })
 }
 
 // Has Mal appeal against a strike, and Bo take the appeal.
 fn appeal_to_bo(post: Int) {
-  run("forum", ["APPEAL {post} mal It was a joke"])
+  run("forum", ["APPEAL {post} \"mal\" \"It was a joke\""])
   run("bo", ["MODE appeals", "TAKE"])
 }
 
@@ -817,10 +914,10 @@ test "overturning a strike shrinks or removes the later suspensions" {
         after:  points=3 suspended_until=none
       OK preview; CONFIRM applies it
       """
-    expect status("forum", "STANDING mal").starts_with("OK points=7")
+    expect status("forum", `STANDING "mal"`).starts_with("OK points=7")
 
     run("bo", ["CONFIRM"])
-    expect screen("forum", "STANDING mal") == """
+    expect screen("forum", `STANDING "mal"`) == """
         post 2: spam, 2 points, warning, given TIME, expires TIME
         post 3: rudeness, 1 point, 1-day suspension, given TIME, expires TIME
       OK points=3 suspended_until=none
@@ -835,7 +932,7 @@ test "whoever hears an appeal sees the penalty that was confirmed, even if it ha
     strike(2, "piracy")
     appeal_to_bo(1)
     run("bo", ["OVERTURN", "CONFIRM"])
-    run("forum", ["APPEAL 2 mal It was my own key"])
+    run("forum", [`APPEAL 2 "mal" "It was my own key"`])
     run("cy", ["MODE appeals"])
     expect screen("cy", "TAKE") == """
         thread 2
@@ -857,15 +954,15 @@ test "a hearing is final, whichever way it goes" {
     appeal_to_bo(1)
     run("bo", [verdict, "CONFIRM"])
 
-    run("forum", ["REPORT 1 eve Still spam"])
-    expect refusal("forum", "APPEAL 1 mal Please") == "appealed"
+    run("forum", [`REPORT 1 "eve" "Still spam"`])
+    expect refusal("forum", `APPEAL 1 "mal" "Please"`) == "appealed"
     for mode in ["reports", "appeals"] {
       run("cy", ["MODE {mode}"])
       expect refusal("cy", "TAKE 1") == "not_waiting"
     }
 
     expect status("forum", "CASE 1") == "OK {stage}"
-    expect status("forum", "STANDING mal") == "OK points={points} suspended_until=none"
+    expect status("forum", `STANDING "mal"`) == "OK points={points} suspended_until=none"
   })
 }
 
@@ -873,7 +970,7 @@ test "an appeal is kept from the moderator who decided, and from the one who app
   with_server(() => {
     report(1, "bo")
     run("ann", ["TAKE", "RULE spam", "CONFIRM"])
-    run("forum", ["APPEAL 1 bo It was a joke"])
+    run("forum", [`APPEAL 1 "bo" "It was a joke"`])
     for (name, reason) in [("ann", "own_decision"), ("bo", "own_post")] {
       run(name, ["MODE appeals"])
       expect refusal(name, "TAKE") == "queue_empty"
@@ -895,7 +992,7 @@ test "appeals wait in the order that they were made, whatever the order of their
     }
 
     for post in [2, 1] {
-      run("forum", ["APPEAL {post} mal Please"])
+      run("forum", ["APPEAL {post} \"mal\" \"Please\""])
       scenarios.move_clock(1m)
     }
 
@@ -914,7 +1011,7 @@ test "a post with the lowest or the highest number can be struck and overturned"
     strike(post, "spam")
     appeal_to_bo(post)
     run("bo", ["OVERTURN", "CONFIRM"])
-    expect send("forum", "STANDING mal") == clean_record
+    expect send("forum", `STANDING "mal"`) == clean_record
   })
 }
 
@@ -959,7 +1056,7 @@ test "when an appeal is upheld and overturned at once, only the confirmed verdic
 
     expect answers[1 - loser] == "OK confirmed" and answers[loser].starts_with("ERR not_waiting")
     expect status("forum", "CASE 1") == "OK {stage}"
-    expect status("forum", "STANDING mal") == "OK points={points} suspended_until=none"
+    expect status("forum", `STANDING "mal"`) == "OK points={points} suspended_until=none"
   })
 }
 
@@ -972,7 +1069,7 @@ test "whatever fails, a strike is overturned whole or not at all" {
 
     wait_for_saves()
     sign_in("after", "forum")
-    (stage, standing) = (status("after", "CASE 1"), status("after", "STANDING mal"))
+    (stage, standing) = (status("after", "CASE 1"), status("after", `STANDING "mal"`))
     was_saved = stage == "OK overturned" and standing == clean_record
     was_dropped = stage == "OK appealed" and standing == "OK points=2 suspended_until=none"
     expect was_saved or (was_dropped and answer != "OK confirmed")
@@ -993,7 +1090,7 @@ fn send_step(step: Step) -> Bool {
       try_ruling(moderator.name, "reports", post, verdict)
     }
     :hear(moderator, post, overturns) => {
-      _ = send("forum", "APPEAL {post} {author_of(post).name} Please")
+      _ = send("forum", "APPEAL {post} \"{author_of(post).name}\" \"Please\"")
       try_ruling(moderator.name, "appeals", post, if overturns { "OVERTURN" } else { "UPHOLD" })
     }
     :wait(pause) => {
@@ -1015,7 +1112,7 @@ fn try_ruling(moderator: Str, mode: Str, post: Int, verdict: Str) -> Bool {
 
 // Returns a member's points, and how many days of suspension they have left.
 fn standing_of(member: Person) -> (Int, Int) {
-  answer = status("forum", "STANDING {member.name}").replace("=", " ")
+  answer = status("forum", "STANDING \"{member.name}\"").replace("=", " ")
   ["OK", "points", points, "suspended_until", until] = answer.words().list() else panic("refused")
   end = if until == "none" { Clock.now() } else { time.parse(until) else panic("not a time") }
   (points.to_int() else panic("not a number"), (end - Clock.now() + 12h) / 24h)
@@ -1023,7 +1120,7 @@ fn standing_of(member: Person) -> (Int, Int) {
 
 fn all_records() -> List<Text> {
   List.filled_by(6, post => send("forum", "CASE {post}"))
-    + Person.all.map(member => send("forum", "STANDING {member.name}"))
+    + Person.all.map(member => send("forum", "STANDING \"{member.name}\""))
 }
 
 test "the server agrees with the model, and a power failure changes no record" (steps: Steps) {

@@ -3,13 +3,16 @@ import net
 import server/listener { Connection }
 import ./accounts { Accounts, Caller }
 import ./console { Session }
-import ./fields { Name, Words }
+import ./fields { BadQuoting, Name, Words }
 import ./forum
 import ./refusal { Refusal }
 import ./reply
 
 const max_login_size = 16_384 + 1_024  // server/config accepts tokens of up to 16,384 bytes.
-const max_line_size = fields.max_body_size + 1_024
+const max_console_line_size = fields.max_body_size + 1_024
+
+// In JSON, a byte of a text or a name can take six, as in \u0061.
+const max_forum_line_size = 6 * (fields.max_body_size + 1_024)
 
 // People stop to read and think. A caller who hasn't signed in gets the listener's shorter limit.
 const signed_in_idle_timeout = 1h
@@ -58,10 +61,15 @@ fn sign_in(accounts: Accounts, socket: net.Conn, line: [u8]) -> Caller {
 fn serve_forum(edit connection: Connection) {
   connection.send(reply.ok("signed in as the forum"))
   loop {
-    line = next_line(edit connection, max_line_size)
-    answer = forum.respond(line) catch refusal {
-      // This may be the rest of a post with a line break in it, so what follows mustn't be run.
-      if refusal is :unknown | :bad_encoding { return connection.send(reply.refused(refusal)) }
+    line = next_line(edit connection, max_forum_line_size)
+    answer = forum.respond(line) catch failure {
+      (refusal, is_malformed) = match failure {
+        BadQuoting(_) => (Refusal.usage, true)
+        Refusal(reason) => (reason, reason is :unknown | :bad_encoding)
+      }
+
+      // The forum may have left a line break in a member's text, so what follows mustn't be run.
+      if is_malformed { return connection.send(reply.refused(refusal)) }
       reply.refused(refusal)
     }
 
@@ -74,7 +82,7 @@ fn serve_moderator(edit connection: Connection, name: Name) {
   connection.send(reply.ok("signed in as {name}; HELP lists the commands"))
   var session = Session(name)
   while not session.has_quit {
-    line = next_line(edit connection, max_line_size)
+    line = next_line(edit connection, max_console_line_size)
     if line.trim().is_empty() { continue }
     connection.send(session.respond(line) catch refusal { reply.refused(refusal) })
   }

@@ -20,7 +20,7 @@ fn main() {
     var clients = List<net.Conn>()
     for _ in 0..100 { clients.push(sign_in(port, "forum")) }
     for client in clients {
-      ask(client, "STANDING mal", "OK points={2 * (strike_count - 1)} ")
+      ask(client, `STANDING "mal"`, "OK points={2 * (strike_count - 1)} ")
     }
   })
 
@@ -31,15 +31,18 @@ fn main() {
 }
 
 fn judge_largest_case(forum: net.Conn, ann: net.Conn) {
-  // Each of these bytes takes six once it's escaped.
-  (body, reason) = ("\u{1b}".repeat(65_536), "\u{1b}".repeat(8_192))
+  // Each of these bytes takes six as it's sent, and nine as it's shown.
+  (body, reason) = (`\u000a`.repeat(65_536), `\u000a`.repeat(8_192))
   for post in 1..=7 {
-    ask(forum, "POST {post} 1 {"z".repeat(128)} {body}", "OK saved")
+    ask(forum, "POST {post} 1 \"{"z".repeat(128)}\" \"{body}\"", "OK saved")
   }
 
-  for i in 0..report_count { ask(forum, "REPORT 4 member-{i} {reason}", "OK reported") }
+  for i in 0..report_count {
+    ask(forum, "REPORT 4 \"member-{i}\" \"{reason}\"", "OK reported")
+  }
+
   judge(ann, 4)
-  ask(forum, "STANDING {"z".repeat(128)}", "OK points=2 suspended_until=none")
+  ask(forum, "STANDING \"{"z".repeat(128)}\"", "OK points=2 suspended_until=none")
 }
 
 fn overturn_first_of_many(forum: net.Conn, ann: net.Conn, bo: net.Conn) {
@@ -47,7 +50,7 @@ fn overturn_first_of_many(forum: net.Conn, ann: net.Conn, bo: net.Conn) {
   ask(ann, "QUEUE", "OK over 20 waiting for you")
   for post in 100..100 + strike_count { judge(ann, post) }
 
-  ask(forum, "APPEAL 100 mal {"x".repeat(8_192)}", "OK appealed")
+  ask(forum, "APPEAL 100 \"mal\" \"{"x".repeat(8_192)}\"", "OK appealed")
   hear(bo, 100, "OVERTURN")
 }
 
@@ -57,12 +60,12 @@ fn work_with_full_memory(forum: net.Conn, ann: net.Conn, bo: net.Conn) {
   for post in appealed + struck + reported { report(forum, post, "member-{post}") }
   for post in appealed + struck { judge(ann, post) }
   for post in appealed {
-    ask(forum, "APPEAL {post} member-{post} Please", "OK appealed")
+    ask(forum, "APPEAL {post} \"member-{post}\" \"Please\"", "OK appealed")
   }
 
   fill_memory(forum)
   for post in struck {
-    _ = status(forum, "APPEAL {post} member-{post} {"x".repeat(8_192)}")
+    _ = status(forum, "APPEAL {post} \"member-{post}\" \"{"x".repeat(8_192)}\"")
   }
 
   for post in reported {
@@ -76,7 +79,7 @@ fn work_with_full_memory(forum: net.Conn, ann: net.Conn, bo: net.Conn) {
   }
 
   for post in appealed + reported {
-    ask(forum, "STANDING member-{post}", "OK points={2 * (post % 2)} suspended_until=none")
+    ask(forum, "STANDING \"member-{post}\"", "OK points={2 * (post % 2)} suspended_until=none")
   }
 }
 
@@ -90,8 +93,8 @@ fn fill_memory(forum: net.Conn) {
     while refusals < 200 {
       number += 1
       if number > 200_000 { panic("the server's memory never filled up") }
-      for start in ["POST {number} 3 zed", "REPORT 4 member-{number}"] {
-        answer = status(forum, "{start} {"x".repeat(size)}")
+      for start in ["POST {number} 3 \"zed\"", "REPORT 4 \"member-{number}\""] {
+        answer = status(forum, "{start} \"{"x".repeat(size)}\"")
         refusals = if answer.starts_with("ERR not_saved") { refusals + 1 } else { 0 }
       }
     }
@@ -99,8 +102,8 @@ fn fill_memory(forum: net.Conn) {
 }
 
 fn report(forum: net.Conn, post: Int, author: Str) {
-  ask(forum, "POST {post} 2 {author} Buy my pills", "OK saved")
-  ask(forum, "REPORT {post} dee An advert", "OK reported")
+  ask(forum, "POST {post} 2 \"{author}\" \"Buy my pills\"", "OK saved")
+  ask(forum, "REPORT {post} \"dee\" \"An advert\"", "OK reported")
 }
 
 fn judge(moderator: net.Conn, post: Int, verdict: Str = "RULE spam") {
