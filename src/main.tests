@@ -608,6 +608,25 @@ test "a long queue is cut short, and leaves out the moderator's own posts" {
   })
 }
 
+test "a moderator is only told how many reported their own post" {
+  with_server(() => {
+    sign_in("lee", "lee")
+    run("forum", [`POST 4 9 "Cy Lee" "Go away"`, `REPORT 4 "dee" "A bully"`])
+    expect send("lee", "CASE 4") == "  1 report\nOK reported"
+    expect refusal("lee", "TAKE 4") == "own_post"
+    for caller in ["bo", "cy", "forum"] {
+      expect send(caller, "CASE 4") == "  1 report\n    dee: A bully\nOK reported"
+    }
+
+    run("bo", ["TAKE 4", "DISMISS", "CONFIRM"])
+    expect screen("lee", "CASE 4") == """
+        1 report
+        judged by bo at TIME, no rule was broken
+      OK dismissed
+      """
+  })
+}
+
 // ## Taking a case
 
 test "taking a case shows the post in its thread, and why it was reported" {
