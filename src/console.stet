@@ -62,6 +62,11 @@ fn parse(line: [u8]) -> Command {
 pub fn Session.respond(edit self, line: [u8]) -> Text fails Refusal {
   claim @moderator == old @moderator
 
+  // No command fetches the reporters or reasons of a case against the moderator who typed it.
+  claim before State.reports_of(self: saved, post: post) {
+    not saved.is_against(old @moderator, post)
+  }
+
   // A preview saves nothing. The one that's kept for CONFIRM was asked for, and is in the reply.
   claim if parse returned :preview(_) { change never called }
   claim if @shown is some(preview) {

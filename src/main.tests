@@ -627,6 +627,41 @@ test "a moderator is only told how many reported their own post" {
   })
 }
 
+// Post 1 is Cy's, and its reporters' names and reasons all say "secret".
+fn expect_reports_kept_from_cy() {
+  record = send("forum", "CASE 1")
+  (_, rulings) = record.cut_text("    and 1 more\n")
+  expect send("cy", "CASE 1") == "  21 reports\n{rulings else panic("the forum sees the reports")}"
+
+  for line in send("cy", "HELP").lines() {
+    command = line.words().first() else panic("HELP has no blank lines")
+    if command is "QUIT" | "OK" { continue }
+    for mode in ["reports", "appeals"] {
+      for arguments in ["", "1", "1 2", "cy"] {
+        expect not send("cy", "MODE {mode}\n{command} {arguments}").contains("secret")
+      }
+    }
+  }
+}
+
+test "no command shows a moderator who reported their post or why, at any stage" {
+  with_server(() => {
+    run("forum", [`POST 1 7 "cy" "Go away"`])
+    for number in 1..=21 { run("forum", ["REPORT 1 \"secret{number}\" \"A secret\""]) }
+    expect_reports_kept_from_cy()
+
+    ending = each("DISMISS", "UPHOLD", "OVERTURN")
+    run("ann", ["TAKE", if ending == "DISMISS" { "DISMISS" } else { "RULE spam" }, "CONFIRM"])
+    expect_reports_kept_from_cy()
+    if ending == "DISMISS" { return }
+
+    run("forum", [`APPEAL 1 "cy" "Please"`])
+    expect_reports_kept_from_cy()
+    run("bo", ["MODE appeals", "TAKE", ending, "CONFIRM"])
+    expect_reports_kept_from_cy()
+  })
+}
+
 // ## Taking a case
 
 test "taking a case shows the post in its thread, and why it was reported" {

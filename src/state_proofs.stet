@@ -7,6 +7,10 @@ spec fn State.strikes_of(self, member: Name) -> [Strike] {
   past.strikes
 }
 
+pub spec fn State.is_against(self, member: Name, post: PostId) -> Bool {
+  @cases.row(post)?.member == member
+}
+
 // Whether the case is waiting in that queue, and this moderator is impartial.
 spec fn State.may_rule(self, moderator: Name, post: PostId, mode: Mode) -> Bool {
   case = @cases.row(post) else return false
