@@ -1,8 +1,6 @@
 # Notes
 
 ## Open questions
-- **May a moderator see who reported their own post?** Today `CASE` shows them the names and
-  reasons. It could hide both from the author.
 - **Should a moderator be able to read all of a post's reports?** Today only the first 20 by name
   can be read, so 20 accounts can hide the rest. A command could page through them.
 
@@ -16,6 +14,7 @@
 7. A decision that the server has confirmed is never lost, rewritten or half applied.
 8. Whatever I write, within the limits, is saved whole under my own name, and is never run as a
    command or read as the end of a reply.
+9. If I report a moderator's post, no command shows that moderator my report or that I made it.
 
 ## Other rules
 - A suspension starts when it's confirmed. Those that overlap are served together.

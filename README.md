@@ -114,6 +114,8 @@ Other unprintable characters are escaped, as in `\u{1b}`.
 | Both | `CASE post` | Ends with `OK` and reported, dismissed, struck, appealed, upheld or overturned |
 | | `STANDING "member"` | Lists the strikes, and ends with `OK points=N suspended_until=TIME`, or `=none` |
 
+To a moderator who wrote the post, `CASE` gives the count of its reports, but no names or reasons.
+
 Posts and threads are numbers. A name may take 128 bytes, and have single spaces between its words.
 Moderators type `STANDING "John Smith"`, and may leave one word bare unless it begins with a quote.
 A post's text may take 64 KiB, and a reason 8 KiB. These limits count decoded bytes.

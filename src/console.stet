@@ -99,7 +99,7 @@ pub fn Session.respond(edit self, line: [u8]) -> Text fails Refusal {
     :preview(verdict) => @preview(verdict)
     :confirm => @confirm(shown else fail Refusal.no_preview)
     :standing(member) => screens.standing(database.state(), member, Clock.now())
-    :case_record(post) => screens.case_record(database.state(), post)
+    :case_record(post) => screens.case_record(database.state(), :moderator(@moderator), post)
     :context(post) => screens.context(database.state(), post)
     :quit => {
       @has_quit = true
@@ -124,7 +124,7 @@ fn Session.take_case(edit self, wanted: PostId?) -> Text {
   })
 
   @taken = taken
-  screens.taken_case(database.state(), @mode, taken)
+  screens.taken_case(database.state(), @moderator, @mode, taken)
 }
 
 fn Session.release(edit self) {

@@ -32,7 +32,7 @@ pub fn respond(line: [u8]) -> Text fails Refusal | BadQuoting {
     "case" => {
       post = words.post()
       words.finish()
-      screens.case_record(database.state(), post)
+      screens.case_record(database.state(), :forum, post)
     }
     "standing" => {
       words.check_quoting(numbers: 0, strings: 1)

@@ -1,4 +1,5 @@
 // What moderators and the forum read. Nothing here changes the state.
+import ./accounts { Caller }
 import ./cases { Case, Mode }
 import ./fields { Name, PostId }
 import ./history { Revision, Standing }
@@ -57,19 +58,26 @@ fn reports_text(state: State, post: PostId) -> Text {
   state.report_count(post).with_noun("report", "reports")
 }
 
-pub fn taken_case(state: State, mode: Mode, post: PostId) -> Text {
+pub fn taken_case(state: State, moderator: Name, mode: Mode, post: PostId) -> Text {
   verdicts = match mode {
     :reports => "RULE name, DISMISS"
     :appeals => "OVERTURN, UPHOLD"
   }
 
-  lines = thread_lines(state, post) + report_lines(state, post) + ruling_lines(state.case(post))
+  lines = thread_lines(state, post) + case_lines(state, :moderator(moderator), post)
   reply.ok("you have post {post}; {verdicts} or RELEASE", lines)
 }
 
-pub fn case_record(state: State, post: PostId) -> Text {
+pub fn case_record(state: State, reader: Caller, post: PostId) -> Text {
+  reply.ok(state.case(post).stage().name, case_lines(state, reader, post))
+}
+
+// A moderator who wrote the post is only told how many reported it.
+fn case_lines(state: State, reader: Caller, post: PostId) -> List<Text> {
   case = state.case(post)
-  reply.ok(case.stage().name, report_lines(state, post) + ruling_lines(case))
+  var lines: List<Text> = [reports_text(state, post)]
+  if reader != :moderator(case.member) { lines += report_lines(state, post) }
+  lines + ruling_lines(case)
 }
 
 fn ruling_lines(case: Case) -> List<Text> {
@@ -93,7 +101,7 @@ fn ruling_lines(case: Case) -> List<Text> {
 }
 
 fn report_lines(state: State, post: PostId) -> List<Text> {
-  var lines: List<Text> = [reports_text(state, post)]
+  var lines = List<Text>()
   for (reporter, report) in state.reports_of(post, max_listed) {
     lines.push("  {reporter}: {report.reason}")
   }

@@ -80,7 +80,7 @@ test "a case says who decided and who heard it, what they found and when" {
   (verdict, stage) = each((Verdict.uphold, "upheld"), (Verdict.overturn, "overturned"))
   var state = forum()
   _ = state.rule_on("bo", 13, verdict, day: 6)
-  expect case_record(state, PostId(13)).trim_end() == """
+  expect case_record(state, :forum, PostId(13)).trim_end() == """
       1 report
         dee: Look at this
       judged by cy at 1970-01-04T00:00:00Z, piracy, 30-day suspension
@@ -94,7 +94,7 @@ test "a case says who decided and who heard it, what they found and when" {
 test "a dismissed case says that no rule was broken" {
   var state = forum()
   _ = state.rule_on("bo", 14, :dismiss, day: 6)
-  expect case_record(state, PostId(14)).trim_end() == """
+  expect case_record(state, :forum, PostId(14)).trim_end() == """
       1 report
         dee: Look at this
       judged by bo at 1970-01-06T00:00:00Z, no rule was broken
@@ -110,7 +110,7 @@ test "a case lists 20 reports in the order of their reporters, and counts the re
   }
 
   listed = List.filled_by(19, at => "    eve{10 + at}: Spam\n").join("")
-  expect case_record(state, PostId(14))
+  expect case_record(state, :forum, PostId(14))
     == "  22 reports\n    dee: Look at this\n{listed}    and 2 more\nOK reported\n"
 }
 
