@@ -662,6 +662,18 @@ test "no command shows a moderator who reported their post or why, at any stage"
   })
 }
 
+test "the report behind twenty others can be read" {
+  with_server(() => {
+    names = List.filled_by(20, at => "a{(at + 1).zero_pad(2)}")
+    run("forum", [`POST 5 10 "mal" "12 Elm Road"`])
+    for name in names { run("forum", ["REPORT 5 \"{name}\" \"Fine\""]) }
+    run("forum", [`REPORT 5 "zoe" "That is my home address"`])
+    expect send("bo", "REPORTS 5 2") == "  zoe: That is my home address\nOK page 2 of 2"
+    expect send("bo", "REPORTS 5")
+      == names.map(name => "  {name}: Fine\n").join("") + "OK page 1 of 2"
+  })
+}
+
 // ## Taking a case
 
 test "taking a case shows the post in its thread, and why it was reported" {
