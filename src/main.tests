@@ -674,6 +674,29 @@ test "the report behind twenty others can be read" {
   })
 }
 
+type ReportCount = Int where 1 <= it <= 61
+
+test "a post's pages have each of its reports once, in the order of their reporters" (
+  count: ReportCount,
+  others: List<u8>,
+) {
+  with_server(() => {
+    for post in [4, 6] { report(post, "mal") }
+    run("forum", [`POST 5 10 "mal" "Hi"`])
+    numbers = Set.of(others.map(number => Int(number)) + List.filled_by(count, at => at))
+    names = numbers.keys().map(number => "Eve {number}")
+    for name in names { run("forum", ["REPORT 5 \"{name}\" \"From\\n{name}\""]) }
+
+    pages = names.sorted().chunks(20).list()
+    for at, page in pages {
+      listed = page.map(name => "  {name}: From\n      | {name}\n").join("")
+      expect send("bo", "REPORTS 5 {at + 1}") == "{listed}OK page {at + 1} of {pages.size}"
+    }
+
+    expect refusal("bo", "REPORTS 5 {pages.size + 1}") == "usage"
+  })
+}
+
 // ## Taking a case
 
 test "taking a case shows the post in its thread, and why it was reported" {
