@@ -1,8 +1,7 @@
 # Notes
 
 ## Open questions
-- **Should a moderator be able to read all of a post's reports?** Today only the first 20 by name
-  can be read, so 20 accounts can hide the rest. A command could page through them.
+None.
 
 ## Rules that must always hold
 1. However many people report my post, it earns me at most one strike.
@@ -15,6 +14,7 @@
 8. Whatever I write, within the limits, is saved whole under my own name, and is never run as a
    command or read as the end of a reply.
 9. If I report a moderator's post, no command shows that moderator my report or that I made it.
+10. A moderator can read every report of anyone else's post.
 
 ## Other rules
 - A suspension starts when it's confirmed. Those that overlap are served together.
@@ -37,6 +37,8 @@
   server hasn't seen has a clean record.
 - A thread is shown in the order of its posts' numbers. A queue shows its oldest 20 cases, and a case
   shows 20 reports, in the order of their reporters' names.
+- A report that arrives while a moderator turns the pages takes its place by name, which may be on
+  a page that they've read. A page that isn't a number is one that doesn't exist.
 - Once memory is nearly full, new posts, reports and appeals are refused. A small reserve lets the
   moderators go on with the cases that are waiting.
 - A public address gets 30 wrong tries at a token under 16 bytes, and then one every 2 seconds.

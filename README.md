@@ -107,6 +107,7 @@ Other unprintable characters are escaped, as in `\u{1b}`.
 | | `OVERTURN`, `UPHOLD` | Previews a verdict on an appeal |
 | | `CONFIRM` | Applies what the command just before it previewed |
 | | `CONTEXT post` | Shows a post, and three on each side of it in its thread |
+| | `REPORTS post [page]` | Lists all the reports of someone else's post, 20 to a page. It needs no `TAKE` |
 | | `RULES`, `HELP`, `QUIT` | |
 | Forum | `POST post thread "author" "text"` | Saves a post. Send reported ones, and those around them |
 | | `REPORT post "reporter" "reason"` | Opens the post's case, or adds to it |

@@ -31,6 +31,7 @@ type Command =
   | confirm
   | standing(member: Name)
   | case_record(post: PostId)
+  | reports(post: PostId, page: Int?)  // The page is none if what was typed isn't a number.
   | context(post: PostId)
   | quit
 
@@ -50,6 +51,8 @@ fn parse(line: [u8]) -> Command {
     "confirm" => :confirm
     "standing" => :standing(words.typed_name())
     "case" => :case_record(words.post())
+    "reports" =>
+      :reports(words.post(), if words.is_empty() { 1 } else { words.word().parse_digits(10) })
     "context" => :context(words.post())
     "quit" => :quit
     else => fail Refusal.unknown
@@ -100,6 +103,7 @@ pub fn Session.respond(edit self, line: [u8]) -> Text fails Refusal {
     :confirm => @confirm(shown else fail Refusal.no_preview)
     :standing(member) => screens.standing(database.state(), member, Clock.now())
     :case_record(post) => screens.case_record(database.state(), :moderator(@moderator), post)
+    :reports(post, page) => screens.reports(database.state(), @moderator, post, page)
     :context(post) => screens.context(database.state(), post)
     :quit => {
       @has_quit = true

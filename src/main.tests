@@ -208,7 +208,9 @@ test "moderators and the forum can't use each other's commands" {
       expect refusal("ann", line) == "unknown"
     }
 
-    browsing: List<Text> = ["HELP", "RULES", "MODE appeals", "QUEUE", "CONTEXT 1", "QUIT"]
+    browsing: List<Text> = [
+      "HELP", "RULES", "MODE appeals", "QUEUE", "CONTEXT 1", "REPORTS 1", "QUIT",
+    ]
     ruling: List<Text> = [
       "TAKE", "RELEASE", "RULE spam", "DISMISS", "OVERTURN", "UPHOLD", "CONFIRM",
     ]
@@ -613,7 +615,7 @@ test "a moderator is only told how many reported their own post" {
     sign_in("lee", "lee")
     run("forum", [`POST 4 9 "Cy Lee" "Go away"`, `REPORT 4 "dee" "A bully"`])
     expect send("lee", "CASE 4") == "  1 report\nOK reported"
-    expect refusal("lee", "TAKE 4") == "own_post"
+    for line in ["REPORTS 4", "TAKE 4"] { expect refusal("lee", line) == "own_post" }
     for caller in ["bo", "cy", "forum"] {
       expect send(caller, "CASE 4") == "  1 report\n    dee: A bully\nOK reported"
     }
@@ -671,6 +673,35 @@ test "the report behind twenty others can be read" {
     expect send("bo", "REPORTS 5 2") == "  zoe: That is my home address\nOK page 2 of 2"
     expect send("bo", "REPORTS 5")
       == names.map(name => "  {name}: Fine\n").join("") + "OK page 1 of 2"
+    for page in [0, 3] { expect refusal("bo", "REPORTS 5 {page}") == "usage" }
+  })
+}
+
+test "REPORTS is refused for no case, then for the author, and then for no such page" {
+  with_server(() => {
+    report(1, "ann")
+    run("forum", [`POST 2 7 "ann" "Hi"`])
+    for page in ["0", "2", "3", "-1", "x", "{Int.max_value()}", "9".repeat(20)] {
+      expect refusal("ann", "REPORTS 2 {page}") == "no_case"
+      expect refusal("ann", "REPORTS 1 {page}") == "own_post"
+      expect refusal("bo", "REPORTS 1 {page}") == "usage"
+    }
+
+    for post in [2, 3] { expect refusal("bo", "REPORTS {post}") == "no_case" }
+    for line in ["REPORTS", "REPORTS 1 1 1"] { expect refusal("bo", line) == "usage" }
+    expect refusal("bo", "REPORTS x") == "bad_id"
+    expect send("bo", "HELP").contains("\n  REPORTS post [page] ")
+  })
+}
+
+test "reports can be read while a colleague has the case, and after it's judged" {
+  with_server(() => {
+    report(1, "mal")
+    run("ann", ["TAKE"])
+    expect send("bo", "REPORTS 1") == "  dee: An advert\nOK page 1 of 1"
+    run("ann", ["DISMISS", "CONFIRM"])
+    run("forum", [`REPORT 1 "eve" "Still spam"`])
+    expect send("ann", "REPORTS 1") == "  dee: An advert\n  eve: Still spam\nOK page 1 of 1"
   })
 }
 

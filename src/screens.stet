@@ -4,6 +4,7 @@ import ./cases { Case, Mode }
 import ./fields { Name, PostId }
 import ./history { Revision, Standing }
 import ./policy { Penalty, Rule }
+import ./refusal { Refusal }
 import ./reply { time_text }
 import ./state { State }
 import ./verdicts { Preview }
@@ -25,6 +26,7 @@ const commands = """
   RULES             list the forum's rules
   STANDING member   list a member's strikes and penalties
   CASE post         read a post's reports and rulings
+  REPORTS post [page]  read all of a post's reports, a page at a time
   CONTEXT post      read a post and those around it
   QUIT
   """
@@ -109,6 +111,26 @@ fn report_lines(state: State, post: PostId) -> List<Text> {
   unlisted = state.report_count(post) - max_listed
   if unlisted > 0 { lines.push("  and {unlisted} more") }
   lines
+}
+
+pub fn reports(state: State, moderator: Name, post: PostId, wanted: Int?) -> Text {
+  // Anyone but the author can open each page that has a report on it.
+  claim succeeds
+    == (state.case(post) returns case
+      and case.member != moderator
+      and wanted is some(number)
+      and 0 <= 20 * (number - 1) < state.report_count(post))
+
+  if state.case(post).member == moderator { fail Refusal.own_post }
+  page_count = state.report_count(post).ceil_div(max_listed)
+  page = wanted else fail Refusal.usage
+  if not (1 <= page <= page_count) { fail Refusal.usage }
+
+  listed = state.reports_of(post, max_listed, skipped: (page - 1) * max_listed)
+  reply.ok(
+    "page {page} of {page_count}",
+    listed.map(((reporter, report)) => "{reporter}: {report.reason}"),
+  )
 }
 
 pub fn context(state: State, id: PostId) -> Text { reply.ok("post {id}", thread_lines(state, id)) }

@@ -124,9 +124,17 @@ pub fn State.add_report(edit self, post: PostId, reporter: Name, reason: Reason,
 
 pub fn State.report_count(self, post: PostId) -> Int { @reports.count_under(post) }
 
-// Returns up to `count` of a post's reports, each with its reporter.
-pub fn State.reports_of(self, post: PostId, count: Size) -> List<(Name, Report)> {
-  @reports.all().under(post).limit(count).map(row => (row.key().1, row.value()))
+// Returns up to `count` of a post's reports, each with its reporter, after the first `skipped`.
+// Keep this the only way to read them, since the claim about who sees them names it.
+pub fn State.reports_of(
+  self,
+  post: PostId,
+  count: Size,
+  skipped: Size = 0,
+) -> List<(Name, Report)> {
+  var rows = @reports.all().under(post)
+  for _ in 0..skipped { _ = rows.next() }
+  rows.limit(count).map(row => (row.key().1, row.value()))
 }
 
 pub fn State.case(self, post: PostId) -> Case { @cases.get(post) else fail Refusal.no_case }

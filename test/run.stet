@@ -41,6 +41,8 @@ fn judge_largest_case(forum: net.Conn, ann: net.Conn) {
     ask(forum, "REPORT 4 \"member-{i}\" \"{reason}\"", "OK reported")
   }
 
+  pages = report_count / 20
+  for page in 1..=pages { ask(ann, "REPORTS 4 {page}", "OK page {page} of {pages}") }
   judge(ann, 4)
   ask(forum, "STANDING \"{"z".repeat(128)}\"", "OK points=2 suspended_until=none")
 }
