@@ -85,7 +85,9 @@ Bo hears it, since Ann can't:
 - **The forum has to use a real JSON encoder.** If it only puts quotes around a member's text, that
   member can close them and write commands, which the server can't tell from the forum's own.
 - **Reports have no quota, so the forum has to limit floods.** About 11,000 of the longest fill
-  128 MB, and then nobody can report or appeal until the server is given more memory.
+  128 MB, and then nobody can report or appeal until the server is given more memory. With memory
+  full, a reply of a megabyte or more can also drop the moderator's connection. The largest page of
+  `REPORTS` then needs a limit of 256 MB, and 1 GB is enough for the largest `CONTEXT` or `TAKE`.
 - **Saved times stand after a clock is put right.** If it was fast, a suspension or a hold that
   began meanwhile lasts that much longer.
 - **A changed table of totals re-scores past strikes.** They keep their points and expiry dates, but

@@ -66,6 +66,7 @@ fn work_with_full_memory(forum: net.Conn, ann: net.Conn, bo: net.Conn) {
   }
 
   fill_memory(forum)
+  ask(ann, "REPORTS 4 10", "OK page 10 of ")
   for post in struck {
     _ = status(forum, "APPEAL {post} \"member-{post}\" \"{"x".repeat(8_192)}\"")
   }
