@@ -36,9 +36,7 @@ pub fn respond(line: [u8]) -> Text fails Refusal | BadQuoting {
     }
     "standing" => {
       words.check_quoting(numbers: 0, strings: 1)
-      member = words.name()
-      words.finish()
-      screens.standing(database.state(), member, Clock.now())
+      screens.standing(database.state(), words.name(), Clock.now())
     }
     else => fail Refusal.unknown
   }
