@@ -36,7 +36,7 @@ None.
 - Names are compared exactly, so a renamed member or moderator is a new person. A name that the
   server hasn't seen has a clean record.
 - A thread is shown in the order of its posts' numbers. A queue shows its oldest 20 cases, and a case
-  shows 20 reports, in the order of their reporters' names.
+  its first 20 reports. Reports are in the order of their reporters' names.
 - A report that arrives while a moderator turns the pages takes its place by name, which may be on
   a page that they've read. A page that isn't a number is one that doesn't exist.
 - Once memory is nearly full, new posts, reports and appeals are refused. A small reserve lets the

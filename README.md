@@ -92,6 +92,9 @@ Bo hears it, since Ann can't:
   began meanwhile lasts that much longer.
 - **A changed table of totals re-scores past strikes.** They keep their points and expiry dates, but
   a harsher table can bring back suspensions that had ended.
+- **Data from before quoting opens as it was saved.** If the forum sends such a post again with its
+  line breaks or its author's whole name put back, it gets `post_differs`. An older build can't open
+  the data once a name with a space has been saved.
 
 ## The protocol
 
@@ -161,6 +164,11 @@ penalty. Both tables are in src/policy.stet.
 **Of who may do what:** only a connection that signed in as the forum can use the code that adds a
 post, a report or an appeal, and only a moderator's can take, release or rule on a case.
 
+**Of reports:** no moderator's command calls `State.reports_of` for their own post. That it's the only
+way to a reporter's name or reason is only tested. The code that lists a page of reports accepts
+exactly the pages that the count of reports calls for, from any moderator but the author. The count,
+and which reports are on a page, are only tested.
+
 **Of a preview and its confirmation:**
 - A `TAKE` makes the case that it shows the connection's current one, and a preview is of that case.
 - A preview saves nothing. Only `CONFIRM` makes a ruling, and only the one that the command just
@@ -196,8 +204,10 @@ the commands pass every such request on to it is only tested.
 
 - Which name a token signs in, the limit on guesses, and that no reply contains a token.
 - Parsing, and the wording of replies. Each kind of preview is compared word for word.
-- That each command is given the current time, and that the forum's commands and `STANDING` and
-  `CASE` are passed on to the proved code.
+- That a member's words are saved whole under their own name, and are never run as a command or read
+  as the end of a reply. This is tried with generated names, texts and damaged strings.
+- That each command is given the current time, and that the forum's commands, `STANDING`, `CASE` and
+  `REPORTS` are passed on to the proved code.
 - The order of the queues, a post's context and its list of reports.
 - That confirmed rulings survive crashes and bad disks, and that moderators can work at the same
   time, and when members have filled the memory.
