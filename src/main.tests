@@ -1,5 +1,4 @@
 // These tests run the real main on a simulated network, disk and clock.
-import arrays
 import json
 import net
 import tasks
@@ -487,9 +486,11 @@ test "whatever a member writes is saved whole under their name, and gets one rep
 ) {
   (name, text) = (name_of(signature), text_of(writing))
   reason: Text = if text.is_empty() { "?" } else { text.first_bytes(8_192) }
-  [sent_name, sent_text, sent_reason] = arrays.map([name, text, reason], each => {
-    if escapes_all { escaped(each) } else { json.quote(each) }
-  })
+  (sent_name, sent_text, sent_reason) = if escapes_all {
+    (escaped(name), escaped(text), escaped(reason))
+  } else {
+    (json.quote(name), json.quote(text), json.quote(reason))
+  }
 
   with_server(() => {
     expect send("forum", "POST 1 7 {sent_name} {sent_text}") == "OK saved"
