@@ -35,15 +35,15 @@ None.
   even `not_saved`, it needs a new preview.
 - Names are compared exactly, so a renamed member or moderator is a new person. A name that the
   server hasn't seen has a clean record.
-- A thread is shown in the order of its posts' numbers. A queue shows its oldest 20 cases, and a case
-  its first 20 reports. Reports are in the order of their reporters' names.
+- A thread is shown in the order of its posts' numbers. A queue shows its oldest 20 cases, and a
+  case its first 20 reports. Reports are in the order of their reporters' names.
 - A report that arrives while a moderator turns the pages takes its place by name, which may be on
   a page that they've read. A page that isn't a number is one that doesn't exist.
 - Once memory is nearly full, new posts, reports and appeals are refused. A small reserve lets the
   moderators go on with the cases that are waiting.
 - A public address gets 30 wrong tries at a token under 16 bytes, and then one every 2 seconds.
 - A connection is closed after a failed sign-in, a line that's too long or an idle hour. The forum's
-  is also closed after a line that isn't a command, even a blank one, isn't UTF-8 or has bad quoting.
-  Any other mistake, including one in the forum's `CASE`, is only refused.
+  is also closed after a line that isn't a command, even a blank one, isn't UTF-8 or has bad
+  quoting. Any other mistake, including one in the forum's `CASE`, is only refused.
 - A JSON string is invalid if it has half a surrogate pair, and strings need a space between them.
 - A text is saved exactly as it's decoded, with any spaces and line breaks at its ends.

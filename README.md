@@ -164,8 +164,8 @@ penalty. Both tables are in src/policy.stet.
 **Of who may do what:** only a connection that signed in as the forum can use the code that adds a
 post, a report or an appeal, and only a moderator's can take, release or rule on a case.
 
-**Of reports:** no moderator's command calls `State.reports_of` for their own post. That it's the only
-way to a reporter's name or reason is only tested. The code that lists a page of reports accepts
+**Of reports:** no moderator's command calls `State.reports_of` for their own post. That it's the
+only way to a reporter's name or reason is only tested. The code that lists a page of reports opens
 exactly the pages that the count of reports calls for, from any moderator but the author. The count,
 and which reports are on a page, are only tested.
 
