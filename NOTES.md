@@ -4,7 +4,8 @@
 None.
 
 ## Rules that must always hold
-1. However many people report my post, it earns me at most one strike.
+1. However often my post is edited and reported, it earns me at most one strike, and no version is
+   judged twice.
 2. Nobody hears an appeal against their own decision, and nobody rules on their own post.
 3. After I win an appeal, my standing is exactly what it would have been without that strike.
 4. Winning an appeal never makes any of my penalties harsher.
@@ -15,6 +16,10 @@ None.
    command or read as the end of a reply.
 9. If I report a moderator's post, no command shows that moderator my report or that I made it.
 10. A moderator can read every report of anyone else's post.
+11. No edit changes or hides the text that I reported, and a ruling or an appeal is always on the
+    very text that the moderator was shown.
+12. Unless the post has been struck, the version that I reported waits until a moderator has judged
+    that version.
 
 ## Other rules
 - A suspension starts when it's confirmed. Those that overlap are served together.
@@ -25,22 +30,38 @@ None.
 - A case shows the penalty as it was confirmed. `STANDING` shows it as later appeals have left it.
 - A strike that stands earns at least a warning, even if an appeal takes its suspension away.
 - An appeal gives no credit for days already served.
-- A post is judged once, on the text that the forum first sent, even if that was only as another's
-  context. An edit is refused, and a dismissed post isn't judged again.
+- A post's version 1 is the text that the forum first sent, even if that was only as another's
+  context. Repeating the latest text adds no version, but going back to an older text does.
+- A repeated `POST` may carry any version's text, with the same thread and author.
+- A report is of the version that's latest when it arrives. Only a reported version can be judged.
+- A dismissal clears one version, so a report of a later one reopens the case. An edit alone
+  doesn't.
+- Once a post has been struck, even if that's overturned, none of its versions waits for a verdict.
+- A verdict is on the version that `TAKE` last showed on that connection. If that has stopped
+  waiting, a preview or `CONFIRM` gets `not_waiting`.
+- An appeal is of the version that was struck. A moderator who only dismissed another may hear it.
 - A moderator may judge a post that they reported, and hear its appeal if a colleague judged it.
-- A member's second report of a post adds nothing. A report of a judged post is only recorded.
+- A member's second report of a version adds nothing. A report of a judged version, or of a post
+  that has been struck, is only recorded.
 - A moderator holds one case at a time, and keeps it through a lost connection, so a bare `TAKE`
   returns to it. A colleague may take it over 15 minutes after it was last taken.
+- A hold is on the whole post, and any confirmation ends it. A `TAKE` that names no version takes
+  the lowest that waits, even if the moderator last took another.
 - `CONFIRM` is refused as stale if the preview would now come out differently. After any refusal,
-  even `not_saved`, it needs a new preview.
+  even `not_saved`, it needs a new preview. Edits and reports never make a preview stale.
 - Names are compared exactly, so a renamed member or moderator is a new person. A name that the
   server hasn't seen has a clean record.
 - A thread is shown in the order of its posts' numbers. A queue shows its oldest 20 cases, and a
-  case its first 20 reports. Reports are in the order of their reporters' names.
-- A report that arrives while a moderator turns the pages takes its place by name, which may be on
-  a page that they've read. A page that isn't a number is one that doesn't exist.
-- Once memory is nearly full, new posts, reports and appeals are refused. A small reserve lets the
-  moderators go on with the cases that are waiting.
+  case its first 20 reports. Reports are in the order of their versions, and then of their
+  reporters' names. Decisions are in the order that they were confirmed, whatever the clock said.
+- A queue lists a post once. For reports, its count, its time and its place are those of its lowest
+  waiting version. For appeals, the count is of the struck version's reports.
+- A report that arrives while a moderator turns the pages takes its place in that order, which may
+  be on a page that they've read. A page that isn't a number is one that doesn't exist.
+- A version that isn't all digits gets `usage`, before the post is looked up. After `no_post` or
+  `no_case` come `no_version`, `not_waiting`, `own_post`, `own_decision` and `held`, in that order.
+- Once memory is nearly full, new posts, edits, reports and appeals are refused. A small reserve
+  lets the moderators go on with the cases that are waiting.
 - A public address gets 30 wrong tries at a token under 16 bytes, and then one every 2 seconds.
 - A connection is closed after a failed sign-in, a line that's too long or an idle hour. The forum's
   is also closed after a line that isn't a command, even a blank one, isn't UTF-8 or has bad
