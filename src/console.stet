@@ -1,6 +1,6 @@
 // The commands that a moderator types.
 import ./cases { Mode }
-import ./fields { Name, PostId, Words }
+import ./fields { Name, PostId, Version, Words }
 import ./policy { Rule }
 import ./refusal { Refusal }
 import ./reply
@@ -32,7 +32,7 @@ type Command =
   | standing(member: Name)
   | case_record(post: PostId)
   | reports(post: PostId, page: Int?)  // The page is none if what was typed isn't a number.
-  | context(post: PostId)
+  | context(post: PostId, version: Version?)
   | quit
 
 fn parse(line: [u8]) -> Command {
@@ -53,7 +53,7 @@ fn parse(line: [u8]) -> Command {
     "case" => :case_record(words.post())
     "reports" =>
       :reports(words.post(), if words.is_empty() { 1 } else { words.word().parse_digits(10) })
-    "context" => :context(words.post())
+    "context" => :context(words.post(), words.optional_version())
     "quit" => :quit
     else => fail Refusal.unknown
   }
@@ -104,7 +104,7 @@ pub fn Session.respond(edit self, line: [u8]) -> Text fails Refusal {
     :standing(member) => screens.standing(database.state(), member, Clock.now())
     :case_record(post) => screens.case_record(database.state(), :moderator(@moderator), post)
     :reports(post, page) => screens.reports(database.state(), @moderator, post, page)
-    :context(post) => screens.context(database.state(), post)
+    :context(post, version) => screens.context(database.state(), post, version)
     :quit => {
       @has_quit = true
       reply.ok("bye")

@@ -8,6 +8,9 @@ pub const max_body_size = 65_536
 pub type PostId = distinct Int
 pub type ThreadId = distinct Int
 
+// A post's first text is version 1, and each edit adds the next.
+pub type Version = Int
+
 // A member's or a moderator's name on the forum, which may have single spaces between its words.
 pub type Name = Text where is_name(it)
 
@@ -96,6 +99,14 @@ pub fn Words.thread(edit self) -> ThreadId { ThreadId(@number()) }
 pub fn Words.name(edit self) -> Name { Name.of(@string()) else fail Refusal.bad_name }
 pub fn Words.body(edit self) -> Body { Body.of(@string()) else fail Refusal.bad_text }
 pub fn Words.reason(edit self) -> Reason { Reason.of(@string()) else fail Refusal.bad_text }
+
+// A version may be left out. A number that's too large to read is still one that no post has.
+pub fn Words.optional_version(edit self) -> Version? {
+  if @is_empty() { return none }
+  word = @word()
+  if not word.bytes.all(byte => byte.is_digit()) { fail Refusal.usage }
+  word.parse_digits(10) else Int.max_value()
+}
 
 // A person may leave the quotes off a name of one word, unless it begins with a quote itself.
 pub fn Words.typed_name(edit self) -> Name {

@@ -17,6 +17,12 @@ pub fn respond(line: [u8]) -> Text fails Refusal | BadQuoting {
       change(:forum, (draft, _) => draft.add_post(id, post))
       reply.ok("saved")
     }
+    "edit" => {
+      words.check_quoting(numbers: 1, strings: 1)
+      (post, body) = (words.post(), words.body())
+      version = change(:forum, (draft, _) => draft.add_edit(post, body))
+      reply.ok("version {version}")
+    }
     "report" => {
       words.check_quoting(numbers: 1, strings: 2)
       (post, reporter, reason) = (words.post(), words.name(), words.reason())

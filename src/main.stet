@@ -24,6 +24,7 @@ claim never uses Session.respond except [talk.handle_connection]
 
 // Only the forum speaks for members, and only a moderator takes or releases a case.
 claim never uses State.add_post except [forum.respond]
+claim never uses State.add_edit except [forum.respond]
 claim never uses State.add_report except [forum.respond]
 claim never uses State.add_appeal except [forum.respond]
 claim never uses forum.respond except [talk.handle_connection]

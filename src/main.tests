@@ -203,7 +203,12 @@ test "the server doesn't start if the forum has a moderator's token" {
 
 test "moderators and the forum can't use each other's commands" {
   with_server(() => {
-    for line in [`POST 1 7 "mal" "Hi"`, `REPORT 1 "dee" "Spam"`, `APPEAL 1 "mal" "Please"`] {
+    for line in [
+      `POST 1 7 "mal" "Hi"`,
+      `EDIT 1 "Bye"`,
+      `REPORT 1 "dee" "Spam"`,
+      `APPEAL 1 "mal" "Please"`,
+    ] {
       expect refusal("ann", line) == "unknown"
     }
 
@@ -338,7 +343,7 @@ test "a line from the forum that isn't UTF-8 closes its connection" {
 test "nothing is run after a forum line that doesn't begin with a command" (bytes: List<u8>) {
   line = bytes.filter(byte => byte != '\n')
   first_word = line.utf8_lossy().trim().cut(' ').0.lower_ascii()
-  if first_word is "post" | "report" | "appeal" | "case" | "standing" { return }
+  if first_word is "post" | "edit" | "report" | "appeal" | "case" | "standing" { return }
   with_server(() => {
     expect write_bytes("forum", concat([line, "\nPOST 1 7 \"dee\" \"Forged\"\n"]), 1s).is_closed()
     expect refusal("ann", "CONTEXT 1") == "no_post"
@@ -371,6 +376,92 @@ test "a shutdown doesn't wait for an idle client" {
     send_sigterm()
     expect since.exit_codes() == [0]
     expect checkpoint().at - since.at < 1000
+  })
+}
+
+// ## Edits
+
+test "an edit saves the next version, and every version can be read" {
+  with_server(() => {
+    run("forum", [`POST 1 7 "mal" "Hello"`, `POST 2 7 "zed" "Hi"`])
+    for _ in 0..2 { expect send("forum", `EDIT 1 "Buy pills"`) == "OK version 2" }
+    expect send("forum", `EDIT 1 "Hello"`) == "OK version 3"
+    expect send("forum", `POST 1 7 "mal" "Buy pills"`) == "OK saved"
+    expect refusal("forum", `POST 1 7 "mal" "Other"`) == "post_differs"
+    expect refusal("forum", `EDIT 99 "x"`) == "no_post"
+    expect_cut_off("EDIT 1 Bye")
+
+    expect send("bo", "CONTEXT 2") == """
+        thread 7
+          1 mal (version 3 of 3): Hello
+        > 2 zed: Hi
+      OK post 2
+      """
+    expect send("bo", "CONTEXT 1").lines()[1] == "  > 1 mal (version 3 of 3): Hello"
+    expect send("bo", "CONTEXT 1 2").lines()[1] == "  > 1 mal (version 2 of 3): Buy pills"
+    for version in [0, 4] { expect refusal("bo", "CONTEXT 1 {version}") == "no_version" }
+    expect refusal("bo", "CONTEXT 1 x") == "usage"
+    expect refusal("bo", "CASE 1") == "no_case"
+  })
+}
+
+test "a repeated post needs its own thread, author and text, and changes nothing" {
+  with_server(() => {
+    run("forum", [`POST 1 7 "mal" "One"`, `EDIT 1 "Two"`, `EDIT 1 "Three"`])
+    run("forum", [`POST 2 8 "mal" "Hi"`, `EDIT 2 "Bye"`])
+    for text in ["One", "Two", "Three"] {
+      expect send("forum", "POST 1 7 \"mal\" \"{text}\"") == "OK saved"
+      expect refusal("forum", "POST 1 8 \"mal\" \"{text}\"") == "post_differs"
+      expect refusal("forum", "POST 1 7 \"zed\" \"{text}\"") == "post_differs"
+    }
+
+    expect refusal("forum", `POST 1 7 "mal" "Bye"`) == "post_differs"
+    expect send("bo", "CONTEXT 1").lines()[1] == "  > 1 mal (version 3 of 3): Three"
+  })
+}
+
+test "a post that was never edited has just version 1, and doesn't say so" {
+  with_server(() => {
+    run("forum", [`POST 1 7 "mal" "Hello"`])
+    expect send("forum", `EDIT 1 "Hello"`) == "OK version 1"
+    expect send("bo", "CONTEXT 1 1") == "  thread 7\n  > 1 mal: Hello\nOK post 1"
+    for version in ["0", "2", "{Int.max_value()}", "9".repeat(20)] {
+      expect refusal("bo", "CONTEXT 1 {version}") == "no_version"
+      expect refusal("bo", "CONTEXT 2 {version}") == "no_post"
+    }
+
+    for rest in ["1 -1", "1 1x", "1 1 1", "2 x"] {
+      expect refusal("bo", "CONTEXT {rest}") == "usage"
+    }
+
+    expect send("bo", "HELP").contains("\n  CONTEXT post [version] ")
+  })
+}
+
+test "an edit has a post's limits, and one that's refused takes no number" {
+  with_server(() => {
+    run("forum", [`POST 1 7 "mal" "Hello"`])
+    expect refusal("forum", `EDIT x "Hi"`) == "bad_id"
+    expect refusal("forum", "EDIT 1 {escaped("a".repeat(65_537))}") == "bad_text"
+    set_disk_fault(:full)
+    expect refusal("forum", `EDIT 1 "Hi"`) == "not_saved"
+    set_disk_fault(:ok)
+    expect send("forum", "EDIT 1 {escaped("a".repeat(65_536))}") == "OK version 2"
+    expect send("forum", `EDIT 1 ""`) == "OK version 3"
+  })
+}
+
+test "edits that arrive at once get different versions, and each keeps its own text" {
+  with_server(() => {
+    run("forum", [`POST 1 7 "mal" "Hello"`])
+    texts: List<Text> = ["a", "b", "c"]
+    for text in texts { sign_in(text, "forum") }
+    answers = simulate(only: [], () => tasks.map(texts, text => send(text, "EDIT 1 \"{text}\"")))
+    for at, answer in answers {
+      version = answer.trim_prefix("OK version ")
+      expect send("bo", "CONTEXT 1 {version}").lines()[1]
+        == "  > 1 mal (version {version} of 4): {texts[at]}"
+    }
   })
 }
 
@@ -503,6 +594,11 @@ test "whatever a member writes is saved whole under their name, and gets one rep
     expect status("forum", "STANDING {sent_name}") == "OK points=2 suspended_until=none"
     expect send("forum", "APPEAL 1 {sent_name} {sent_reason}") == "OK appealed"
     expect exchange("forum", "CASE 1").ends_with(reply.ok("appealed", ["  {name}: {reason}"]))
+
+    run("forum", [`POST 2 8 "mal" "\u0000 Not yet edited"`])
+    expect send("forum", "EDIT 2 {sent_text}") == "OK version 2"
+    expect exchange("bo", "CONTEXT 2")
+      == reply.ok("post 2", ["thread 8", "> 2 mal (version 2 of 2): {text}"])
   })
 }
 
@@ -541,6 +637,8 @@ test "a forum line with bad quoting closes the connection, even if a value is al
 table Request | start: Str | string_count: Size {
   post        | "POST 9 7" | 2
   bad_post    | "POST x 7" | 2
+  edit_post   | "EDIT 1"   | 1
+  bad_edit    | "EDIT x"   | 1
   report      | "REPORT 1" | 2
   appeal      | "APPEAL 1" | 2
   standing    | "STANDING" | 1
@@ -571,9 +669,9 @@ test "a forum line with any string damaged saves nothing, and nothing is run aft
   strings[if damages_first { 0 } else { strings.size - 1 }] = damage.applied_to(text_of(writing))
   with_server(() => {
     strike(1, "spam")
-    record = send("bo", "CASE 1")
+    record = send("bo", "CASE 1\nCONTEXT 1")
     expect_cut_off("{request.start} {strings.join(" ")}")
-    expect send("bo", "CASE 1") == record
+    expect send("bo", "CASE 1\nCONTEXT 1") == record
   })
 }
 

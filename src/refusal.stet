@@ -9,6 +9,7 @@ pub table Refusal | message: Str {
   login           | "begin with LOGIN and your token"
   bad_token       | "nobody has that token"
   no_post         | "the forum hasn't sent that post"
+  no_version      | "that post has no such version"
   post_differs    | "another post was saved under that number"
   own_post        | "you wrote that post, so another moderator has to rule on it"
   no_case         | "nobody has reported that post"

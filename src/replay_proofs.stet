@@ -6,6 +6,7 @@ part of state
 // alone changes nothing, and only one that's up to date is confirmed.
 pub type Command =
   | add_post(id: PostId, post: Post)
+  | add_edit(id: PostId, body: Body)
   | report(post: PostId, reporter: Name, reason: Reason)
   | appeal(post: PostId, member: Name, reason: Reason)
   | take_case(moderator: Name, mode: Mode, post: PostId)
@@ -67,6 +68,7 @@ fn State.carry_out(edit self, command: Command, now: Moment) {
 
   match command {
     :add_post(id, post) => @add_post(id, post)
+    :add_edit(id, body) => _ = @add_edit(id, body)
     :report(post, reporter, reason) => @add_report(post, reporter, reason, now)
     :appeal(post, member, reason) => @add_appeal(post, member, reason, now)
     :take_case(moderator, mode, post) => @take_case(moderator, mode, post, now)

@@ -1,7 +1,7 @@
 // What moderators and the forum read. Nothing here changes the state.
 import ./accounts { Caller }
 import ./cases { Case, Mode }
-import ./fields { Name, PostId }
+import ./fields { Name, PostId, Version }
 import ./history { Revision, Standing }
 import ./policy { Penalty, Rule }
 import ./refusal { Refusal }
@@ -27,7 +27,7 @@ const commands = """
   STANDING member   list a member's strikes and penalties
   CASE post         read a post's reports and rulings
   REPORTS post [page]  read all of a post's reports, a page at a time
-  CONTEXT post      read a post and those around it
+  CONTEXT post [version]  read a post, by default as it is now, and those around it
   QUIT
   """
 
@@ -66,7 +66,7 @@ pub fn taken_case(state: State, moderator: Name, mode: Mode, post: PostId) -> Te
     :appeals => "OVERTURN, UPHOLD"
   }
 
-  lines = thread_lines(state, post) + case_lines(state, :moderator(moderator), post)
+  lines = thread_lines(state, post, 1) + case_lines(state, :moderator(moderator), post)
   reply.ok("you have post {post}; {verdicts} or RELEASE", lines)
 }
 
@@ -133,12 +133,18 @@ pub fn reports(state: State, moderator: Name, post: PostId, wanted: Int?) -> Tex
   )
 }
 
-pub fn context(state: State, id: PostId) -> Text { reply.ok("post {id}", thread_lines(state, id)) }
+pub fn context(state: State, id: PostId, wanted: Version?) -> Text {
+  reply.ok("post {id}", thread_lines(state, id, wanted else state.latest_version(id)))
+}
 
-fn thread_lines(state: State, id: PostId) -> List<Text> {
+// Shows the post at that version, and those around it at their latest.
+fn thread_lines(state: State, id: PostId, version: Version) -> List<Text> {
   var lines: List<Text> = ["thread {state.post(id).thread}"]
   for (each, post) in state.posts_around(id, posts_each_side) {
-    lines.push("{if each == id { ">" } else { " " }} {each} {post.author}: {post.body}")
+    latest = state.latest_version(each)
+    (marker, shown) = if each == id { (">", version) } else { (" ", latest) }
+    label = if latest == 1 { "" } else { " (version {shown} of {latest})" }
+    lines.push("{marker} {each} {post.author}{label}: {state.text(each, shown)}")
   }
 
   lines

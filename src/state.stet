@@ -6,13 +6,15 @@ import server/rules
 import server/saved_state
 import server/store
 import ./cases { Case, Mode }
-import ./fields { Body, Name, PostId, Reason, ThreadId }
+import ./fields { Body, Name, PostId, Reason, ThreadId, Version }
 import ./history { History, Strike }
 import ./holds { Holds }
 import ./refusal { Refusal }
 import ./verdicts { Preview, Verdict }
 
+// A post has the text of its version 1, and each later version is an edit.
 pub data Post { thread: ThreadId, author: Name, body: Body }
+data Edit { body: Body }
 pub data Report { reason: Reason }
 
 data PostIndexes { thread: store.Index<ThreadId> }
@@ -33,6 +35,7 @@ CaseIndexes is store.Indexes<PostId, Case> {
 
 pub type State {
   posts: store.Table<PostId, Post, store.InMemory, PostIndexes> = store.Table(),
+  edits: store.Table<(PostId, Version), Edit> = store.Table(),
   reports: store.Table<(PostId, Name), Report> = store.Table(),  // by post and reporter
   cases: store.Table<PostId, Case, store.InMemory, CaseIndexes> = store.Table(),
   histories: store.Table<Name, History> = store.Table(),
@@ -50,6 +53,10 @@ pub State is saved_state.Stored {
     posts_are_fixed = after.posts.all_old_rows(before.posts, _ => false)
     kept_posts = tx.keeps_rule("a post is never changed", posts_are_fixed)
     proved require kept_posts
+
+    edits_are_fixed = after.edits.all_old_rows(before.edits, _ => false)
+    kept_edits = tx.keeps_rule("an edit is never changed", edits_are_fixed)
+    proved require kept_edits
 
     cases_only_grow = after.cases.all_changes(before.cases, (_, old_case, new_case) => {
       earlier = old_case else return true
@@ -92,13 +99,39 @@ pub fn change<T: Copy + Owned>(
 
 // ## Posts
 
-// The forum may send a post again, but can't change it, since it may be evidence.
+// The forum may send a post again, with any version's text. That changes nothing.
 pub fn State.add_post(edit self, id: PostId, post: Post) {
   saved = @posts.get(id) else return @posts.insert(id, post)
-  if saved != post { fail Refusal.post_differs }
+  if saved.thread != post.thread or saved.author != post.author { fail Refusal.post_differs }
+  if saved.body != post.body and not @was_edited_to(id, post.body) { fail Refusal.post_differs }
+}
+
+// It begins with the latest version, which is the one that the forum is likeliest to send.
+fn State.was_edited_to(self, id: PostId, body: Body) -> Bool {
+  for row in @edits.all().under(id).reversed() {
+    if row.read(saved => saved.body == body) { return true }
+  }
+
+  false
+}
+
+// Returns the version that has this text. The earlier ones stay, since they may be evidence.
+pub fn State.add_edit(edit self, id: PostId, body: Body) -> Version {
+  latest = @latest_version(id)
+  if @text(id, latest) == body { return latest }
+  @edits.insert((id, latest + 1), Edit { body })
+  latest + 1
 }
 
 pub fn State.post(self, id: PostId) -> Post { @posts.get(id) else fail Refusal.no_post }
+
+pub fn State.latest_version(self, id: PostId) -> Version { 1 + @edits.count_under(id) }
+
+pub fn State.text(self, id: PostId, version: Version) -> Body {
+  if version == 1 { return @post(id).body }
+  if not @posts.has(id) { fail Refusal.no_post }
+  @edits.get((id, version))?.body else fail Refusal.no_version
+}
 
 // Returns a post with up to `count` of its thread's posts on each side, in order.
 pub fn State.posts_around(self, id: PostId, count: Size) -> List<(PostId, Post)> {

@@ -38,6 +38,14 @@ test "a post can't be removed" {
   expect not is_allowed(struck(), state => state.posts.remove(advert))
 }
 
+test "a post can be edited, but an edit can't be changed or removed" {
+  var edited = struck()
+  _ = edited.add_edit(advert, "Sorry")
+  expect is_allowed(edited, state => { _ = state.add_edit(advert, "Hello") })
+  expect not is_allowed(edited, state => state.edits.put((advert, 2), Edit { body: "Hello" }))
+  expect not is_allowed(edited, state => state.edits.remove((advert, 2)))
+}
+
 test "a case can be added to, but can't be reopened or removed" {
   expect is_allowed(struck(), state => state.add_appeal(advert, "mal", "It was a joke", noon))
   expect not is_allowed(struck(), state => state.cases.put(advert, Case("mal", noon)))
