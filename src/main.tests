@@ -804,6 +804,29 @@ test "reports can be read while a colleague has the case, and after it's judged"
   })
 }
 
+test "a member may report each version once, and reports are listed by version and then by name" {
+  with_server(() => {
+    run("forum", [`POST 1 7 "mal" "Text 1"`, `REPORT 1 "zoe" "First"`, `REPORT 1 "dee" "First"`])
+    for version in 2..=10 {
+      run("forum", ["EDIT 1 \"Text {version}\""])
+      for reason in ["Again", "Ignored"] {
+        for name in ["eve", "dee"] { run("forum", ["REPORT 1 \"{name}\" \"{reason}\""]) }
+      }
+    }
+
+    run("forum", [`REPORT 1 "zoe" "Last"`])
+    var listed: List<Text> = ["dee (version 1): First", "zoe (version 1): First"]
+    for version in 2..=10 {
+      for name in ["dee", "eve"] { listed.push("{name} (version {version}): Again") }
+    }
+
+    expect exchange("bo", "REPORTS 1") == reply.ok("page 1 of 2", listed)
+    expect send("bo", "REPORTS 1 2") == "  zoe (version 10): Last\nOK page 2 of 2"
+    expect send("forum", "CASE 1")
+      == "  21 reports\n    {listed.join("\n    ")}\n    and 1 more\nOK reported"
+  })
+}
+
 type ReportCount = Int where 1 <= it <= 61
 
 test "a post's pages have each of its reports once, in the order of their reporters" (

@@ -6,7 +6,7 @@ import ./history { Revision, Standing }
 import ./policy { Penalty, Rule }
 import ./refusal { Refusal }
 import ./reply { time_text }
-import ./state { State }
+import ./state { Report, State }
 import ./verdicts { Preview }
 
 const posts_each_side = 3
@@ -103,14 +103,17 @@ fn ruling_lines(case: Case) -> List<Text> {
 }
 
 fn report_lines(state: State, post: PostId) -> List<Text> {
-  var lines = List<Text>()
-  for (reporter, report) in state.reports_of(post, max_listed) {
-    lines.push("  {reporter}: {report.reason}")
-  }
-
+  var lines = report_texts(state, post, state.reports_of(post, max_listed)).map(text => "  {text}")
   unlisted = state.report_count(post) - max_listed
   if unlisted > 0 { lines.push("  and {unlisted} more") }
   lines
+}
+
+fn report_texts(state: State, post: PostId, listed: [(Version, Name, Report)]) -> List<Text> {
+  listed.map(((version, reporter, report)) => {
+    label = if state.is_edited(post) { " (version {version})" } else { "" }
+    "{reporter}{label}: {report.reason}"
+  })
 }
 
 pub fn reports(state: State, moderator: Name, post: PostId, wanted: Int?) -> Text {
@@ -127,10 +130,7 @@ pub fn reports(state: State, moderator: Name, post: PostId, wanted: Int?) -> Tex
   if not (1 <= page <= page_count) { fail Refusal.usage }
 
   listed = state.reports_of(post, max_listed, skipped: (page - 1) * max_listed)
-  reply.ok(
-    "page {page} of {page_count}",
-    listed.map(((reporter, report)) => "{reporter}: {report.reason}"),
-  )
+  reply.ok("page {page} of {page_count}", report_texts(state, post, listed))
 }
 
 pub fn context(state: State, id: PostId, wanted: Version?) -> Text {
@@ -143,7 +143,7 @@ fn thread_lines(state: State, id: PostId, version: Version) -> List<Text> {
   for (each, post) in state.posts_around(id, posts_each_side) {
     latest = state.latest_version(each)
     (marker, shown) = if each == id { (">", version) } else { (" ", latest) }
-    label = if latest == 1 { "" } else { " (version {shown} of {latest})" }
+    label = if state.is_edited(each) { " (version {shown} of {latest})" } else { "" }
     lines.push("{marker} {each} {post.author}{label}: {state.text(each, shown)}")
   }
 

@@ -36,13 +36,17 @@ CaseIndexes is store.Indexes<PostId, Case> {
 pub type State {
   posts: store.Table<PostId, Post, store.InMemory, PostIndexes> = store.Table(),
   edits: store.Table<(PostId, Version), Edit> = store.Table(),
-  reports: store.Table<(PostId, Name), Report> = store.Table(),  // by post and reporter
+  // The name is the reporter's.
+  reports: store.Table<(PostId, Version, Name), Report> = store.Table(),
   cases: store.Table<PostId, Case, store.InMemory, CaseIndexes> = store.Table(),
   histories: store.Table<Name, History> = store.Table(),
   holds: Holds = Holds(),
 }
 
-pub State is store.Tables
+pub State is store.Tables { reports as store.key_version(2, by: report_of_version_1) }
+
+// Before posts could be edited, keys had no version.
+fn report_of_version_1(key: (PostId, Name)) -> (PostId, Version, Name)? { (key.0, 1, key.1) }
 
 pub const database = saved_state.Database<State>.new()
 
@@ -127,6 +131,8 @@ pub fn State.post(self, id: PostId) -> Post { @posts.get(id) else fail Refusal.n
 
 pub fn State.latest_version(self, id: PostId) -> Version { 1 + @edits.count_under(id) }
 
+pub fn State.is_edited(self, id: PostId) -> Bool { @latest_version(id) > 1 }
+
 pub fn State.text(self, id: PostId, version: Version) -> Body {
   if version == 1 { return @post(id).body }
   if not @posts.has(id) { fail Refusal.no_post }
@@ -143,31 +149,32 @@ pub fn State.posts_around(self, id: PostId, count: Size) -> List<(PostId, Post)>
 
 // ## Reports and appeals
 
-// The first report opens the post's case. A member's second report of a post adds nothing.
+// The first report opens the post's case. A member's second report of a version adds nothing.
 pub fn State.add_report(edit self, post: PostId, reporter: Name, reason: Reason, now: Moment) {
   claim if @posts.row(post) is not none { succeeds and @cases.row(post) is not none }
   claim if succeeds {
-    @reports.row((post, reporter))
-      == ((old self).reports.row((post, reporter)) else Report { reason })
+    @reports.row((post, @latest_version(post), reporter))
+      == ((old self).reports.row((post, @latest_version(post), reporter)) else Report { reason })
   }
 
   if not @cases.has(post) { @cases.insert(post, Case(@post(post).author, now)) }
-  if not @reports.has((post, reporter)) { @reports.insert((post, reporter), Report { reason }) }
+  key = (post, @latest_version(post), reporter)
+  if not @reports.has(key) { @reports.insert(key, Report { reason }) }
 }
 
 pub fn State.report_count(self, post: PostId) -> Int { @reports.count_under(post) }
 
-// Returns up to `count` of a post's reports, each with its reporter, after the first `skipped`.
-// Keep this the only way to read them, since the claim about who sees them names it.
+// Returns up to `count` of a post's reports, each with its version and reporter, after the first
+// `skipped`. Keep this the only way to read them, since the claim about who sees them names it.
 pub fn State.reports_of(
   self,
   post: PostId,
   count: Size,
   skipped: Size = 0,
-) -> List<(Name, Report)> {
+) -> List<(Version, Name, Report)> {
   var rows = @reports.all().under(post)
   for _ in 0..skipped { _ = rows.next() }
-  rows.limit(count).map(row => (row.key().1, row.value()))
+  rows.limit(count).map(row => (row.key().1, row.key().2, row.value()))
 }
 
 pub fn State.case(self, post: PostId) -> Case { @cases.get(post) else fail Refusal.no_case }

@@ -33,7 +33,7 @@ spec fn State.keeps_evidence_of(self, earlier: State) -> Bool {
     earlier.posts.row(id) is none or @posts.row(id) == earlier.posts.row(id)
   }
 
-  keeps_reports = every key: (PostId, Name) {
+  keeps_reports = every key: (PostId, Version, Name) {
     earlier.reports.row(key) is none or @reports.row(key) == earlier.reports.row(key)
   }
 
