@@ -1,5 +1,5 @@
-// A case is everything that's decided about one reported post, however many people report it.
-// Other modules can't write its fields, and each method makes its own checks.
+// A case is everything that's decided about one version of a post, however many people report it.
+// Other modules can't write its record, and each method makes its own checks.
 import server/store
 import ./fields { Name, Reason }
 import ./policy { Penalty, Rule }
@@ -23,6 +23,10 @@ pub type Case {
   pub readonly decision: Decision? = none,
   pub readonly appeal: Appeal? = none,
   pub readonly hearing: Hearing? = none,
+
+  // Whether this version stands for its post in the queue of reports, while it has no decision.
+  // Cases that were saved before posts could be edited read as true.
+  pub is_queued: Bool = true,
 }
   // Nobody rules on their own post.
   claim if @decision is some(decision) { decision.moderator != @member }
@@ -57,7 +61,10 @@ pub fn Case.stage(self) -> Stage {
   if hearing.is_overturned { :overturned } else { :upheld }
 }
 
-// Whether this is the same case as `earlier`, with nothing in it changed or taken out.
+// This stays true if the strike is overturned.
+pub fn Case.was_struck(self) -> Bool { @decision?.finding is some(:violation(_, _)) }
+
+// Whether this is the same case as `earlier`, with nothing in its record changed or taken out.
 pub fn Case.continues(self, earlier: Case) -> Bool {
   @member == earlier.member
     and @reported == earlier.reported
@@ -66,7 +73,8 @@ pub fn Case.continues(self, earlier: Case) -> Bool {
     and (earlier.hearing is none or @hearing == earlier.hearing)
 }
 
-// When the case joined this queue, or none if it isn't in it.
+// When the case began to need that kind of ruling, or none if it doesn't need one. A strike on
+// another version also ends the wait, which is for the State to check.
 pub fn Case.waiting_since(self, mode: Mode) -> Moment? {
   match mode {
     :reports => if @decision is none { @reported } else { none }

@@ -12,8 +12,8 @@ import ./verdicts { Preview, Verdict }
 pub type Session {
   pub readonly moderator: Name,
   mode: Mode = :reports,
-  // the case that was last shown here, which a colleague may have taken over
-  taken: PostId? = none,
+  // the version that TAKE last showed here, though a colleague may have taken the post over
+  taken: (PostId, Version)? = none,
   shown: Preview? = none,  // what the last command previewed
   pub readonly has_quit: Bool = false,
 }
@@ -74,7 +74,7 @@ pub fn Session.respond(edit self, line: [u8]) -> Text fails Refusal {
   claim if parse returned :preview(_) { change never called }
   claim if @shown is some(preview) {
     (any parse(_) returned command { command == :preview(preview.verdict) })
-      and preview.post == old @taken
+      and (preview.post, preview.version) == old @taken
       and succeeds
       and result == screens.preview(preview)
   }
@@ -115,20 +115,21 @@ pub fn Session.respond(edit self, line: [u8]) -> Text fails Refusal {
 fn Session.take_case(edit self, wanted: PostId?) -> Text {
   // The next verdict is about the case that was asked for, taken and shown.
   claim if succeeds {
-    @taken is some(post)
+    @taken is some((post, version))
       and (wanted is none or wanted == post)
-      and State.take_case(post: post) returned _
-      and screens.taken_case(post: post) returned _
+      and State.take_case(post: post, version: version) returned _
+      and screens.taken_case(post: post, version: version) returned _
   }
 
   taken = change(:moderator, (draft, now) => {
-    post = wanted else draft.next_case(@moderator, @mode, now)
-    draft.take_case(@moderator, @mode, post, now)
-    post
+    post = wanted else draft.next_post(@moderator, @mode, now)
+    version = draft.version_to_take(@mode, post)
+    draft.take_case(@moderator, @mode, post, version, now)
+    (post, version)
   })
 
   @taken = taken
-  screens.taken_case(database.state(), @moderator, @mode, taken)
+  screens.taken_case(database.state(), @moderator, @mode, taken.0, taken.1)
 }
 
 fn Session.release(edit self) {
@@ -138,8 +139,8 @@ fn Session.release(edit self) {
 
 fn Session.preview(edit self, verdict: Verdict) -> Text {
   if verdict.mode() != @mode { fail Refusal.wrong_mode }
-  post = @taken else fail Refusal.not_held
-  preview = database.state().preview(@moderator, post, verdict, Clock.now())
+  (post, version) = @taken else fail Refusal.not_held
+  preview = database.state().preview(@moderator, post, version, verdict, Clock.now())
   @shown = preview
   screens.preview(preview)
 }

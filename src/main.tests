@@ -1318,6 +1318,151 @@ test "whatever fails, a strike is overturned whole or not at all" {
   })
 }
 
+// ## Judging edited posts
+
+test "a verdict and its appeal are on the text that was reported, whatever is edited meanwhile" {
+  with_server(() => {
+    run("forum", [`POST 3 8 "zed" "You idiot"`, `REPORT 3 "dee" "Rude"`, `EDIT 3 "Thanks!"`])
+    expect send("ann", "TAKE 3") == """
+        thread 8
+        > 3 zed (version 1 of 2): You idiot
+        1 report
+          dee (version 1): Rude
+      OK you have post 3; RULE name, DISMISS or RELEASE
+      """
+    run("ann", ["RULE rudeness"])
+    run("forum", [`EDIT 3 "Sorry"`])
+    expect status("ann", "CONFIRM") == "OK confirmed"
+
+    run("forum", [`APPEAL 3 "zed" "I took it back"`])
+    run("bo", ["MODE appeals"])
+    expect send("bo", "TAKE 3").lines()[1] == "  > 3 zed (version 1 of 3): You idiot"
+    run("bo", ["OVERTURN", "CONFIRM"])
+    expect send("forum", `REPORT 3 "eve" "Still rude"`) == "OK reported"
+    expect status("bo", "CASE 3") == "OK overturned"
+    expect send("ann", "QUEUE") == "OK 0 waiting for you"
+    expect refusal("ann", "TAKE 3") == "not_waiting"
+  })
+}
+
+test "a report of a new version reopens a dismissed case" {
+  with_server(() => {
+    run("forum", [`POST 4 9 "eve" "Nice day"`, `REPORT 4 "dee" "Dull"`])
+    run("ann", ["TAKE", "DISMISS", "CONFIRM"])
+    for line in [`REPORT 4 "zoe" "Dull too"`, `EDIT 4 "Buy pills"`] {
+      run("forum", [line])
+      expect status("forum", "CASE 4") == "OK dismissed"
+    }
+
+    now = next_hour()
+    run("forum", [`REPORT 4 "dee" "An advert"`])
+    expect status("forum", "CASE 4") == "OK reported"
+    expect send("ann", "QUEUE")
+      == "  post 4 by eve, 1 report, waiting since {now}\nOK 1 waiting for you"
+    run("bo", ["TAKE", "RULE spam", "CONFIRM"])
+    expect screen("bo", "CASE 4") == """
+        3 reports
+          dee (version 1): Dull
+          zoe (version 1): Dull too
+          dee (version 2): An advert
+        version 1 judged by ann at TIME, no rule was broken
+        version 2 judged by bo at TIME, spam, warning
+      OK struck
+      """
+
+    run("forum", [`APPEAL 4 "eve" "Please"`])
+    for name in ["ann", "bo"] { run(name, ["MODE appeals"]) }
+    expect refusal("bo", "TAKE 4") == "own_decision"
+    expect screen("ann", "QUEUE").starts_with("  post 4 by eve, 1 report, waiting since TIME\n")
+    expect screen("ann", "TAKE 4") == """
+        thread 9
+        > 4 eve (version 2 of 2): Buy pills
+        1 report
+          dee (version 2): An advert
+        version 1 judged by ann at TIME, no rule was broken
+        version 2 judged by bo at TIME, spam, warning
+        appealed at TIME
+          eve: Please
+      OK you have post 4; OVERTURN, UPHOLD or RELEASE
+      """
+    run("ann", ["UPHOLD", "CONFIRM"])
+  })
+}
+
+// Moves the clock on to the start of an hour, and returns that time as a reply would show it.
+fn next_hour() -> Text {
+  hour = Clock.now().round_down(1h) + 1h
+  scenarios.move_clock(hour - Clock.now())
+  reply.time_text(hour)
+}
+
+test "a post is queued once, with the count, time and place of its lowest waiting version" {
+  with_server(() => {
+    first = next_hour()
+    report(1, "mal")
+    second = next_hour()
+    report(2, "zed")
+    third = next_hour()
+    run("forum", [`EDIT 1 "Two"`, `REPORT 1 "dee" "Again"`])
+    _ = next_hour()
+    run("forum", [`REPORT 1 "eve" "Again"`])
+    expect send("bo", "QUEUE") == """
+        post 1 by mal, 1 report, waiting since {first}
+        post 2 by zed, 1 report, waiting since {second}
+      OK 2 waiting for you
+      """
+
+    run("ann", ["TAKE", "DISMISS", "CONFIRM"])
+    expect send("bo", "QUEUE") == """
+        post 2 by zed, 1 report, waiting since {second}
+        post 1 by mal, 2 reports, waiting since {third}
+      OK 2 waiting for you
+      """
+  })
+}
+
+test "a verdict doesn't move on to the next version when its own stops waiting" {
+  with_server(() => {
+    run("forum", [`POST 6 11 "kim" "One"`, `REPORT 6 "dee" "First"`])
+    run("forum", [`EDIT 6 "Two"`, `REPORT 6 "dee" "Second"`])
+    run("ann", ["TAKE 6", "RULE spam"])
+    sign_in("laptop", "ann")
+    run("laptop", ["TAKE 6", "DISMISS", "CONFIRM"])
+    expect status("forum", "CASE 6") == "OK reported"
+    expect send("laptop", "TAKE 6").lines()[1] == "  > 6 kim (version 2 of 2): Two"
+    for line in ["CONFIRM", "RULE spam"] { expect refusal("ann", line) == "not_waiting" }
+    expect send("forum", `STANDING "kim"`) == clean_record
+  })
+}
+
+test "edits and reports don't make any kind of preview stale" {
+  with_server(() => {
+    verdict = each("RULE spam", "DISMISS", "OVERTURN", "UPHOLD")
+    if verdict is "OVERTURN" | "UPHOLD" {
+      strike(1, "spam")
+      appeal_to_bo(1)
+    } else {
+      report(1, "mal")
+    }
+
+    run("bo", ["TAKE", verdict])
+    run("forum", [`REPORT 1 "eve" "Spam"`, `EDIT 1 "Sorry"`, `REPORT 1 "eve" "Still spam"`])
+    expect status("bo", "CONFIRM") == "OK confirmed"
+  })
+}
+
+test "a moderator is only told how many reported all the versions of their own post" {
+  with_server(() => {
+    sign_in("lee", "lee")
+    run("forum", [`POST 7 12 "Cy Lee" "Go away"`, `REPORT 7 "dee" "A bully"`])
+    run("forum", [`EDIT 7 "Go away now"`, `REPORT 7 "dee" "Worse"`, `REPORT 7 "dee" "Worse"`])
+    expect send("lee", "CASE 7") == "  2 reports\nOK reported"
+    for line in ["TAKE 7", "REPORTS 7"] { expect refusal("lee", line) == "own_post" }
+    expect send("bo", "REPORTS 7")
+      == "  dee (version 1): A bully\n  dee (version 2): Worse\nOK page 1 of 1"
+  })
+}
+
 // ## Against the model
 
 // Each step may be followed by a power failure.

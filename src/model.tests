@@ -108,8 +108,9 @@ fn take_step(edit saved: State, step: Step, now: Moment) {
 }
 
 fn rule_on(edit saved: State, moderator: Name, post: PostId, verdict: Verdict, now: Moment) {
-  saved.take_case(moderator, verdict.mode(), post, now)
-  saved.confirm(moderator, saved.preview(moderator, post, verdict, now), now)
+  version = saved.version_to_take(verdict.mode(), post)
+  saved.take_case(moderator, verdict.mode(), post, version, now)
+  saved.confirm(moderator, saved.preview(moderator, post, version, verdict, now), now)
 }
 
 test "the program allows what the model does, and gives everyone the same standing" (

@@ -9,9 +9,9 @@ pub type Command =
   | add_edit(id: PostId, body: Body)
   | report(post: PostId, reporter: Name, reason: Reason)
   | appeal(post: PostId, member: Name, reason: Reason)
-  | take_case(moderator: Name, mode: Mode, post: PostId)
+  | take_case(moderator: Name, mode: Mode, post: PostId, version: Version)
   | release(moderator: Name)
-  | rule(moderator: Name, post: PostId, verdict: Verdict)
+  | rule(moderator: Name, post: PostId, version: Version, verdict: Verdict)
 
 // One server is sent any commands, at any times. A second is sent those that the first accepted,
 // but never hears that this post was reported. It accepts them all, and once the post's strike has
@@ -31,7 +31,7 @@ pub fn overturning_is_as_if_never_reported(
     if not send_to_both(edit actual, edit spared, post, command, at) { return false }
   }
 
-  if actual.cases.get(post)?.stage() != :overturned { return true }
+  if (actual.stage(post) catch _ { return true }) != :overturned { return true }
 
   // The post has no strike left, so leaving its strike out changes nothing.
   prove actual.strike_count(member, post) == 0
@@ -71,18 +71,18 @@ fn State.carry_out(edit self, command: Command, now: Moment) {
     :add_edit(id, body) => _ = @add_edit(id, body)
     :report(post, reporter, reason) => @add_report(post, reporter, reason, now)
     :appeal(post, member, reason) => @add_appeal(post, member, reason, now)
-    :take_case(moderator, mode, post) => @take_case(moderator, mode, post, now)
+    :take_case(moderator, mode, post, version) => @take_case(moderator, mode, post, version, now)
     :release(moderator) => @release_case(moderator)
-    :rule(moderator, post, verdict) =>
-      @confirm(moderator, @preview(moderator, post, verdict, now), now)
+    :rule(moderator, post, version, verdict) =>
+      @confirm(moderator, @preview(moderator, post, version, verdict, now), now)
   }
 }
 
 // What's left of the command if this post has no case. Taking a case also puts back the last one.
 fn Command.without(self, unreported: PostId) -> Command? {
   match self {
-    :report(post, _, _) | :appeal(post, _, _) | :rule(_, post, _) if post == unreported => none
-    :take_case(moderator, _, post) if post == unreported => :release(moderator)
+    :report(post, _, _) | :appeal(post, _, _) | :rule(_, post, _, _) if post == unreported => none
+    :take_case(moderator, _, post, _) if post == unreported => :release(moderator)
     else => self
   }
 }
@@ -96,12 +96,12 @@ spec fn State.mirrors(self, actual: State, post: PostId) -> Bool {
 }
 
 spec fn State.mirrors_posts(self, actual: State) -> Bool {
-  every id: PostId { @posts.row(id) == actual.posts.row(id) }
+  identical(@posts, actual.posts) and identical(@edits, actual.edits)
 }
 
 spec fn State.mirrors_cases(self, actual: State, post: PostId) -> Bool {
-  every id: PostId {
-    id == post or are_alike(@cases.row(id), actual.cases.row(id))
+  every id: PostId, version: Version {
+    id == post or are_alike(@cases.row((id, version)), actual.cases.row((id, version)))
   }
 }
 

@@ -47,49 +47,66 @@ fn points_text(points: Int) -> Text { points.with_noun("point", "points") }
 
 pub fn queue(state: State, moderator: Name, mode: Mode, now: Moment) -> Text {
   waiting = state.waiting_for(moderator, mode, max_listed + 1, now)
-  lines = waiting.first_items(max_listed).map(((post, case)) => {
+  lines = waiting.first_items(max_listed).map((((post, version), case)) => {
     since = case.waiting_since(mode) else panic("it came from this queue")
-    "post {post} by {case.member}, {reports_text(state, post)}, waiting since {time_text(since)}"
+    reported = reports_text(state, post, version)
+    "post {post} by {case.member}, {reported}, waiting since {time_text(since)}"
   })
 
   count = if waiting.size > max_listed { "over {max_listed}" } else { "{waiting.size}" }
   reply.ok("{count} waiting for you", lines)
 }
 
-fn reports_text(state: State, post: PostId) -> Text {
-  state.report_count(post).with_noun("report", "reports")
+fn reports_text(state: State, post: PostId, only: Version?) -> Text {
+  state.report_count(post, only).with_noun("report", "reports")
 }
 
-pub fn taken_case(state: State, moderator: Name, mode: Mode, post: PostId) -> Text {
+pub fn taken_case(
+  state: State,
+  moderator: Name,
+  mode: Mode,
+  post: PostId,
+  version: Version,
+) -> Text {
   verdicts = match mode {
     :reports => "RULE name, DISMISS"
     :appeals => "OVERTURN, UPHOLD"
   }
 
-  lines = thread_lines(state, post, 1) + case_lines(state, :moderator(moderator), post)
+  lines =
+    thread_lines(state, post, version) + case_lines(state, :moderator(moderator), post, version)
   reply.ok("you have post {post}; {verdicts} or RELEASE", lines)
 }
 
 pub fn case_record(state: State, reader: Caller, post: PostId) -> Text {
-  reply.ok(state.case(post).stage().name, case_lines(state, reader, post))
+  reply.ok(state.stage(post).name, case_lines(state, reader, post, only: none))
 }
 
-// A moderator who wrote the post is only told how many reported it.
-fn case_lines(state: State, reader: Caller, post: PostId) -> List<Text> {
-  case = state.case(post)
-  var lines: List<Text> = [reports_text(state, post)]
-  if reader != :moderator(case.member) { lines += report_lines(state, post) }
-  lines + ruling_lines(case)
+// Lists the reports of one version or of them all, and then every version's rulings. A moderator
+// who wrote the post is only told how many reported it.
+fn case_lines(state: State, reader: Caller, post: PostId, only: Version?) -> List<Text> {
+  var lines: List<Text> = [reports_text(state, post, only)]
+  if reader != :moderator(state.post(post).author) { lines += report_lines(state, post, only) }
+  for (version, case) in state.decided_cases(post) {
+    lines += ruling_lines(
+      case,
+      label: if state.is_edited(post) { "version {version} " } else { "" },
+    )
+  }
+
+  lines
 }
 
-fn ruling_lines(case: Case) -> List<Text> {
+fn ruling_lines(case: Case, label: Str) -> List<Text> {
   decision = case.decision else return []
   finding = match decision.finding {
     :no_violation => "no rule was broken"
     :violation(rule, imposed) => "{rule.name}, {penalty_text(imposed)}"
   }
 
-  var lines: List<Text> = ["judged by {decision.moderator} at {time_text(decision.at)}, {finding}"]
+  var lines: List<Text> = [
+    "{label}judged by {decision.moderator} at {time_text(decision.at)}, {finding}",
+  ]
   if case.appeal is some(appeal) {
     lines.push("appealed at {time_text(appeal.at)}")
     lines.push("  {case.member}: {appeal.reason}")
@@ -102,9 +119,10 @@ fn ruling_lines(case: Case) -> List<Text> {
   lines
 }
 
-fn report_lines(state: State, post: PostId) -> List<Text> {
-  var lines = report_texts(state, post, state.reports_of(post, max_listed)).map(text => "  {text}")
-  unlisted = state.report_count(post) - max_listed
+fn report_lines(state: State, post: PostId, only: Version?) -> List<Text> {
+  listed = state.reports_of(post, max_listed, only)
+  var lines = report_texts(state, post, listed).map(text => "  {text}")
+  unlisted = state.report_count(post, only) - max_listed
   if unlisted > 0 { lines.push("  and {unlisted} more") }
   lines
 }
@@ -119,12 +137,14 @@ fn report_texts(state: State, post: PostId, listed: [(Version, Name, Report)]) -
 pub fn reports(state: State, moderator: Name, post: PostId, wanted: Int?) -> Text {
   // Anyone but the author can open each page that has a report on it.
   claim succeeds
-    == (state.case(post) returns case
-      and case.member != moderator
+    == (state.is_reported(post)
+      and state.post(post) returns saved
+      and saved.author != moderator
       and wanted is some(number)
       and 0 <= 20 * (number - 1) < state.report_count(post))
 
-  if state.case(post).member == moderator { fail Refusal.own_post }
+  if not state.is_reported(post) { fail Refusal.no_case }
+  if state.post(post).author == moderator { fail Refusal.own_post }
   page_count = state.report_count(post).ceil_div(max_listed)
   page = wanted else fail Refusal.usage
   if not (1 <= page <= page_count) { fail Refusal.usage }

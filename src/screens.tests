@@ -8,8 +8,8 @@ fn january(day: Int) -> Moment { Moment.epoch() + 24h * (day - 1) }
 
 // Returns the preview that the moderator confirmed.
 fn State.rule_on(edit self, moderator: Name, post: Int, verdict: Verdict, day: Int) -> Preview {
-  @take_case(moderator, verdict.mode(), PostId(post), january(day))
-  shown = @preview(moderator, PostId(post), verdict, january(day))
+  @take_case(moderator, verdict.mode(), PostId(post), 1, january(day))
+  shown = @preview(moderator, PostId(post), 1, verdict, january(day))
   @confirm(moderator, shown, january(day))
   shown
 }

@@ -5,7 +5,7 @@ import error
 import server/rules
 import server/saved_state
 import server/store
-import ./cases { Case, Mode }
+import ./cases { Case, Mode, Stage }
 import ./fields { Body, Name, PostId, Reason, ThreadId, Version }
 import ./history { History, Strike }
 import ./holds { Holds }
@@ -23,13 +23,22 @@ PostIndexes is store.Indexes<PostId, Post> {
   fn add_keys(edit self, _id: PostId, post: Post) { @thread.add(post.thread) }
 }
 
-data CaseIndexes { waiting: store.Index<(Text, Moment)> }
+data CaseIndexes {
+  waiting: store.Index<(Text, Moment)>,  // the two queues
+  undecided: store.Index<PostId>,
+  decided: store.Index<PostId>,
+  struck: store.Index<PostId>,
+}
 
-CaseIndexes is store.Indexes<PostId, Case> {
-  fn add_keys(edit self, _post: PostId, case: Case) {
-    for mode in Mode.all {
-      if case.waiting_since(mode) is some(since) { @waiting.add((mode.name, since)) }
+CaseIndexes is store.Indexes<(PostId, Version), Case> {
+  fn add_keys(edit self, key: (PostId, Version), case: Case) {
+    if case.is_queued and case.waiting_since(:reports) is some(since) {
+      @waiting.add((Mode.reports.name, since))
     }
+
+    if case.waiting_since(:appeals) is some(since) { @waiting.add((Mode.appeals.name, since)) }
+    if case.decision is none { @undecided.add(key.0) } else { @decided.add(key.0) }
+    if case.was_struck() { @struck.add_unique(key.0) }
   }
 }
 
@@ -37,16 +46,20 @@ pub type State {
   posts: store.Table<PostId, Post, store.InMemory, PostIndexes> = store.Table(),
   edits: store.Table<(PostId, Version), Edit> = store.Table(),
   // The name is the reporter's.
-  reports: store.Table<(PostId, Version, Name), Report> = store.Table(),
-  cases: store.Table<PostId, Case, store.InMemory, CaseIndexes> = store.Table(),
+  reports: store.Table<(PostId, Version, Name), Report> = store.Table(),  // with the reporter
+  cases: store.Table<(PostId, Version), Case, store.InMemory, CaseIndexes> = store.Table(),
   histories: store.Table<Name, History> = store.Table(),
   holds: Holds = Holds(),
 }
 
-pub State is store.Tables { reports as store.key_version(2, by: report_of_version_1) }
+pub State is store.Tables {
+  reports as store.key_version(2, by: report_of_version_1)
+  cases as store.key_version(2, by: case_of_version_1)
+}
 
 // Before posts could be edited, keys had no version.
 fn report_of_version_1(key: (PostId, Name)) -> (PostId, Version, Name)? { (key.0, 1, key.1) }
+fn case_of_version_1(post: PostId) -> (PostId, Version)? { (post, 1) }
 
 pub const database = saved_state.Database<State>.new()
 
@@ -149,53 +162,132 @@ pub fn State.posts_around(self, id: PostId, count: Size) -> List<(PostId, Post)>
 
 // ## Reports and appeals
 
-// The first report opens the post's case. A member's second report of a version adds nothing.
+// A version's first report opens its case. A member's second report of a version adds nothing.
 pub fn State.add_report(edit self, post: PostId, reporter: Name, reason: Reason, now: Moment) {
-  claim if @posts.row(post) is not none { succeeds and @cases.row(post) is not none }
+  claim if @posts.row(post) is not none {
+    succeeds and @cases.row((post, @latest_version(post))) is not none
+  }
+
   claim if succeeds {
     @reports.row((post, @latest_version(post), reporter))
       == ((old self).reports.row((post, @latest_version(post), reporter)) else Report { reason })
   }
 
-  if not @cases.has(post) { @cases.insert(post, Case(@post(post).author, now)) }
-  key = (post, @latest_version(post), reporter)
+  version = @latest_version(post)
+  if not @cases.has((post, version)) {
+    var case = Case(@post(post).author, now)
+    case.is_queued = @waiting_versions(post, 1).is_empty() and @struck_version(post) is none
+    @cases.insert((post, version), case)
+  }
+
+  key = (post, version, reporter)
   if not @reports.has(key) { @reports.insert(key, Report { reason }) }
 }
 
-pub fn State.report_count(self, post: PostId) -> Int { @reports.count_under(post) }
+// Counts the reports of one version, or by default of them all.
+pub fn State.report_count(self, post: PostId, only: Version? = none) -> Int {
+  if only is some(version) {
+    @reports.count_under((post, version))
+  } else {
+    @reports.count_under(post)
+  }
+}
 
-// Returns up to `count` of a post's reports, each with its version and reporter, after the first
+// Returns up to `count` of those reports, each with its version and reporter, after the first
 // `skipped`. Keep this the only way to read them, since the claim about who sees them names it.
 pub fn State.reports_of(
   self,
   post: PostId,
   count: Size,
+  only: Version? = none,
   skipped: Size = 0,
 ) -> List<(Version, Name, Report)> {
   var rows = @reports.all().under(post)
+  if only is some(version) { rows = rows.under((post, version)) }
   for _ in 0..skipped { _ = rows.next() }
   rows.limit(count).map(row => (row.key().1, row.key().2, row.value()))
 }
 
-pub fn State.case(self, post: PostId) -> Case { @cases.get(post) else fail Refusal.no_case }
-
 pub fn State.add_appeal(edit self, post: PostId, member: Name, reason: Reason, now: Moment) {
   claim succeeds == (old self).may_appeal(member, post)
   claim if succeeds {
-    @cases.row(post)?.appeal is some(appeal) and appeal.reason == reason
+    any version: Version {
+      @cases.row((post, version))?.appeal is some(appeal) and appeal.reason == reason
+    }
   }
 
-  var case = @case(post)
+  if not @is_reported(post) { fail Refusal.no_case }
+  version = @struck_version(post) else fail Refusal.no_strike
+  var case = @case(post, version)
   case.add_appeal(member, reason, now)
-  @cases.put(post, case)
+  @cases.put((post, version), case)
+}
+
+// ## A post's cases
+
+pub fn State.is_reported(self, post: PostId) -> Bool { @cases.count_under(post) > 0 }
+
+pub fn State.case(self, post: PostId, version: Version) -> Case {
+  @cases.get((post, version)) else fail Refusal.no_case
+}
+
+fn State.struck_version(self, post: PostId) -> Version? {
+  @cases.find(it => it.struck, post).map(((key, _)) => key.1)
+}
+
+// Returns the lowest `count` of the versions that wait for a verdict on their reports.
+pub fn State.waiting_versions(self, post: PostId, count: Size) -> List<Version> {
+  if @struck_version(post) is not none { return [] }
+  @cases.all_with_key(it => it.undecided, post).limit(count).keys().map(key => key.1)
+}
+
+pub fn State.decided_cases(self, post: PostId) -> List<(Version, Case)> {
+  @cases.all_with_key(it => it.decided, post).map(row => (row.key().1, row.value()))
+}
+
+pub fn State.stage(self, post: PostId) -> Stage {
+  if not @is_reported(post) { fail Refusal.no_case }
+  if @struck_version(post) is some(version) { return @case(post, version).stage() }
+  if @waiting_versions(post, 1).is_empty() { :dismissed } else { :reported }
 }
 
 // ## The queues
 
-// Why this moderator can't take the case, if there's a reason.
-fn State.obstacle(self, moderator: Name, mode: Mode, post: PostId, now: Moment) -> Refusal? {
-  case = @cases.get(post) else return :no_case
-  if case.obstacle(moderator, mode) is some(obstacle) { return obstacle }
+// After a decision, the lowest undecided version stands for the post, unless that was a strike.
+fn State.requeue(edit self, post: PostId) {
+  [(key, lowest)] = @cases.all_with_key(it => it.undecided, post).limit(1).to_list() else return
+  var case = lowest
+  case.is_queued = @struck_version(post) is none
+  @cases.put(key, case)
+}
+
+// Why this moderator can't rule on the version, if there's a reason.
+fn State.ruling_obstacle(
+  self,
+  moderator: Name,
+  mode: Mode,
+  post: PostId,
+  version: Version,
+) -> Refusal? {
+  case = @cases.get((post, version)) else {
+    if not @is_reported(post) { return :no_case }
+    return if 1 <= version <= @latest_version(post) { :not_waiting } else { :no_version }
+  }
+
+  if mode is :reports and @struck_version(post) is not none { return :not_waiting }
+  case.obstacle(moderator, mode)
+}
+
+// Why this moderator can't take the version, if there's a reason.
+fn State.obstacle(
+  self,
+  moderator: Name,
+  mode: Mode,
+  post: PostId,
+  version: Version,
+  now: Moment,
+) -> Refusal? {
+  if @ruling_obstacle(moderator, mode, post, version) is some(obstacle) { return obstacle }
   if @holds.is_free_for(moderator, post, now) { none } else { :held }
 }
 
@@ -206,32 +298,59 @@ pub fn State.waiting_for(
   mode: Mode,
   count: Size,
   now: Moment,
-) -> List<(PostId, Case)> {
-  var found = List<(PostId, Case)>()
+) -> List<((PostId, Version), Case)> {
+  var found = List<((PostId, Version), Case)>()
   for row in @cases.all_by(it => it.waiting).under(mode.name) {
     if found.size == count { break }
-    if @obstacle(moderator, mode, row.key(), now) is none { found.push((row.key(), row.value())) }
+    (post, version) = row.key()
+    if @obstacle(moderator, mode, post, version, now) is none {
+      found.push((row.key(), row.value()))
+    }
   }
 
   found
 }
 
-// A moderator who already has a case, as after a lost connection, carries on with that one.
-pub fn State.next_case(self, moderator: Name, mode: Mode, now: Moment) -> PostId {
-  if @holds.held_by(moderator) is some(held) and @obstacle(moderator, mode, held, now) is none {
+// The lowest version that waits for a verdict, or the one that an appeal would be about.
+fn State.next_version(self, mode: Mode, post: PostId) -> Version? {
+  match mode {
+    :reports => @waiting_versions(post, 1).first()
+    :appeals => @struck_version(post)
+  }
+}
+
+// The version that a moderator gets if they don't name one.
+pub fn State.version_to_take(self, mode: Mode, post: PostId) -> Version {
+  if @next_version(mode, post) is some(version) { return version }
+  fail if @is_reported(post) { Refusal.not_waiting } else { Refusal.no_case }
+}
+
+// A moderator who already has a post, as after a lost connection, carries on with that one.
+pub fn State.next_post(self, moderator: Name, mode: Mode, now: Moment) -> PostId {
+  if @holds.held_by(moderator) is some(held)
+      and @next_version(mode, held) is some(version)
+      and @obstacle(moderator, mode, held, version, now) is none {
     return held
   }
 
-  [(post, _)] = @waiting_for(moderator, mode, 1, now) else fail Refusal.queue_empty
+  [((post, _), _)] = @waiting_for(moderator, mode, 1, now) else fail Refusal.queue_empty
   post
 }
 
-pub fn State.take_case(edit self, moderator: Name, mode: Mode, post: PostId, now: Moment) {
+pub fn State.take_case(
+  edit self,
+  moderator: Name,
+  mode: Mode,
+  post: PostId,
+  version: Version,
+  now: Moment,
+) {
   claim succeeds
-    == ((old self).may_rule(moderator, post, mode) and old @holds.is_free_for(moderator, post, now))
+    == ((old self).may_rule(moderator, post, version, mode)
+      and old @holds.is_free_for(moderator, post, now))
   claim if succeeds { @holds.holder_of(post) == moderator }
 
-  if @obstacle(moderator, mode, post, now) is some(obstacle) { fail obstacle }
+  if @obstacle(moderator, mode, post, version, now) is some(obstacle) { fail obstacle }
   @holds.give(moderator, post, now)
 }
 
@@ -249,57 +368,72 @@ pub fn State.preview(
   self,
   moderator: Name,
   post: PostId,
+  version: Version,
   verdict: Verdict,
   now: Moment,
 ) -> Preview {
   claim succeeds
-    == (@may_rule(moderator, post, verdict.mode()) and @holds.held_by(moderator) == post)
-  claim if succeeds { result.post == post and result.verdict == verdict }
+    == (@may_rule(moderator, post, version, verdict.mode()) and @holds.held_by(moderator) == post)
+  claim if succeeds {
+    result.post == post and result.version == version and result.verdict == verdict
+  }
 
-  case = @case(post)
-  if case.obstacle(moderator, verdict.mode()) is some(obstacle) { fail obstacle }
+  if @ruling_obstacle(moderator, verdict.mode(), post, version) is some(obstacle) { fail obstacle }
   if @holds.held_by(moderator) != post { fail Refusal.not_held }
-  outcome = verdict.outcome(post, @history_of(case.member), now)
-  Preview { post, member: case.member, verdict, outcome }
+  member = @case(post, version).member
+  outcome = verdict.outcome(post, @history_of(member), now)
+  Preview { post, version, member, verdict, outcome }
 }
 
 // Since the preview, a strike may have expired, or a colleague may have ruled on the same member.
 pub fn State.confirm(edit self, moderator: Name, shown: Preview, now: Moment) {
   // A preview that still stands is always accepted.
-  claim if (old self).preview(moderator, shown.post, shown.verdict, now) returns fresh {
+  claim if (old self).preview(
+    moderator, shown.post, shown.version, shown.verdict, now,
+  ) returns fresh {
     succeeds == (fresh == shown)
   }
 
   claim if succeeds {
-    (old self).may_rule(moderator, shown.post, shown.verdict.mode())
+    (old self).may_rule(moderator, shown.post, shown.version, shown.verdict.mode())
       and shown.describes(old @strikes_of(shown.member), @strikes_of(shown.member), now)
   }
 
   claim if succeeds {
-    (old self).cases.row(shown.post) is some(before)
-      and @cases.row(shown.post) is some(after)
+    (old self).cases.row((shown.post, shown.version)) is some(before)
+      and @cases.row((shown.post, shown.version)) is some(after)
       and shown.is_recorded(before, after, moderator, now)
   }
 
   claim @histories.differs_only_at(old @histories, shown.member)
-  claim @cases.differs_only_at(old @cases, shown.post)
 
-  if @preview(moderator, shown.post, shown.verdict, now) != shown { fail Refusal.stale }
+  // No other case changes, except that one of this post's may join the queue or leave it.
+  claim every post: PostId, version: Version {
+    if post != shown.post {
+      @cases.row((post, version)) == (old self).cases.row((post, version))
+    } else if version != shown.version {
+      have_same_record(@cases.row((post, version)), (old self).cases.row((post, version)))
+    }
+  }
 
-  var case = @case(shown.post)
+  Preview { post, version, .. } = shown
+  if @preview(moderator, post, version, shown.verdict, now) != shown { fail Refusal.stale }
+
+  var case = @case(post, version)
   match shown.outcome {
     :struck(rule, _, penalty) => {
       case.decide(moderator, :violation(rule, penalty), now)
-      @histories.put(case.member, @history_of(case.member).plus(Strike(shown.post, rule, now)))
+      @histories.put(case.member, @history_of(case.member).plus(Strike(post, rule, now)))
     }
     :dismissed => case.decide(moderator, :no_violation, now)
     :overturned(_, _, _) => {
       case.hear(moderator, is_overturned: true, now)
-      @histories.put(case.member, @history_of(case.member).without(shown.post))
+      @histories.put(case.member, @history_of(case.member).without(post))
     }
     :upheld => case.hear(moderator, is_overturned: false, now)
   }
 
-  @cases.put(shown.post, case)
+  @cases.put((post, version), case)
+  @requeue(post)
   @holds.release(moderator)
 }

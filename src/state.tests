@@ -5,8 +5,8 @@ const advert = PostId(1)
 const noon = Moment.epoch() + 12h
 
 fn State.rule_on(edit self, moderator: Name, post: PostId, verdict: Verdict) {
-  @take_case(moderator, verdict.mode(), post, noon)
-  @confirm(moderator, @preview(moderator, post, verdict, noon), noon)
+  @take_case(moderator, verdict.mode(), post, 1, noon)
+  @confirm(moderator, @preview(moderator, post, 1, verdict, noon), noon)
 }
 
 // Ann has given Mal a strike.
@@ -48,8 +48,8 @@ test "a post can be edited, but an edit can't be changed or removed" {
 
 test "a case can be added to, but can't be reopened or removed" {
   expect is_allowed(struck(), state => state.add_appeal(advert, "mal", "It was a joke", noon))
-  expect not is_allowed(struck(), state => state.cases.put(advert, Case("mal", noon)))
-  expect not is_allowed(struck(), state => state.cases.remove(advert))
+  expect not is_allowed(struck(), state => state.cases.put((advert, 1), Case("mal", noon)))
+  expect not is_allowed(struck(), state => state.cases.remove((advert, 1)))
 }
 
 // What happened in a case. The defaults are what `upheld` did.
@@ -74,7 +74,7 @@ fn Story.case(self) -> Case {
 }
 
 test "no part of a decision, an appeal or a hearing can be rewritten" {
-  expect upheld().case(advert) == Story {}.case()
+  expect upheld().case(advert, 1) == Story {}.case()
   forged = each(
     Story { member: "zed" },
     Story { reported: noon - 1s },
@@ -88,5 +88,5 @@ test "no part of a decision, an appeal or a hearing can be rewritten" {
     Story { is_overturned: true },
     Story { heard: noon + 1s },
   )
-  expect not is_allowed(upheld(), state => state.cases.put(advert, forged.case()))
+  expect not is_allowed(upheld(), state => state.cases.put((advert, 1), forged.case()))
 }

@@ -8,14 +8,25 @@ spec fn State.strikes_of(self, member: Name) -> [Strike] {
 }
 
 pub spec fn State.is_against(self, member: Name, post: PostId) -> Bool {
-  @cases.row(post)?.member == member
+  @posts.row(post)?.author == member
 }
 
-// Whether the case is waiting in that queue, and this moderator is impartial.
-spec fn State.may_rule(self, moderator: Name, post: PostId, mode: Mode) -> Bool {
-  case = @cases.row(post) else return false
+spec fn is_violation(case: Case?) -> Bool { case?.decision?.finding is some(:violation(_, _)) }
+
+spec fn State.was_struck(self, post: PostId) -> Bool {
+  any version: Version { is_violation(@cases.row((post, version))) }
+}
+
+// Whether the version was reported, and nobody has judged it or struck the post.
+spec fn State.is_waiting(self, post: PostId, version: Version) -> Bool {
+  @cases.row((post, version)) is some(case) and case.decision is none and not @was_struck(post)
+}
+
+// Whether the version is waiting for that kind of ruling, and this moderator is impartial.
+spec fn State.may_rule(self, moderator: Name, post: PostId, version: Version, mode: Mode) -> Bool {
+  case = @cases.row((post, version)) else return false
   if moderator == case.member { return false }
-  decision = case.decision else return mode is :reports
+  decision = case.decision else return mode is :reports and @is_waiting(post, version)
   mode is :appeals
     and case.appeal is not none
     and case.hearing is none
@@ -23,28 +34,44 @@ spec fn State.may_rule(self, moderator: Name, post: PostId, mode: Mode) -> Bool 
 }
 
 spec fn State.may_appeal(self, member: Name, post: PostId) -> Bool {
-  case = @cases.row(post) else return false
-  case.member == member and case.decision?.finding is some(:violation(_, _)) and case.appeal is none
+  any version: Version {
+    @cases.row((post, version)) is some(case)
+      and case.member == member
+      and is_violation(case)
+      and case.appeal is none
+  }
 }
 
-// Every post and report is still there, just as it was sent.
+spec fn have_same_record(one: Case?, another: Case?) -> Bool {
+  one?.member == another?.member
+    and one?.reported == another?.reported
+    and one?.decision == another?.decision
+    and one?.appeal == another?.appeal
+    and one?.hearing == another?.hearing
+}
+
+// Every post, edit and report is still there, just as it was sent.
 spec fn State.keeps_evidence_of(self, earlier: State) -> Bool {
   keeps_posts = every id: PostId {
     earlier.posts.row(id) is none or @posts.row(id) == earlier.posts.row(id)
+  }
+
+  keeps_edits = every key: (PostId, Version) {
+    earlier.edits.row(key) is none or @edits.row(key) == earlier.edits.row(key)
   }
 
   keeps_reports = every key: (PostId, Version, Name) {
     earlier.reports.row(key) is none or @reports.row(key) == earlier.reports.row(key)
   }
 
-  keeps_posts and keeps_reports
+  keeps_posts and keeps_edits and keeps_reports
 }
 
 // Every case is still there, with any decision, appeal and hearing that it had.
 spec fn State.keeps_rulings_of(self, earlier: State) -> Bool {
-  every post: PostId {
-    if earlier.cases.row(post) is some(was) {
-      @cases.row(post) is some(case)
+  every key: (PostId, Version) {
+    if earlier.cases.row(key) is some(was) {
+      @cases.row(key) is some(case)
         and case.member == was.member
         and (was.decision is none or case.decision == was.decision)
         and (was.appeal is none or case.appeal == was.appeal)
@@ -58,7 +85,7 @@ spec fn State.keeps_rulings_of(self, earlier: State) -> Bool {
 spec fn State.keeps_strikes_of(self, earlier: State) -> Bool {
   every member: Name {
     @strikes_of(member) == earlier.strikes_of(member)
-      or @adds_strike(earlier, member)
+      or (any version: Version { @adds_strike(earlier, member, version) })
       or any post: PostId {
         @is_overturned(post)
           and @strikes_of(member) == history.others(earlier.strikes_of(member), post)
@@ -67,24 +94,24 @@ spec fn State.keeps_strikes_of(self, earlier: State) -> Bool {
 }
 
 // The new strike has its decision's rule and time, and earns the penalty that the case records.
-spec fn State.adds_strike(self, earlier: State, member: Name) -> Bool {
+spec fn State.adds_strike(self, earlier: State, member: Name, version: Version) -> Bool {
   strike = @strikes_of(member).last() else return false
-  decision = @cases.row(strike.post)?.decision else return false
+  decision = @cases.row((strike.post, version))?.decision else return false
   :violation(rule, imposed) = decision.finding else return false
-  earlier.cases.row(strike.post)?.decision is none
+  earlier.cases.row((strike.post, version))?.decision is none
     and @strikes_of(member) == earlier.strikes_of(member) + [strike]
     and strike.is_for(strike.post, rule, decision.at)
     and imposed == history.penalty_earned(earlier.strikes_of(member), strike)
 }
 
 spec fn State.is_overturned(self, post: PostId) -> Bool {
-  @cases.row(post)?.hearing is some(hearing) and hearing.is_overturned
+  any version: Version { @cases.row((post, version))?.hearing?.is_overturned == true }
 }
 
 // A Case keeps its own member from ruling on it, so that member has to be the post's author.
 spec fn State.cases_name_authors(self) -> Bool {
-  every post: PostId {
-    if @cases.row(post) is some(case) { @posts.row(post)?.author == case.member }
+  every post: PostId, version: Version {
+    if @cases.row((post, version)) is some(case) { @posts.row(post)?.author == case.member }
   }
 }
 
@@ -99,9 +126,14 @@ spec fn State.strike_count(self, member: Name, post: PostId) -> Int {
 }
 
 spec fn State.strikes_due(self, member: Name, post: PostId) -> Int {
-  case = @cases.row(post) else return 0
-  is_violation = case.decision?.finding is some(:violation(_, _))
-  if case.member == member and is_violation and not @is_overturned(post) { 1 } else { 0 }
+  is_due = any version: Version {
+    @cases.row((post, version)) is some(case)
+      and case.member == member
+      and is_violation(case)
+      and case.hearing?.is_overturned != true
+  }
+
+  if is_due { 1 } else { 0 }
 }
 
 pub proof fn a_new_state_follows_the_rules() {

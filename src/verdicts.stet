@@ -1,6 +1,6 @@
 // What a moderator can say about a case, and what that would do to the member.
 import ./cases { Case, Decision, Hearing, Mode }
-import ./fields { Name, PostId }
+import ./fields { Name, PostId, Version }
 import ./history { History, Revision, Standing, Strike, penalty_after }
 import ./policy { Penalty, Rule }
 
@@ -12,8 +12,14 @@ pub type Outcome =
   | overturned(revisions: List<Revision>, before: Standing, after: Standing)
   | upheld
 
-// All that a moderator is shown before they confirm.
-pub data Preview { post: PostId, member: Name, verdict: Verdict, outcome: Outcome }
+// All that a moderator is shown before they confirm. It was TAKE that showed them the version.
+pub data Preview {
+  post: PostId,
+  version: Version,
+  member: Name,
+  verdict: Verdict,
+  outcome: Outcome,
+}
 
 pub fn Verdict.mode(self) -> Mode {
   claim (result is :appeals) == (self is :overturn | :uphold)
