@@ -8,7 +8,9 @@ import ./refusal { Refusal }
 // `imposed` is the penalty as it was confirmed, which is kept for the record.
 pub type Finding = no_violation | violation(rule: Rule, imposed: Penalty)
 
-pub data Decision { moderator: Name, finding: Finding, at: Moment }
+// `position` is how many of the post's other versions had been judged. Times can tie or go back.
+pub data Decision { moderator: Name, finding: Finding, at: Moment, position: Int = 0 }
+
 pub data Appeal { reason: Reason, at: Moment }
 pub data Hearing { moderator: Name, is_overturned: Bool, at: Moment }
 
@@ -90,11 +92,11 @@ pub fn Case.obstacle(self, moderator: Name, mode: Mode) -> Refusal? {
   none
 }
 
-pub fn Case.decide(edit self, moderator: Name, finding: Finding, now: Moment) {
+pub fn Case.decide(edit self, moderator: Name, finding: Finding, position: Int, now: Moment) {
   claim succeeds == (old @stage() is :reported and moderator != @member)
 
   if @obstacle(moderator, :reports) is some(obstacle) { fail obstacle }
-  @decision = Decision { moderator, finding, at: now }
+  @decision = Decision { moderator, finding, at: now, position }
 }
 
 pub fn Case.add_appeal(edit self, member: Name, reason: Reason, now: Moment) {

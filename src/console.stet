@@ -25,7 +25,7 @@ type Command =
   | rules
   | set_mode(Mode)
   | queue
-  | take_case(wanted: PostId?)
+  | take_case(post: PostId?, version: Version?)
   | release
   | preview(Verdict)
   | confirm
@@ -42,7 +42,8 @@ fn parse(line: [u8]) -> Command {
     "rules" => :rules
     "mode" => :set_mode(Mode.from_name(words.keyword()) else fail Refusal.usage)
     "queue" => :queue
-    "take" => :take_case(if words.is_empty() { none } else { words.post() })
+    "take" =>
+      :take_case(if words.is_empty() { none } else { words.post() }, words.optional_version())
     "release" => :release
     "rule" => :preview(:strike(Rule.from_name(words.keyword()) else fail Refusal.no_rule))
     "dismiss" => :preview(:dismiss)
@@ -94,7 +95,7 @@ pub fn Session.respond(edit self, line: [u8]) -> Text fails Refusal {
       reply.ok("mode {mode.name}")
     }
     :queue => screens.queue(database.state(), @moderator, @mode, Clock.now())
-    :take_case(wanted) => @take_case(wanted)
+    :take_case(post, version) => @take_case(post, version)
     :release => {
       @release()
       reply.ok("you have no case")
@@ -112,18 +113,19 @@ pub fn Session.respond(edit self, line: [u8]) -> Text fails Refusal {
   }
 }
 
-fn Session.take_case(edit self, wanted: PostId?) -> Text {
-  // The next verdict is about the case that was asked for, taken and shown.
+fn Session.take_case(edit self, wanted_post: PostId?, wanted_version: Version?) -> Text {
+  // The next verdict is about the version that was asked for, taken and shown.
   claim if succeeds {
     @taken is some((post, version))
-      and (wanted is none or wanted == post)
+      and (wanted_post is none or wanted_post == post)
+      and (wanted_version is none or wanted_version == version)
       and State.take_case(post: post, version: version) returned _
       and screens.taken_case(post: post, version: version) returned _
   }
 
   taken = change(:moderator, (draft, now) => {
-    post = wanted else draft.next_post(@moderator, @mode, now)
-    version = draft.version_to_take(@mode, post)
+    post = wanted_post else draft.next_post(@moderator, @mode, now)
+    version = wanted_version else draft.version_to_take(@mode, post)
     draft.take_case(@moderator, @mode, post, version, now)
     (post, version)
   })

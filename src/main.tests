@@ -738,7 +738,7 @@ fn expect_reports_kept_from_cy() {
     command = line.words().first() else panic("HELP has no blank lines")
     if command is "QUIT" | "OK" { continue }
     for mode in ["reports", "appeals"] {
-      for arguments in ["", "1", "1 2", "cy"] {
+      for arguments in ["", "1", "1 1", "1 2", "cy"] {
         expect not send("cy", "MODE {mode}\n{command} {arguments}").contains("secret")
       }
     }
@@ -748,7 +748,12 @@ fn expect_reports_kept_from_cy() {
 test "no command shows a moderator who reported their post or why, at any stage" {
   with_server(() => {
     run("forum", [`POST 1 7 "cy" "Go away"`])
-    for number in 1..=21 { run("forum", ["REPORT 1 \"secret{number}\" \"A secret\""]) }
+    edited_before = each(0, 11)
+    for number in 1..=21 {
+      if number == edited_before { run("forum", [`EDIT 1 "Go away now"`]) }
+      run("forum", ["REPORT 1 \"secret{number}\" \"A secret\""])
+    }
+
     expect_reports_kept_from_cy()
 
     ending = each("DISMISS", "UPHOLD", "OVERTURN")
@@ -1323,6 +1328,7 @@ test "whatever fails, a strike is overturned whole or not at all" {
 test "a verdict and its appeal are on the text that was reported, whatever is edited meanwhile" {
   with_server(() => {
     run("forum", [`POST 3 8 "zed" "You idiot"`, `REPORT 3 "dee" "Rude"`, `EDIT 3 "Thanks!"`])
+    expect refusal("ann", "TAKE 3 2") == "not_waiting"
     expect send("ann", "TAKE 3") == """
         thread 8
         > 3 zed (version 1 of 2): You idiot
@@ -1373,6 +1379,7 @@ test "a report of a new version reopens a dismissed case" {
     run("forum", [`APPEAL 4 "eve" "Please"`])
     for name in ["ann", "bo"] { run(name, ["MODE appeals"]) }
     expect refusal("bo", "TAKE 4") == "own_decision"
+    expect refusal("ann", "TAKE 4 1") == "not_waiting"
     expect screen("ann", "QUEUE").starts_with("  post 4 by eve, 1 report, waiting since TIME\n")
     expect screen("ann", "TAKE 4") == """
         thread 9
@@ -1457,9 +1464,132 @@ test "a moderator is only told how many reported all the versions of their own p
     run("forum", [`POST 7 12 "Cy Lee" "Go away"`, `REPORT 7 "dee" "A bully"`])
     run("forum", [`EDIT 7 "Go away now"`, `REPORT 7 "dee" "Worse"`, `REPORT 7 "dee" "Worse"`])
     expect send("lee", "CASE 7") == "  2 reports\nOK reported"
-    for line in ["TAKE 7", "REPORTS 7"] { expect refusal("lee", line) == "own_post" }
+    for line in ["TAKE 7", "TAKE 7 2", "REPORTS 7"] { expect refusal("lee", line) == "own_post" }
     expect send("bo", "REPORTS 7")
       == "  dee (version 1): A bully\n  dee (version 2): Worse\nOK page 1 of 1"
+  })
+}
+
+test "a moderator can strike the worst of the waiting versions, and then none waits" {
+  with_server(() => {
+    run("forum", [`POST 5 10 "sam" "Cats"`, `REPORT 5 "dee" "Off topic"`])
+    run("forum", [`EDIT 5 "I know where you live"`, `REPORT 5 "zoe" "A threat"`])
+    expect send("ann", "TAKE 5") == """
+        thread 10
+        > 5 sam (version 1 of 2): Cats
+        1 report
+          dee (version 1): Off topic
+        other versions waiting: 2
+      OK you have post 5; RULE name, DISMISS or RELEASE
+      """
+    expect refusal("bo", "TAKE 5 2") == "held"
+    expect send("ann", "TAKE 5 2") == """
+        thread 10
+        > 5 sam (version 2 of 2): I know where you live
+        1 report
+          zoe (version 2): A threat
+        other versions waiting: 1
+      OK you have post 5; RULE name, DISMISS or RELEASE
+      """
+    run("ann", ["RULE harassment", "CONFIRM"])
+    expect refusal("ann", "TAKE 5 1") == "not_waiting"
+    expect send("bo", "QUEUE") == "OK 0 waiting for you"
+    expect screen("forum", `STANDING "sam"`) == """
+        post 5: harassment, 6 points, 7-day suspension, given TIME, expires TIME
+      OK points=6 suspended_until=TIME
+      """
+  })
+}
+
+// Has the forum send Mal's post 1, with this many versions and a report of each.
+fn report_versions(count: Int) {
+  report(1, "mal")
+  for version in 2..=count {
+    run("forum", ["EDIT 1 \"Text {version}\"", `REPORT 1 "dee" "Spam"`])
+  }
+}
+
+test "TAKE is refused for no case, then for no such version, and then for one that isn't waiting" {
+  with_server(() => {
+    report(1, "mal")
+    run("forum", [`EDIT 1 "Sorry"`, `POST 2 7 "mal" "Hi"`])
+    run("ann", ["TAKE 1 1"])
+    run("bo", ["MODE {each("reports", "appeals")}"])
+    for rest in ["1 x", "1 -1", "2 x", "1 1 1"] { expect refusal("bo", "TAKE {rest}") == "usage" }
+    for rest in ["2 1", "2 9", "3 1"] { expect refusal("bo", "TAKE {rest}") == "no_case" }
+    for rest in ["1 0", "1 3", "1 {"9".repeat(20)}"] {
+      expect refusal("bo", "TAKE {rest}") == "no_version"
+    }
+
+    expect refusal("bo", "TAKE 1 2") == "not_waiting"
+    expect send("bo", "HELP").contains("\n  TAKE post version ")
+  })
+}
+
+test "TAKE names the lowest 20 of the other waiting versions, and by default takes the lowest" {
+  with_server(() => {
+    report_versions(23)
+    taken = each(1, 7, 21, 22)
+    others = List.filled_by(23, at => at + 1).filter(version => version != taken).first_items(20)
+    expect send("ann", "TAKE 1 {taken}")
+      .contains("\n  other versions waiting: {others.map(other => "{other}").join(", ")}\nOK ")
+    expect send("ann", each("TAKE", "TAKE 1")).contains("> 1 mal (version 1 of 23): ")
+  })
+}
+
+test "TAKE lists 20 of its own version's reports, and counts the rest of them" {
+  with_server(() => {
+    report_versions(2)
+    for number in 10..31 { run("forum", ["REPORT 1 \"eve{number}\" \"Spam\""]) }
+    run("forum", [`EDIT 1 "Text 3"`, `REPORT 1 "dee" "Spam"`])
+    listed = List.filled_by(19, at => "    eve{10 + at} (version 2): Spam\n").join("")
+    expect send("ann", "TAKE 1 2")
+      .contains("\n  22 reports\n    dee (version 2): Spam\n{listed}    and 2 more\n  other ")
+  })
+}
+
+test "decisions are listed as they were confirmed, even if the clock stands still or goes back" {
+  with_server(() => {
+    report_versions(4)
+    step = each(0s, -1h)
+    for (name, version) in [("bo", 3), ("ann", 1), ("cy", 2)] {
+      run(name, ["TAKE 1 {version}", "DISMISS", "CONFIRM"])  // Each of these ends its hold.
+      scenarios.move_clock(step)
+    }
+
+    for line in ["CASE 1", "TAKE 1"] {
+      expect screen("ann", line).contains("""
+          version 3 judged by bo at TIME, no rule was broken
+          version 1 judged by ann at TIME, no rule was broken
+          version 2 judged by cy at TIME, no rule was broken
+        OK
+        """)
+    }
+  })
+}
+
+test "when two versions are struck at once, the post gets one strike" {
+  with_server(() => {
+    report_versions(2)
+    sign_in("laptop", "ann")
+    run("ann", ["TAKE 1 1", "RULE spam"])
+    run("laptop", ["TAKE 1 2", "RULE spam"])
+    answers = confirm_at_once(["ann", "laptop"])
+    expect answers[0].starts_with("ERR not_waiting") and answers[1] == "OK confirmed"
+    expect status("forum", `STANDING "mal"`) == "OK points=2 suspended_until=none"
+  })
+}
+
+test "a version that's reported as another is dismissed is left in the queue" {
+  with_server(() => {
+    report(1, "mal")
+    run("ann", ["TAKE", "DISMISS"])
+    run("forum", [`EDIT 1 "Worse"`])
+    _ = simulate(
+      only: [],
+      () => tasks.all(() => run("ann", ["CONFIRM"]), () => run("forum", [`REPORT 1 "dee" "Spam"`])),
+    )
+    expect send("bo", "TAKE").contains("> 1 mal (version 2 of 2): Worse")
   })
 }
 

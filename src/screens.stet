@@ -17,6 +17,7 @@ const commands = """
   MODE appeals      hear appeals
   QUEUE             list the cases that you can take
   TAKE [post]       take that case, or the one that has waited longest
+  TAKE post version  take that version, and not the lowest that's waiting
   RULE name         preview a strike for breaking that rule
   DISMISS           preview closing the case with no strike
   OVERTURN          preview removing the strike that was appealed
@@ -75,7 +76,17 @@ pub fn taken_case(
 
   lines =
     thread_lines(state, post, version) + case_lines(state, :moderator(moderator), post, version)
-  reply.ok("you have post {post}; {verdicts} or RELEASE", lines)
+  reply.ok(
+    "you have post {post}; {verdicts} or RELEASE",
+    lines + waiting_lines(state, post, version),
+  )
+}
+
+fn waiting_lines(state: State, post: PostId, taken: Version) -> List<Text> {
+  others = state.waiting_versions(post, max_listed + 1).filter(version => version != taken)
+  if others.is_empty() { return [] }
+  listed = others.first_items(max_listed).map(version => "{version}")
+  ["other versions waiting: {listed.join(", ")}"]
 }
 
 pub fn case_record(state: State, reader: Caller, post: PostId) -> Text {

@@ -241,8 +241,10 @@ pub fn State.waiting_versions(self, post: PostId, count: Size) -> List<Version> 
   @cases.all_with_key(it => it.undecided, post).limit(count).keys().map(key => key.1)
 }
 
+// They're in the order that they were confirmed.
 pub fn State.decided_cases(self, post: PostId) -> List<(Version, Case)> {
-  @cases.all_with_key(it => it.decided, post).map(row => (row.key().1, row.value()))
+  decided = @cases.all_with_key(it => it.decided, post).map(row => (row.key().1, row.value()))
+  decided.sorted_by(((_, case)) => case.decision?.position else panic("it came from this index"))
 }
 
 pub fn State.stage(self, post: PostId) -> Stage {
@@ -420,12 +422,13 @@ pub fn State.confirm(edit self, moderator: Name, shown: Preview, now: Moment) {
   if @preview(moderator, post, version, shown.verdict, now) != shown { fail Refusal.stale }
 
   var case = @case(post, version)
+  position = @cases.count_by(it => it.decided, post)
   match shown.outcome {
     :struck(rule, _, penalty) => {
-      case.decide(moderator, :violation(rule, penalty), now)
+      case.decide(moderator, :violation(rule, penalty), position, now)
       @histories.put(case.member, @history_of(case.member).plus(Strike(post, rule, now)))
     }
-    :dismissed => case.decide(moderator, :no_violation, now)
+    :dismissed => case.decide(moderator, :no_violation, position, now)
     :overturned(_, _, _) => {
       case.hear(moderator, is_overturned: true, now)
       @histories.put(case.member, @history_of(case.member).without(post))

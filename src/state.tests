@@ -58,6 +58,7 @@ data Story {
   reported: Moment = noon,
   judge: Name = "ann",
   finding: Finding = :violation(:spam, :warning),
+  position: Int = 0,
   decided: Moment = noon,
   reason: Reason = "It was a joke",
   hearer: Name? = "bo",
@@ -67,7 +68,7 @@ data Story {
 
 fn Story.case(self) -> Case {
   var case = Case(@member, @reported)
-  case.decide(@judge, @finding, @decided)
+  case.decide(@judge, @finding, @position, @decided)
   case.add_appeal(@member, @reason, noon)
   if @hearer is some(hearer) { case.hear(hearer, @is_overturned, @heard) }
   case
@@ -81,6 +82,7 @@ test "no part of a decision, an appeal or a hearing can be rewritten" {
     Story { judge: "cy" },
     Story { finding: :violation(:rudeness, :warning) },
     Story { finding: :violation(:spam, :suspension(1)) },
+    Story { position: 1 },
     Story { decided: noon + 1s },
     Story { reason: "I'm sorry" },
     Story { hearer: none },

@@ -72,10 +72,14 @@ pub spec fn Preview.is_recorded(
   moderator: Name,
   now: Moment,
 ) -> Bool {
+  position = after.decision?.position else return false
   (decision, hearing) = match @outcome {
-    :struck(rule, _, penalty) =>
-      (some(Decision { moderator, finding: :violation(rule, penalty), at: now }), before.hearing)
-    :dismissed => (some(Decision { moderator, finding: :no_violation, at: now }), before.hearing)
+    :struck(rule, _, penalty) => (
+      some(Decision { moderator, finding: :violation(rule, penalty), at: now, position }),
+      before.hearing,
+    )
+    :dismissed =>
+      (some(Decision { moderator, finding: :no_violation, at: now, position }), before.hearing)
     :overturned(_, _, _) =>
       (before.decision, some(Hearing { moderator, is_overturned: true, at: now }))
     :upheld => (before.decision, some(Hearing { moderator, is_overturned: false, at: now }))
