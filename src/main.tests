@@ -1598,13 +1598,15 @@ test "a version that's reported as another is dismissed is left in the queue" {
 // Each step may be followed by a power failure.
 type Steps = List<(Step, Bool)> where it.size <= 12
 
-// Returns whether a ruling was confirmed, or true for a wait.
+// Returns whether the step was accepted, which a wait always is.
 fn send_step(step: Step) -> Bool {
   match step {
-    :judge(moderator, post, rule) => {
-      report(post, author_of(post).name)
+    :rewrite(post, text) => send("forum", "EDIT {post} \"{text.name}\"").starts_with("OK version ")
+    :report(post) => send("forum", "REPORT {post} \"dee\" \"Spam\"") == "OK reported"
+    :judge(moderator, post, choice, rule) => {
+      run("forum", ["REPORT {post} \"dee\" \"Spam\""])
       verdict = if rule is some(broken) { "RULE {broken.name}" } else { "DISMISS" }
-      try_ruling(moderator.name, "reports", post, verdict)
+      try_ruling(moderator.name, "reports", post, verdict, choice)
     }
     :hear(moderator, post, overturns) => {
       _ = send("forum", "APPEAL {post} \"{author_of(post).name}\" \"Please\"")
@@ -1618,8 +1620,9 @@ fn send_step(step: Step) -> Bool {
 }
 
 // It carries on after a refusal, as a careless moderator would.
-fn try_ruling(moderator: Str, mode: Str, post: Int, verdict: Str) -> Bool {
-  for line in ["MODE {mode}", "TAKE {post}"] { _ = send(moderator, line) }
+fn try_ruling(moderator: Str, mode: Str, post: Int, verdict: Str, choice: Int? = none) -> Bool {
+  version = choice.map(number => " {number}") else ""
+  for line in ["MODE {mode}", "TAKE {post}{version}"] { _ = send(moderator, line) }
   shown = send(moderator, verdict)
   outcome = send(moderator, "CONFIRM").strip_suffix("OK confirmed") else return false
   expect shown == "{outcome}OK preview; CONFIRM applies it"
@@ -1637,12 +1640,17 @@ fn standing_of(member: Person) -> (Int, Int) {
 
 fn all_records() -> List<Text> {
   List.filled_by(6, post => send("forum", "CASE {post}"))
+    + [send("ann", "CONTEXT 3"), send("ann", "MODE reports\nQUEUE")]
     + Person.all.map(member => send("forum", "STANDING \"{member.name}\""))
 }
 
 test "the server agrees with the model, and a power failure changes no record" (steps: Steps) {
   with_server(() => {
     var expected = Model {}
+    for post in 0..=5 {
+      run("forum", ["POST {post} 1 \"{author_of(post).name}\" \"hello\""])
+    }
+
     for (step, loses_power) in steps {
       expect send_step(step) == expected.apply(step)
       if loses_power {
@@ -1658,6 +1666,10 @@ test "the server agrees with the model, and a power failure changes no record" (
       }
 
       for member in Person.all { expect standing_of(member) == expected.standing(member) }
+      for post in 0..=5 {
+        expect (status("forum", "CASE {post}") == "OK reported")
+          == (expected.waiting(post).size > 0)
+      }
     }
   })
 }

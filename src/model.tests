@@ -1,6 +1,6 @@
 // Runs generated days at the forum through the State and through a plain model of README.md, which
 // calls none of the program's rules. src/main.tests runs them through the whole server too.
-import ./fields { Name, PostId, ThreadId }
+import ./fields { Body, Name, PostId, ThreadId }
 import ./policy { Rule }
 import ./state { Post, State }
 import ./verdicts { Verdict }
@@ -16,12 +16,21 @@ pub table Pause | days: Int {
   quarter       | 89
 }
 
+// Every post begins as `hello`.
+pub type Wording = hello | pills | sorry
+pub type Choice = Int where 1 <= it <= 3
+
+// A `judge` step begins with a report of the post's latest version.
 pub type Step =
-  | judge(moderator: Person, post: Number, rule: Rule?)
+  | rewrite(post: Number, text: Wording)
+  | report(post: Number)
+  | judge(moderator: Person, post: Number, version: Choice?, rule: Rule?)
   | hear(moderator: Person, post: Number, overturns: Bool)
   | wait(Pause)
 
 fn Person.login(self) -> Name { Name.of(@name) else panic("these are valid names") }
+
+fn Wording.body(self) -> Body { Body.of(@name) else panic("these are short") }
 
 pub fn author_of(post: Number) -> Person {
   if post == 5 { :bo } else { :cy }
@@ -35,7 +44,10 @@ pub data Mark { post: Number, judge: Person, points: Int, day: Int, last_day: In
 
 pub data Model {
   today: Int = 0,
-  judged: Set<Int> = Set(),
+  texts: List<List<Wording>> = List.filled(6, [:hello]),  // each post's, from version 1 on
+  first_reports: Map<(Int, Int), Int> = Map(),            // the day, by post and version
+  judged: Set<(Int, Int)> = Set(),
+  struck: Set<Int> = Set(),
   heard: Set<Int> = Set(),
   marks: List<Mark> = [],
 }
@@ -49,12 +61,40 @@ table points_and_days(rule: Rule) -> (Int, Int) {
   :harassment => (6, 365)
 }
 
+fn Model.report(edit self, post: Number) {
+  _ = @first_reports.get_or_insert((post, @texts[post].size), @today)
+}
+
+pub fn Model.waiting(self, post: Number) -> List<Int> {
+  if @struck.has(post) { return [] }
+  List.filled_by(@texts[post].size, at => at + 1).filter(version => {
+    @first_reports.has((post, version)) and not @judged.has((post, version))
+  })
+}
+
+// The day, post and version of each line in the queue of reports.
+pub fn Model.queue(self) -> List<(Int, Int, Int)> {
+  var lines = List<(Int, Int, Int)>()
+  for post in 0..=5 {
+    version = @waiting(post).first() else continue
+    lines.push((@first_reports.get((post, version)) else panic("it was reported"), post, version))
+  }
+
+  lines.sorted()
+}
+
 // Returns whether the step is allowed.
 pub fn Model.apply(edit self, step: Step) -> Bool {
   match step {
-    :judge(moderator, post, rule) => {
-      if moderator == author_of(post) or not @judged.add(post) { return false }
+    :rewrite(post, text) => if @texts[post].last() != text { @texts[post].push(text) }
+    :report(post) => @report(post)
+    :judge(moderator, post, choice, rule) => {
+      @report(post)
+      version = choice else @waiting(post).first() else return false
+      if moderator == author_of(post) or not @waiting(post).has(version) { return false }
+      @judged.add((post, version))
       (points, days) = points_and_days(rule else return true)
+      @struck.add(post)
       @marks.push(Mark { post, judge: moderator, points, day: @today, last_day: @today + days - 1 })
     }
     :hear(moderator, post, overturns) => {
@@ -87,42 +127,68 @@ pub fn Model.standing(self, member: Person) -> (Int, Int) {
 
 fn take_step(edit saved: State, step: Step, now: Moment) {
   match step {
-    :judge(moderator, post, rule) => {
-      saved.add_post(PostId(post), Post {
-        thread: ThreadId(1),
-        author: author_of(post).login(),
-        body: "",
-      })
-
+    :rewrite(post, text) => _ = saved.add_edit(PostId(post), text.body())
+    :report(post) => saved.add_report(PostId(post), "dee", "Spam", now)
+    :judge(moderator, post, choice, rule) => {
       saved.add_report(PostId(post), moderator.login(), "Spam", now)
       verdict: Verdict = if rule is some(broken) { :strike(broken) } else { :dismiss }
-      rule_on(edit saved, moderator.login(), PostId(post), verdict, now)
+      rule_on(edit saved, moderator.login(), PostId(post), choice, verdict, now)
     }
     :hear(moderator, post, overturns) => {
       saved.add_appeal(PostId(post), author_of(post).login(), "Please", now) catch :appealed {}
       verdict: Verdict = if overturns { :overturn } else { :uphold }
-      rule_on(edit saved, moderator.login(), PostId(post), verdict, now)
+      rule_on(edit saved, moderator.login(), PostId(post), none, verdict, now)
     }
     :wait(_) => {}
   }
 }
 
-fn rule_on(edit saved: State, moderator: Name, post: PostId, verdict: Verdict, now: Moment) {
-  version = saved.version_to_take(verdict.mode(), post)
+fn rule_on(
+  edit saved: State,
+  moderator: Name,
+  post: PostId,
+  choice: Choice?,
+  verdict: Verdict,
+  now: Moment,
+) {
+  version = choice else saved.version_to_take(verdict.mode(), post)
   saved.take_case(moderator, verdict.mode(), post, version, now)
   saved.confirm(moderator, saved.preview(moderator, post, version, verdict, now), now)
 }
 
-test "the program allows what the model does, and gives everyone the same standing" (
+fn expect_same_versions(saved: State, model: Model, now: Moment) {
+  for post in 0..=5 {
+    texts =
+      List.filled_by(saved.latest_version(PostId(post)), at => saved.text(PostId(post), at + 1))
+    expect texts == model.texts[post].map(text => text.body())
+    expect saved.waiting_versions(PostId(post), texts.size) == model.waiting(post)
+  }
+
+  queue = saved.waiting_for("ann", :reports, 100, now)
+    .map((((post, version), case)) => { ((case.reported - on_day(0)) / 24h, Int(post), version) })
+
+  expect queue == model.queue()
+}
+
+test "the program allows what the model does, and has the same versions, queue and standings" (
   steps: List<Step>,
 ) {
   var saved = State.new(), model = Model {}
+  for post in 0..=5 {
+    saved.add_post(PostId(post), Post {
+      thread: ThreadId(1),
+      author: author_of(post).login(),
+      body: "hello",
+    })
+  }
+
   for step in steps {
     is_allowed = model.apply(step)
     now = on_day(model.today)
     var was_accepted = true
     take_step(edit saved, step, now) catch _ { was_accepted = false }
     expect was_accepted == is_allowed
+    expect_same_versions(saved, model, now)
 
     for member in Person.all {
       standing = saved.history_of(member.login()).standing(now)
