@@ -1,12 +1,18 @@
 // Runs the built server over real sockets, with the largest posts, a pile of reports, a very long
-// history, full memory and restarts. It starts in an empty folder, with PROGRAM and PORT set.
+// history, full memory, restarts and old data. It starts in an empty folder, with PROGRAM and PORT
+// set.
 import exec
+import io
 import net
 import settings
 
 const report_count = 500
 const strike_count = 1_000
 const backlog_size = 500
+
+// The last build that refused edits saved this. Post 1 is dismissed, 2 is struck, 3 is reported and
+// 4 is appealed. The zeros that padded state.1 have been cut off.
+const data_before_edits = embed "data_before_edits/"
 
 fn main() {
   port = settings.port("PORT") else panic("PORT isn't set")
@@ -28,6 +34,100 @@ fn main() {
     (forum, ann, bo) = (sign_in(port, "forum"), sign_in(port, "ann"), sign_in(port, "bo"))
     work_with_full_memory(forum, ann, bo)
   })
+
+  io.make_folders("old")
+  for (name, bytes) in data_before_edits { io.save("old/{name}", bytes) }
+  with_server(port, "1G", folder: "old", work: () => {
+    (forum, ann, bo) = (sign_in(port, "forum"), sign_in(port, "ann"), sign_in(port, "bo"))
+    read_old_data(bo)
+    edit_old_data(forum, ann, bo)
+  })
+
+  // The keys aren't upgraded a second time.
+  with_server(port, "1G", folder: "old", work: () => {
+    expect_reply(
+      sign_in(port, "bo"),
+      "REPORTS 1",
+      """
+          dee (version 1): Dull
+          dee (version 2): Again
+        OK page 1 of 1
+        """,
+    )
+  })
+}
+
+// These are the replies that the old build gave.
+fn read_old_data(bo: net.Conn) {
+  expect_reply(
+    bo,
+    "CONTEXT 2",
+    """
+        thread 7
+          1 eve: Hello
+        > 2 mal: Buy my pills
+          3 John Smith: You idiot
+      OK post 2
+      """,
+  )
+  expect_reply(
+    bo,
+    "CASE 1",
+    """
+        1 report
+          dee: Dull
+        judged by ann at 2027-01-07T23:44:18Z, no rule was broken
+      OK dismissed
+      """,
+  )
+  expect_reply(
+    bo,
+    "CASE 2",
+    """
+        2 reports
+          dee: An advert
+          zoe: Spam
+        judged by ann at 2027-01-07T23:44:18Z, spam, warning
+      OK struck
+      """,
+  )
+  expect_reply(bo, "REPORTS 2", "  dee: An advert\n  zoe: Spam\nOK page 1 of 1")
+  expect_reply(
+    bo,
+    "QUEUE",
+    """
+        post 3 by John Smith, 1 report, waiting since 2027-01-07T23:44:18Z
+      OK 1 waiting for you
+      """,
+  )
+
+  // This runs on the real clock, so the strike may have expired by now.
+  (tense, points) = if "{Clock.now()}" < "2027-04-07T23:44:18Z" {
+    ("expires", 2)
+  } else {
+    ("expired", 0)
+  }
+
+  expect_reply(
+    bo,
+    "STANDING mal",
+    """
+        post 2: spam, 2 points, warning, given 2027-01-07T23:44:18Z, {tense} 2027-04-07T23:44:18Z
+      OK points={points} suspended_until=none
+      """,
+  )
+}
+
+fn edit_old_data(forum: net.Conn, ann: net.Conn, bo: net.Conn) {
+  for post in 1..=4 {
+    ask(forum, "EDIT {post} \"Edited\"", "OK version 2")
+    ask(forum, "REPORT {post} \"dee\" \"Again\"", "OK reported")
+  }
+
+  ask(forum, "CASE 1", "OK reported")
+  ask(forum, "CASE 2", "OK struck")
+  ask(ann, "QUEUE", "OK 2 waiting for you")
+  hear(bo, 4, "OVERTURN")
 }
 
 fn judge_largest_case(forum: net.Conn, ann: net.Conn) {
@@ -122,13 +222,14 @@ fn hear(moderator: net.Conn, post: Int, verdict: Str) {
 
 fn token_of(name: Literal) -> Setting { "{name}-0123456789abcdef" }
 
-fn with_server<E>(port: net.Port, memory: Setting, work: fn() fails E) {
+fn with_server<E>(port: net.Port, memory: Setting, work: fn() fails E, folder: Setting = "data") {
   program = Env.get("PROGRAM") else panic("PROGRAM isn't set")
   command = exec.any_program(program, ["--listen", "127.0.0.1:{port}"])
   variables: List<exec.EnvVar> = [
     exec.EnvVar { name: "MODERATORS", value: "ann:{token_of("ann")},bo:{token_of("bo")}" },
     exec.EnvVar { name: "FORUM_TOKEN", value: token_of("forum") },
     exec.EnvVar { name: "STET_MEMORY", value: memory },
+    exec.EnvVar { name: "DATA", value: folder },
   ]
   :started(server) = exec.start(command, exec.Start {
     settings: variables,
@@ -153,15 +254,26 @@ fn ask(client: net.Conn, line: Str, expected: Str) {
   if not answer.starts_with(expected) { panic("expected {expected}, but got {answer}") }
 }
 
+fn expect_reply(client: net.Conn, line: Str, expected: Str) {
+  answer = exchange(client, line)
+  if answer != expected { panic("expected {expected}, but got {answer}") }
+}
+
 // Sends a line, and returns the last line of the reply.
 fn status(client: net.Conn, line: Str) -> Text {
+  answer = exchange(client, line)
+  (first, rest) = answer.cut_last('\n')
+  rest else first
+}
+
+// Sends a line, and returns the whole reply without its last line break.
+fn exchange(client: net.Conn, line: Str) -> Text {
   client.add("{line}\n".bytes)
   var received = List<u8>()
   loop {
     received.extend(client.next() else panic("the server closed the connection"))
     lines = received.strip_suffix("\n") else continue
     (first, rest) = lines.cut_last('\n')
-    last = rest else first
-    if not last.starts_with(" ") { return last.utf8_lossy() }
+    if not (rest else first).starts_with(" ") { return lines.utf8_lossy() }
   }
 }
