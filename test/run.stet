@@ -1,6 +1,6 @@
 // Runs the built server over real sockets, with the largest posts, a pile of reports, a very long
-// history, full memory, restarts and old data. It starts in an empty folder, with PROGRAM and PORT
-// set.
+// history, thousands of versions, full memory, restarts and old data. It starts in an empty folder,
+// with PROGRAM and PORT set.
 import exec
 import io
 import net
@@ -9,6 +9,7 @@ import settings
 const report_count = 500
 const strike_count = 1_000
 const backlog_size = 500
+const version_count = 5_000
 
 // The last build that refused edits saved this. Post 1 is dismissed, 2 is struck, 3 is reported and
 // 4 is appealed. The zeros that padded state.1 have been cut off.
@@ -35,6 +36,46 @@ fn main() {
     work_with_full_memory(forum, ann, bo)
   })
 
+  judge_one_of_many_versions(port)
+  upgrade_old_data(port)
+}
+
+fn judge_one_of_many_versions(port: net.Port) {
+  with_server(port, "1G", folder: "versions", crashes: true, work: () => {
+    (forum, bo) = (sign_in(port, "forum"), sign_in(port, "bo"))
+    ask(forum, `POST 8 13 "mal" "Text 1"`, "OK saved")
+    for version in 1..version_count {
+      ask(forum, `REPORT 8 "dee" "Spam"`, "OK reported")
+      ask(forum, "EDIT 8 \"Text {version + 1}\"", "OK version {version + 1}")
+    }
+
+    expect_quickly(forum, "EDIT 8 \"Text {version_count}\"", "OK version {version_count}")
+    expect_quickly(forum, `REPORT 8 "dee" "Spam"`, "OK reported")
+    expect_quickly(forum, `POST 8 13 "mal" "Text 2"`, "OK saved")
+    expect_quickly(bo, "TAKE 8", "> 8 mal (version 1 of {version_count}): Text 1\n")
+    others = List.filled_by(20, at => "{at + 2}").join(", ")
+    expect_quickly(bo, "TAKE 8", "\n  other versions waiting: {others}\nOK ")
+    expect_quickly(bo, "DISMISS", "OK preview")
+    expect_quickly(bo, "CONFIRM", "OK confirmed")
+  })
+
+  with_server(port, "1G", folder: "versions", work: () => {
+    bo = sign_in(port, "bo")
+    expect_quickly(bo, "TAKE 8", "> 8 mal (version 2 of {version_count}): Text 2\n")
+    expect_quickly(bo, "CONTEXT 8 1", "> 8 mal (version 1 of {version_count}): Text 1\n")
+  })
+}
+
+// Checks that the reply has this text in it, and comes within a second.
+fn expect_quickly(client: net.Conn, line: Str, expected: Str) {
+  start = Clock.monotonic()
+  answer = exchange(client, line)
+  elapsed = Clock.monotonic() - start
+  if not answer.contains(expected) { panic("expected {expected}, but got {answer}") }
+  if elapsed >= 1s { panic("{line} took {elapsed}") }
+}
+
+fn upgrade_old_data(port: net.Port) {
   io.make_folders("old")
   for (name, bytes) in data_before_edits { io.save("old/{name}", bytes) }
   with_server(port, "1G", folder: "old", work: () => {
@@ -135,6 +176,7 @@ fn judge_largest_case(forum: net.Conn, ann: net.Conn) {
   (body, reason) = (`\u000a`.repeat(65_536), `\u000a`.repeat(8_192))
   for post in 1..=7 {
     ask(forum, "POST {post} 1 \"{"z".repeat(128)}\" \"{body}\"", "OK saved")
+    ask(forum, "EDIT {post} \"{body.trim_suffix(`\u000a`)}x\"", "OK version 2")
   }
 
   for i in 0..report_count {
@@ -165,6 +207,13 @@ fn work_with_full_memory(forum: net.Conn, ann: net.Conn, bo: net.Conn) {
     ask(forum, "APPEAL {post} \"member-{post}\" \"Please\"", "OK appealed")
   }
 
+  // This post's case comes after the backlog, with as many versions waiting.
+  report(forum, 8_000, "mal")
+  for version in 2..=backlog_size {
+    ask(forum, "EDIT 8000 \"Text {version}\"", "OK version {version}")
+    ask(forum, `REPORT 8000 "dee" "Spam"`, "OK reported")
+  }
+
   fill_memory(forum)
   ask(ann, "REPORTS 4 10", "OK page 10 of ")
   for post in struck {
@@ -177,6 +226,8 @@ fn work_with_full_memory(forum: net.Conn, ann: net.Conn, bo: net.Conn) {
     judge(ann, post, if post % 2 == 0 { "DISMISS" } else { "RULE spam" })
   }
 
+  for _ in 1..backlog_size { judge(ann, 8_000, "DISMISS") }
+  judge(ann, 8_000)
   for post in appealed {
     hear(bo, post, if post % 2 == 0 { "OVERTURN" } else { "UPHOLD" })
   }
@@ -188,7 +239,7 @@ fn work_with_full_memory(forum: net.Conn, ann: net.Conn, bo: net.Conn) {
 
 fn backlog(first_post: Int) -> List<Int> { List.filled_by(backlog_size, at => first_post + at) }
 
-// Sends long posts and reports until the server keeps refusing them, and then short ones.
+// Sends long posts, edits and reports until the server keeps refusing them, and then short ones.
 fn fill_memory(forum: net.Conn) {
   var number = 10_000
   for size in [8_192, 1] {
@@ -196,8 +247,13 @@ fn fill_memory(forum: net.Conn) {
     while refusals < 200 {
       number += 1
       if number > 200_000 { panic("the server's memory never filled up") }
-      for start in ["POST {number} 3 \"zed\"", "REPORT 4 \"member-{number}\""] {
-        answer = status(forum, "{start} \"{"x".repeat(size)}\"")
+      text = "x".repeat(size)
+      for line in [
+        "POST {number} 3 \"zed\" \"{text}\"",
+        "EDIT 100 \"{text}{number}\"",  // The same text again would add nothing.
+        "REPORT 4 \"member-{number}\" \"{text}\"",
+      ] {
+        answer = status(forum, line)
         refusals = if answer.starts_with("ERR not_saved") { refusals + 1 } else { 0 }
       }
     }
@@ -222,7 +278,13 @@ fn hear(moderator: net.Conn, post: Int, verdict: Str) {
 
 fn token_of(name: Literal) -> Setting { "{name}-0123456789abcdef" }
 
-fn with_server<E>(port: net.Port, memory: Setting, work: fn() fails E, folder: Setting = "data") {
+fn with_server<E>(
+  port: net.Port,
+  memory: Setting,
+  work: fn() fails E,
+  folder: Setting = "data",
+  crashes: Bool = false,
+) {
   program = Env.get("PROGRAM") else panic("PROGRAM isn't set")
   command = exec.any_program(program, ["--listen", "127.0.0.1:{port}"])
   variables: List<exec.EnvVar> = [
@@ -239,7 +301,11 @@ fn with_server<E>(port: net.Port, memory: Setting, work: fn() fails E, folder: S
 
   if Exec.stream(server, :output)?.next() is none { panic("the server didn't start") }
   work()
-  if exec.stop(server, :term, 10s) is not :exited(0) { panic("the server didn't stop cleanly") }
+  if crashes {
+    if exec.stop(server, :kill, 10s) is not :killed(_) { panic("the server wasn't killed") }
+  } else if exec.stop(server, :term, 10s) is not :exited(0) {
+    panic("the server didn't stop cleanly")
+  }
 }
 
 fn sign_in(port: net.Port, name: Literal) -> net.Conn {
