@@ -11,7 +11,9 @@ pub type Command =
   | appeal(post: PostId, member: Name, reason: Reason)
   | take_case(moderator: Name, mode: Mode, post: PostId, version: Version)
   | release(moderator: Name)
-  | rule(moderator: Name, post: PostId, version: Version, verdict: Verdict)
+  | rule(Ruling)
+
+pub data Ruling { moderator: Name, post: PostId, version: Version, verdict: Verdict }
 
 // One server is sent any commands, at any times. A second is sent those that the first accepted,
 // but never hears that this post was reported. It accepts them all, and once the post's strike has
@@ -56,11 +58,34 @@ fn send_to_both(
   claim spared.mirrors_strikes(actual, post) by { cases command }
   claim actual.strikes_match_cases()
 
+  proof allow_the_same(spared, actual, post)
   var draft = copy actual
   draft.carry_out(command, now) catch _ { return true }
   actual = draft
-  spared.carry_out(command.without(post) else return true, now) catch _ { return false }
+  if command.without(post) is some(rest) {
+    spared.carry_out(rest, now) catch _ { return false }
+  }
+
+  if command is :rule(ruling) {
+    proof ruling_keeps_mirror(old actual, actual, old spared, spared, post, ruling, now)
+  }
+
   true
+}
+
+proof fn allow_the_same(spared: State, actual: State, post: PostId) {
+  require spared.mirrors_cases(actual, post)
+  claim every member: Name, id: PostId {
+    id == post or spared.may_appeal(member, id) == actual.may_appeal(member, id)
+  }
+
+  claim every moderator: Name, id: PostId, version: Version, mode: Mode {
+    id == post
+      or spared.may_rule(moderator, id, version, mode)
+        == actual.may_rule(moderator, id, version, mode)
+  }
+
+  prove every id: PostId { id == post or spared.was_struck(id) == actual.was_struck(id) }
 }
 
 fn State.carry_out(edit self, command: Command, now: Moment) {
@@ -73,15 +98,91 @@ fn State.carry_out(edit self, command: Command, now: Moment) {
     :appeal(post, member, reason) => @add_appeal(post, member, reason, now)
     :take_case(moderator, mode, post, version) => @take_case(moderator, mode, post, version, now)
     :release(moderator) => @release_case(moderator)
-    :rule(moderator, post, version, verdict) =>
-      @confirm(moderator, @preview(moderator, post, version, verdict, now), now)
+    :rule(ruling) => @rule(ruling, now)
   }
+}
+
+fn State.rule(edit self, ruling: Ruling, now: Moment) {
+  claim succeeds
+    == ((old self).may_rule(ruling.moderator, ruling.post, ruling.version, ruling.verdict.mode())
+      and (old self).holds.holder_of(ruling.post) == ruling.moderator)
+  claim if succeeds { @follows_ruling(old self, ruling, now) } by { cases ruling.verdict }
+
+  Ruling { moderator, post, version, verdict } = ruling
+  @confirm(moderator, @preview(moderator, post, version, verdict, now), now)
+}
+
+// What a ruling does, in terms of its verdict, since the two servers' previews may differ.
+spec fn State.follows_ruling(self, earlier: State, ruling: Ruling, now: Moment) -> Bool {
+  opaque
+  Ruling { moderator, post, version, verdict } = ruling
+  before = earlier.cases.row((post, version)) else return false
+  after = @cases.row((post, version)) else return false
+  is_recorded = if verdict is :overturn | :uphold {
+    after.decision == before.decision
+      and after.hearing == Hearing { moderator, is_overturned: verdict is :overturn, at: now }
+  } else {
+    after.hearing == before.hearing
+      and after.decision?.moderator == moderator
+      and is_violation(after) == (verdict is :strike(_))
+  }
+
+  keeps_other_cases = every id: PostId, other: Version {
+    if id != post or other != version {
+      have_same_record(@cases.row((id, other)), earlier.cases.row((id, other)))
+    }
+  }
+
+  has_due_strikes = every member: Name {
+    @strikes_of(member)
+      == if member == before.member {
+        ruling.applied_to(earlier.strikes_of(member), now)
+      } else {
+        earlier.strikes_of(member)
+      }
+  }
+
+  is_recorded
+    and after.member == before.member
+    and after.appeal == before.appeal
+    and keeps_other_cases
+    and has_due_strikes
+}
+
+spec fn Ruling.applied_to(self, strikes: [Strike], now: Moment) -> [Strike] {
+  match @verdict {
+    :strike(rule) => strikes + [Strike(@post, rule, now)]
+    :overturn => history.others(strikes, @post)
+    :dismiss | :uphold => strikes
+  }
+}
+
+proof fn ruling_keeps_mirror(
+  actual_before: State,
+  actual: State,
+  spared_before: State,
+  spared: State,
+  post: PostId,
+  ruling: Ruling,
+  now: Moment,
+) {
+  require spared_before.mirrors(actual_before, post)
+  require actual.follows_ruling(actual_before, ruling, now)
+  require if ruling.post == post {
+    identical(spared, spared_before)
+  } else {
+    spared.follows_ruling(spared_before, ruling, now)
+  }
+
+  claim spared.mirrors_cases(actual, post) by { cases ruling.verdict }
+  claim spared.mirrors_strikes(actual, post) by { cases ruling.verdict }
 }
 
 // What's left of the command if this post has no case. Taking a case also puts back the last one.
 fn Command.without(self, unreported: PostId) -> Command? {
   match self {
-    :report(post, _, _) | :appeal(post, _, _) | :rule(_, post, _, _) if post == unreported => none
+    :report(post, _, _) | :appeal(post, _, _) if post == unreported => none
+    :rule(ruling) if ruling.post == unreported => none
     :take_case(moderator, _, post, _) if post == unreported => :release(moderator)
     else => self
   }
@@ -96,7 +197,11 @@ spec fn State.mirrors(self, actual: State, post: PostId) -> Bool {
 }
 
 spec fn State.mirrors_posts(self, actual: State) -> Bool {
-  identical(@posts, actual.posts) and identical(@edits, actual.edits)
+  (every id: PostId { @posts.row(id) == actual.posts.row(id) })
+    and (every id: PostId {
+      @edits.count_in(:under(id)) == actual.edits.count_in(:under(id))
+    })
+    and every key: (PostId, Version) { @edits.row(key) == actual.edits.row(key) }
 }
 
 spec fn State.mirrors_cases(self, actual: State, post: PostId) -> Bool {

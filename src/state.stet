@@ -5,7 +5,7 @@ import error
 import server/rules
 import server/saved_state
 import server/store
-import ./cases { Case, Mode, Stage }
+import ./cases { Case, Hearing, Mode, Stage }
 import ./fields { Body, Name, PostId, Reason, ThreadId, Version }
 import ./history { History, Strike }
 import ./holds { Holds }
@@ -125,7 +125,10 @@ pub fn State.add_post(edit self, id: PostId, post: Post) {
 
 // It begins with the latest version, which is the one that the forum is likeliest to send.
 fn State.was_edited_to(self, id: PostId, body: Body) -> Bool {
+  claim result == any version: Version { @edits.row((id, version))?.body == body }
+
   for row in @edits.all().under(id).reversed() {
+    prove @edits.row((id, row.key().1)) == row.value()
     if row.read(saved => saved.body == body) { return true }
   }
 
@@ -232,6 +235,10 @@ pub fn State.case(self, post: PostId, version: Version) -> Case {
 }
 
 fn State.struck_version(self, post: PostId) -> Version? {
+  claim every version: Version {
+    (result == version) == is_violation(@cases.row((post, version)))
+  }
+
   @cases.find(it => it.struck, post).map(((key, _)) => key.1)
 }
 
@@ -257,6 +264,14 @@ pub fn State.stage(self, post: PostId) -> Stage {
 
 // After a decision, the lowest undecided version stands for the post, unless that was a strike.
 fn State.requeue(edit self, post: PostId) {
+  claim every id: PostId, version: Version {
+    if id == post {
+      have_same_record(@cases.row((id, version)), (old self).cases.row((id, version)))
+    } else {
+      @cases.row((id, version)) == (old self).cases.row((id, version))
+    }
+  }
+
   [(key, lowest)] = @cases.all_with_key(it => it.undecided, post).limit(1).to_list() else return
   var case = lowest
   case.is_queued = @struck_version(post) is none
@@ -418,6 +433,8 @@ pub fn State.confirm(edit self, moderator: Name, shown: Preview, now: Moment) {
     }
   }
 
+  claim if succeeds and (old self).strikes_match_cases() { @strikes_match_cases() }
+
   Preview { post, version, .. } = shown
   if @preview(moderator, post, version, shown.verdict, now) != shown { fail Refusal.stale }
 
@@ -439,4 +456,30 @@ pub fn State.confirm(edit self, moderator: Name, shown: Preview, now: Moment) {
   @cases.put((post, version), case)
   @requeue(post)
   @holds.release(moderator)
+
+  spec was = old self
+  prove every id: PostId, other: Version {
+    if id != post or other != version {
+      have_same_record(@cases.row((id, other)), was.cases.row((id, other)))
+    }
+  }
+
+  prove if was.strikes_match_cases() { @strikes_each_post_once() }
+  prove every member: Name, id: PostId {
+    if id != post or member != shown.member {
+      @strikes_due(member, id) == was.strikes_due(member, id)
+    }
+  }
+
+  prove every member: Name, id: PostId {
+    if id != post or member != shown.member {
+      @strike_count(member, id) == was.strike_count(member, id)
+    }
+  }
+
+  prove if was.strikes_match_cases() {
+    @strike_count(shown.member, post) == @strikes_due(shown.member, post)
+  } by {
+    cases shown.outcome
+  }
 }

@@ -115,10 +115,20 @@ spec fn State.cases_name_authors(self) -> Bool {
   }
 }
 
-// A post's author has one strike for it if it broke a rule and that wasn't overturned. There are no
-// other strikes.
+// A post's author has one strike for it if a version broke a rule and that wasn't overturned. There
+// are no other strikes, and no second version is ever found to have broken a rule.
 spec fn State.strikes_match_cases(self) -> Bool {
-  every member: Name, post: PostId { @strike_count(member, post) == @strikes_due(member, post) }
+  @strikes_each_post_once() and every member: Name, post: PostId {
+    @strike_count(member, post) == @strikes_due(member, post)
+  }
+}
+
+spec fn State.strikes_each_post_once(self) -> Bool {
+  every post: PostId, one: Version, another: Version {
+    if is_violation(@cases.row((post, one))) and is_violation(@cases.row((post, another))) {
+      one == another
+    }
+  }
 }
 
 spec fn State.strike_count(self, member: Name, post: PostId) -> Int {
@@ -126,14 +136,12 @@ spec fn State.strike_count(self, member: Name, post: PostId) -> Int {
 }
 
 spec fn State.strikes_due(self, member: Name, post: PostId) -> Int {
-  is_due = any version: Version {
-    @cases.row((post, version)) is some(case)
-      and case.member == member
-      and is_violation(case)
-      and case.hearing?.is_overturned != true
-  }
-
+  is_due = any version: Version { earns_strike(@cases.row((post, version)), member) }
   if is_due { 1 } else { 0 }
+}
+
+spec fn earns_strike(case: Case?, member: Name) -> Bool {
+  case?.member == member and is_violation(case) and case?.hearing?.is_overturned != true
 }
 
 pub proof fn a_new_state_follows_the_rules() {
