@@ -89,6 +89,12 @@ pub State is saved_state.Stored {
       proved require after.keeps_strikes_of(before)
       proved require if before.cases_name_authors() { after.cases_name_authors() }
       proved require if before.strikes_match_cases() { after.strikes_match_cases() }
+      proved require after.judges_only_waiting(before)
+      proved require if before.reports_have_cases() { after.reports_have_cases() }
+      proved require if before.versions_have_texts() { after.versions_have_texts() }
+      proved require if before.versions_have_texts() and before.queues_lowest_waiting() {
+        after.queues_lowest_waiting()
+      }
     }
   }
 }
@@ -137,6 +143,20 @@ fn State.was_edited_to(self, id: PostId, body: Body) -> Bool {
 
 // Returns the version that has this text. The earlier ones stay, since they may be evidence.
 pub fn State.add_edit(edit self, id: PostId, body: Body) -> Version {
+  claim if (old self).versions_have_texts() { succeeds == (@posts.row(id) is not none) }
+  claim if succeeds { result == @last_version(id) and @text_of(id, result) == body }
+  claim if succeeds {
+    (old self).last_version(id)
+      == if (old self).text_of(id, (old self).last_version(id)) == body {
+        result
+      } else {
+        result - 1
+      }
+  }
+
+  // An edit alone doesn't reopen a case, or change anything else.
+  claim identical(self, State { ..old self, edits: @edits })
+
   latest = @latest_version(id)
   if @text(id, latest) == body { return latest }
   @edits.insert((id, latest + 1), Edit { body })
@@ -150,6 +170,8 @@ pub fn State.latest_version(self, id: PostId) -> Version { 1 + @edits.count_unde
 pub fn State.is_edited(self, id: PostId) -> Bool { @latest_version(id) > 1 }
 
 pub fn State.text(self, id: PostId, version: Version) -> Body {
+  claim if succeeds { result == @text_of(id, version) }
+
   if version == 1 { return @post(id).body }
   if not @posts.has(id) { fail Refusal.no_post }
   @edits.get((id, version))?.body else fail Refusal.no_version
@@ -179,7 +201,7 @@ pub fn State.add_report(edit self, post: PostId, reporter: Name, reason: Reason,
   version = @latest_version(post)
   if not @cases.has((post, version)) {
     var case = Case(@post(post).author, now)
-    case.is_queued = @waiting_versions(post, 1).is_empty() and @struck_version(post) is none
+    case.is_queued = @lowest_undecided(post) is none and @struck_version(post) is none
     @cases.insert((post, version), case)
   }
 
@@ -248,6 +270,16 @@ pub fn State.waiting_versions(self, post: PostId, count: Size) -> List<Version> 
   @cases.all_with_key(it => it.undecided, post).limit(count).keys().map(key => key.1)
 }
 
+fn State.lowest_undecided(self, post: PostId) -> Version? {
+  claim if result is some(lowest) { @is_undecided(post, lowest) }
+  claim every version: Version {
+    if @is_undecided(post, version) { result is some(lowest) and lowest <= version }
+  }
+
+  [(_, version)] = @cases.all_with_key(it => it.undecided, post).limit(1).keys() else return none
+  version
+}
+
 // They're in the order that they were confirmed.
 pub fn State.decided_cases(self, post: PostId) -> List<(Version, Case)> {
   decided = @cases.all_with_key(it => it.decided, post).map(row => (row.key().1, row.value()))
@@ -255,9 +287,11 @@ pub fn State.decided_cases(self, post: PostId) -> List<(Version, Case)> {
 }
 
 pub fn State.stage(self, post: PostId) -> Stage {
+  claim (succeeds and result is :reported) == any version: Version { @is_waiting(post, version) }
+
   if not @is_reported(post) { fail Refusal.no_case }
   if @struck_version(post) is some(version) { return @case(post, version).stage() }
-  if @waiting_versions(post, 1).is_empty() { :dismissed } else { :reported }
+  if @lowest_undecided(post) is none { :dismissed } else { :reported }
 }
 
 // ## The queues
@@ -272,10 +306,9 @@ fn State.requeue(edit self, post: PostId) {
     }
   }
 
-  [(key, lowest)] = @cases.all_with_key(it => it.undecided, post).limit(1).to_list() else return
-  var case = lowest
-  case.is_queued = @struck_version(post) is none
-  @cases.put(key, case)
+  lowest = @lowest_undecided(post) else return
+  is_queued = @struck_version(post) is none
+  _ = @cases.update((post, lowest), case => { case.is_queued = is_queued })
 }
 
 // Why this moderator can't rule on the version, if there's a reason.
@@ -331,13 +364,24 @@ pub fn State.waiting_for(
 // The lowest version that waits for a verdict, or the one that an appeal would be about.
 fn State.next_version(self, mode: Mode, post: PostId) -> Version? {
   match mode {
-    :reports => @waiting_versions(post, 1).first()
+    :reports => if @struck_version(post) is none { @lowest_undecided(post) } else { none }
     :appeals => @struck_version(post)
   }
 }
 
 // The version that a moderator gets if they don't name one.
 pub fn State.version_to_take(self, mode: Mode, post: PostId) -> Version {
+  claim every moderator: Name, version: Version {
+    if @may_rule(moderator, post, version, mode) {
+      succeeds
+        and if mode is :reports {
+          @is_waiting(post, result) and result <= version
+        } else {
+          result == version
+        }
+    }
+  }
+
   if @next_version(mode, post) is some(version) { return version }
   fail if @is_reported(post) { Refusal.not_waiting } else { Refusal.no_case }
 }

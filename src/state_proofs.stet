@@ -11,6 +11,12 @@ pub spec fn State.is_against(self, member: Name, post: PostId) -> Bool {
   @posts.row(post)?.author == member
 }
 
+spec fn State.text_of(self, post: PostId, version: Version) -> Body? {
+  if version == 1 { @posts.row(post)?.body } else { @edits.row((post, version))?.body }
+}
+
+spec fn State.last_version(self, post: PostId) -> Int { 1 + @edits.count_in(:under(post)) }
+
 spec fn is_violation(case: Case?) -> Bool { case?.decision?.finding is some(:violation(_, _)) }
 
 spec fn State.was_struck(self, post: PostId) -> Bool {
@@ -19,7 +25,11 @@ spec fn State.was_struck(self, post: PostId) -> Bool {
 
 // Whether the version was reported, and nobody has judged it or struck the post.
 spec fn State.is_waiting(self, post: PostId, version: Version) -> Bool {
-  @cases.row((post, version)) is some(case) and case.decision is none and not @was_struck(post)
+  @is_undecided(post, version) and not @was_struck(post)
+}
+
+spec fn State.is_undecided(self, post: PostId, version: Version) -> Bool {
+  @cases.row((post, version)) is some(case) and case.decision is none
 }
 
 // Whether the version is waiting for that kind of ruling, and this moderator is impartial.
@@ -144,7 +154,78 @@ spec fn earns_strike(case: Case?, member: Name) -> Bool {
   case?.member == member and is_violation(case) and case?.hearing?.is_overturned != true
 }
 
+// A new decision is always on a version that was waiting for one.
+spec fn State.judges_only_waiting(self, earlier: State) -> Bool {
+  every post: PostId, version: Version {
+    @cases.row((post, version))?.decision == earlier.cases.row((post, version))?.decision
+      or earlier.is_waiting(post, version)
+  }
+}
+
+spec fn State.reports_have_cases(self) -> Bool {
+  every post: PostId, version: Version, reporter: Name {
+    @reports.row((post, version, reporter)) is none or @cases.row((post, version)) is not none
+  }
+}
+
+// A post's edits are numbered from 2 with no gaps, and each case is about a text that was saved.
+spec fn State.versions_have_texts(self) -> Bool {
+  every post: PostId, version: Version {
+    (@edits.row((post, version)) is not none) == (2 <= version <= @last_version(post))
+      and (@cases.row((post, version)) is none or @text_of(post, version) is not none)
+  }
+}
+
+// A post with any waiting version is in the queue of reports once, by the lowest of them.
+spec fn State.queues_lowest_waiting(self) -> Bool {
+  every post: PostId, version: Version {
+    if @cases.row((post, version)) is some(case) and case.decision is none {
+      case.is_queued
+        == (not @was_struck(post) and every other: Version {
+          if @is_undecided(post, other) { version <= other }
+        })
+    }
+  }
+}
+
+// Until its own version is judged or the post is struck, anyone but the author can rule on a
+// report.
+pub proof fn a_report_waits_to_be_judged(
+  state: State,
+  post: PostId,
+  version: Version,
+  reporter: Name,
+  moderator: Name,
+) {
+  require state.cases_name_authors(), state.reports_have_cases()
+  require state.reports.row((post, version, reporter)) is not none
+  claim state.may_rule(moderator, post, version, :reports)
+    or state.is_against(moderator, post)
+    or state.cases.row((post, version))?.decision is not none
+    or state.was_struck(post)
+}
+
+// A member can't stall a ruling by editing or reporting a post, whether it's this one or another.
+pub fn a_preview_outlasts_edits_and_reports(
+  edit state: State,
+  ruling: Ruling,
+  command: Command,
+  now: Moment,
+) -> Bool fails nothing {
+  claim result
+
+  if command is not :add_edit(_, _) | :report(_, _, _) { return true }
+  Ruling { moderator, post, version, verdict } = ruling
+  before = state.preview(moderator, post, version, verdict, now) catch _ { return true }
+  state.carry_out(command, now) catch _ { return true }
+  after = state.preview(moderator, post, version, verdict, now) catch _ { return false }
+  after == before
+}
+
 pub proof fn a_new_state_follows_the_rules() {
   claim State {}.cases_name_authors()
   claim State {}.strikes_match_cases()
+  claim State {}.reports_have_cases()
+  claim State {}.versions_have_texts()
+  claim State {}.queues_lowest_waiting()
 }
