@@ -51,11 +51,11 @@ fn send_to_both(
 ) -> Bool {
   proved require spared.mirrors(actual, post)
   proved require actual.strikes_match_cases()
-  claim result by { cases command }
-  claim spared.mirrors_posts(actual) by { cases command }
-  claim spared.mirrors_cases(actual, post) by { cases command }
-  claim spared.mirrors_holds(actual, post) by { cases command }
-  claim spared.mirrors_strikes(actual, post) by { cases command }
+  claim result
+  claim spared.mirrors_posts(actual)
+  claim spared.mirrors_cases(actual, post)
+  claim spared.mirrors_holds(actual, post)
+  claim spared.mirrors_strikes(actual, post)
   claim actual.strikes_match_cases()
 
   proof allow_the_same(spared, actual, post)
@@ -73,6 +73,7 @@ fn send_to_both(
   true
 }
 
+// A ruling or an appeal on any other post is allowed on both servers, or on neither.
 proof fn allow_the_same(spared: State, actual: State, post: PostId) {
   require spared.mirrors_cases(actual, post)
   claim every member: Name, id: PostId {
@@ -84,8 +85,6 @@ proof fn allow_the_same(spared: State, actual: State, post: PostId) {
       or spared.may_rule(moderator, id, version, mode)
         == actual.may_rule(moderator, id, version, mode)
   }
-
-  prove every id: PostId { id == post or spared.was_struck(id) == actual.was_struck(id) }
 }
 
 fn State.carry_out(edit self, command: Command, now: Moment) {
@@ -106,7 +105,7 @@ fn State.rule(edit self, ruling: Ruling, now: Moment) {
   claim succeeds
     == ((old self).may_rule(ruling.moderator, ruling.post, ruling.version, ruling.verdict.mode())
       and (old self).holds.holder_of(ruling.post) == ruling.moderator)
-  claim if succeeds { @follows_ruling(old self, ruling, now) } by { cases ruling.verdict }
+  claim if succeeds { @follows_ruling(old self, ruling, now) }
 
   Ruling { moderator, post, version, verdict } = ruling
   @confirm(moderator, @preview(moderator, post, version, verdict, now), now)
@@ -157,6 +156,8 @@ spec fn Ruling.applied_to(self, strikes: [Strike], now: Moment) -> [Strike] {
   }
 }
 
+// The second server makes the same ruling, unless it's on the post that it never heard was
+// reported.
 proof fn ruling_keeps_mirror(
   actual_before: State,
   actual: State,

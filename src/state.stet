@@ -501,6 +501,7 @@ pub fn State.confirm(edit self, moderator: Name, shown: Preview, now: Moment) {
   @requeue(post)
   @holds.release(moderator)
 
+  // Only this case has a new ruling, so only this member's strikes for this post need checking.
   spec was = old self
   prove every id: PostId, other: Version {
     if id != post or other != version {
