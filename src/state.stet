@@ -250,7 +250,11 @@ pub fn State.add_appeal(edit self, post: PostId, member: Name, reason: Reason, n
 
 // ## A post's cases
 
-pub fn State.is_reported(self, post: PostId) -> Bool { @cases.count_under(post) > 0 }
+pub fn State.is_reported(self, post: PostId) -> Bool {
+  claim result == any version: Version { @cases.row((post, version)) is not none }
+
+  @cases.count_under(post) > 0
+}
 
 pub fn State.case(self, post: PostId, version: Version) -> Case {
   @cases.get((post, version)) else fail Refusal.no_case
@@ -288,6 +292,7 @@ pub fn State.decided_cases(self, post: PostId) -> List<(Version, Case)> {
 
 pub fn State.stage(self, post: PostId) -> Stage {
   claim (succeeds and result is :reported) == any version: Version { @is_waiting(post, version) }
+  claim (succeeds and result is :overturned) == @is_overturned(post)
 
   if not @is_reported(post) { fail Refusal.no_case }
   if @struck_version(post) is some(version) { return @case(post, version).stage() }
