@@ -3,7 +3,7 @@
 A TCP console where moderators judge reported posts, preview the penalty and confirm it. Another
 moderator can overturn the decision on appeal, and the server replays the member's history to show
 which later penalties shrink or disappear. The forum's software connects too. It sends posts,
-reports and appeals, and asks who is suspended.
+edits, reports and appeals, and asks who is suspended.
 
 ## Running it
 
@@ -15,8 +15,8 @@ reports and appeals, and asks who is suspended.
 Connect with any line-based TCP client, such as netcat. Give each moderator their exact name on the
 forum, and in real use make each token from 16 random bytes. Connections aren't encrypted, so use a
 tunnel between machines. Data is saved in the folder that `DATA` names, or else in `data`. All of
-it is also kept in memory, and no post or case is ever removed. `STET_MEMORY=2G` sets a limit, and
-the log warns when half of it is used.
+it is also kept in memory, and no post, version or case is ever removed. `STET_MEMORY=2G` sets a
+limit, and the log warns when half of it is used.
 
 The forum reports two posts (`»` marks what's sent):
 
@@ -84,10 +84,16 @@ Bo hears it, since Ann can't:
 ### Warnings for the operator
 - **The forum has to use a real JSON encoder.** If it only puts quotes around a member's text, that
   member can close them and write commands, which the server can't tell from the forum's own.
-- **Reports have no quota, so the forum has to limit floods.** About 11,000 of the longest fill
-  128 MB, and then nobody can report or appeal until the server is given more memory. With memory
-  full, a reply of a megabyte or more can also drop the moderator's connection. The largest page of
-  `REPORTS` then needs a limit of 256 MB, and 1 GB is enough for the largest `CONTEXT` or `TAKE`.
+- **Lock a post on the forum once it has been struck,** even if the strike is overturned. Its later
+  edits and reports are only recorded, so no moderator is asked about them, whatever they say.
+- **Send a post's edits and reports in the order that they were made,** and repeat a line that got
+  `unsure` before sending the next. A report is of the version that's latest when it arrives.
+- **Reports and edits have no quota, so the forum has to limit floods.** About 11,000 of the longest
+  reports fill 128 MB, and the longest edit takes as much as eight of them. Then nobody can report
+  or appeal until the server is given more memory. With memory full, a reply of a megabyte or more
+  can also drop the moderator's connection. The largest page of `REPORTS` then needs a limit of
+  256 MB, and 1 GB is enough for the longest texts in `CONTEXT` or `TAKE`. `CASE` and `TAKE` also
+  have a line for each judged version, however many there are.
 - **Saved times stand after a clock is put right.** If it was fast, a suspension or a hold that
   began meanwhile lasts that much longer.
 - **A changed table of totals re-scores past strikes.** They keep their points and expiry dates, but
@@ -95,6 +101,9 @@ Bo hears it, since Ann can't:
 - **Data from before quoting opens as it was saved.** If the forum sends such a post again with its
   line breaks or its author's whole name put back, it gets `post_differs`. An older build can't open
   the data once a name with a space has been saved.
+- **Data from before edits opens with everything as version 1.** Take a backup first, since an older
+  build can't open it afterwards. Data with many small cases takes about a sixth more memory, so
+  raise a limit that's nearly reached, or even the moderators' changes may be refused.
 
 ## The protocol
 
@@ -108,14 +117,16 @@ Other unprintable characters are escaped, as in `\u{1b}`.
 | Moderator | `MODE reports`, `MODE appeals` | Chooses a queue. A connection starts on reports |
 | | `QUEUE` | Lists the cases that you can take |
 | | `TAKE [post]`, `RELEASE` | Takes a case, by default the oldest, or puts it back |
+| | `TAKE post version` | Takes that waiting version. Any other `TAKE` takes the lowest |
 | | `RULE name`, `DISMISS` | Previews a verdict on a report |
 | | `OVERTURN`, `UPHOLD` | Previews a verdict on an appeal |
 | | `CONFIRM` | Applies what the command just before it previewed |
-| | `CONTEXT post` | Shows a post, and three on each side of it in its thread |
+| | `CONTEXT post [version]` | Shows a post, by default at its latest version, and three on each side of it in its thread |
 | | `REPORTS post [page]` | Lists all the reports of someone else's post, 20 to a page. It needs no `TAKE` |
 | | `RULES`, `HELP`, `QUIT` | |
 | Forum | `POST post thread "author" "text"` | Saves a post. Send reported ones, and those around them |
-| | `REPORT post "reporter" "reason"` | Opens the post's case, or adds to it |
+| | `EDIT post "text"` | Saves the post's next version, unless the latest has that text. Replies `OK version N` |
+| | `REPORT post "reporter" "reason"` | Reports the post's latest version |
 | | `APPEAL post "member" "reason"` | Appeals against the member's strike |
 | Both | `CASE post` | Ends with `OK` and reported, dismissed, struck, appealed, upheld or overturned |
 | | `STANDING "member"` | Lists the strikes, and ends with `OK points=N suspended_until=TIME`, or `=none` |
@@ -130,6 +141,25 @@ The forum sends each name, text and reason as a JSON string, and an empty text a
 is missing, bare, unclosed or invalid, or more follows the last, the reply is `ERR usage`, nothing
 is saved and the connection closes. A well-formed line with a bad number, name or text is only
 refused. The forum has to enforce suspensions, by asking for `STANDING`.
+
+## Edited posts
+
+Each reported version waits until it's dismissed or the post is struck, and `CASE` ends
+`OK reported` while any does. A post gets one strike at most, so `TAKE` names the lowest 20 of the
+other waiting versions, and a moderator can take the worst. An appeal is of the struck version.
+
+Once a post has a second version, its text, reports and decisions say which is meant. The posts
+around it are shown at their latest. `TAKE` lists only its own version's reports, while `CASE` and
+`REPORTS` cover them all. Here Bo has dismissed version 1:
+
+    » TAKE 5
+      thread 10
+      > 5 sam (version 2 of 3): Cats and dogs
+      1 report
+        dee (version 2): Off topic
+      version 1 judged by bo at 2027-01-07T20:33:19Z, no rule was broken
+      other versions waiting: 3
+    OK you have post 5; RULE name, DISMISS or RELEASE
 
 ## Penalties
 
@@ -152,9 +182,14 @@ penalty. Both tables are in src/policy.stet.
 ## What's proved
 
 **Of every change that's saved,** including those of commands that are added later:
-- A post has one strike if it broke a rule and that wasn't overturned, and otherwise none.
-- No saved post, report, decision, appeal or hearing is changed or removed. All but the reports are
-  also checked before each save, and the proof doesn't rely on that check.
+- A post has one strike if a version broke a rule and that wasn't overturned, and otherwise none. No
+  second version is ever found to have broken one.
+- No saved post, edit, report, decision, appeal or hearing is changed or removed. All but the
+  reports are also checked before each save, and the proof doesn't rely on that check.
+- Only a waiting version is judged, so none is judged twice, or after its post has been struck.
+- Each report is of a version whose text is saved. That version waits until it's judged or the post
+  is struck. Of a post's waiting versions, just the lowest is marked for the queue. That `QUEUE` and
+  a bare `TAKE` then find it is only tested.
 - A new strike has its decision's rule and time, that rule's points and expiry from the table above,
   and the penalty that its case records. It keeps its rule, points, dates and place in the member's
   history until it's overturned.
@@ -162,7 +197,11 @@ penalty. Both tables are in src/policy.stet.
   neither is the post's author.
 
 **Of who may do what:** only a connection that signed in as the forum can use the code that adds a
-post, a report or an appeal, and only a moderator's can take, release or rule on a case.
+post, an edit, a report or an appeal, and only a moderator's can take, release or rule on a case.
+
+**Of edits:** an edit's text is saved as the next version, unless the latest already has it, and
+nothing else changes. A report is filed under the latest version. Neither makes a preview stale. A
+post's stage is `reported` exactly while a version waits.
 
 **Of reports:** no moderator's command calls `State.reports_of` for their own post. That it's the
 only way to a reporter's name or reason is only tested. The code that lists a page of reports opens
@@ -170,15 +209,16 @@ exactly the pages that the count of reports calls for, from any moderator but th
 and which reports are on a page, are only tested.
 
 **Of a preview and its confirmation:**
-- A `TAKE` makes the case that it shows the connection's current one, and a preview is of that case.
+- A `TAKE` makes the post and version that it shows the connection's current ones, and a preview is
+  of that version. That the reply has that version's text in it is only tested.
 - A preview saves nothing. Only `CONFIRM` makes a ruling, and only the one that the command just
   before it previewed on that connection.
 - Every value in that preview is true of what's then done: the rule, the unexpired points and the
   penalty, or for an overturn, the standing before and after and the exact list of penalties that
-  change. No other member's strikes change, and no other case.
-- The case records that verdict and penalty, under the name that the connection signed in with.
-  The reply that it's confirmed is only made once the ruling has been accepted, and the store says
-  that the change is saved.
+  change. No other member's strikes change, no other post's case, and no other version's record.
+- That version's case records that verdict and penalty, under the name that the connection signed in
+  with. The reply that it's confirmed is only made once the ruling has been accepted, and the store
+  says that the change is saved.
 
 **Of penalties and appeals:**
 - A penalty follows the table of totals, and expired strikes don't count toward it.
@@ -187,18 +227,19 @@ and which reports are on a page, are only tested.
   and every member ends with the same strikes and standing.
 - Overturning a strike never adds points, makes a penalty harsher or makes a suspension end later.
 
-**The rules don't refuse what's valid:** a report of a saved post, a member's first appeal against
-their strike, an impartial moderator's `TAKE` of a free, waiting case, its holder's preview, or the
-confirmation of a preview that would still come out the same. That's proved of src/state.stet. That
-the commands pass every such request on to it is only tested.
+**The rules don't refuse what's valid:** an edit or a report of a saved post, a member's first
+appeal against their strike, an impartial moderator's `TAKE` of a free post's waiting version, its
+holder's preview, or the confirmation of a preview that would still come out the same. That's proved
+of src/state.stet. That the commands pass every such request on to it is only tested.
 
 ### Where the proofs stop
 - They assume that the library's store works as it says, and that the data was saved by this
   program. They don't rule out a panic, or a refusal because the disk failed or memory is full.
 - They begin at a parsed command and a signed-in name, and end at the values that a reply is written
   from. A person is just their name, so a moderator who posts under another one isn't recognized.
-- The two runs are of the commands listed in src/replay_proofs.stet, called directly on the data.
-  Only the strikes and standing are the same in both. A case keeps the penalty as it was confirmed.
+- The two runs are of the commands listed in src/replay_proofs.stet, called directly on the data,
+  with each `TAKE` naming the post and version that it got. Only the strikes and standing are the
+  same in both. A case keeps the penalty as it was confirmed.
 
 ## What's only tested
 
@@ -208,9 +249,11 @@ the commands pass every such request on to it is only tested.
   as the end of a reply. This is tried with generated names, texts and damaged strings.
 - That each command is given the current time, and that the forum's commands, `STANDING`, `CASE` and
   `REPORTS` are passed on to the proved code.
-- The order of the queues, a post's context and its list of reports.
+- The order of the queues, a post's context, its lists of reports, decisions and other waiting
+  versions, and which repeated posts are accepted.
+- That data from before edits opens as version 1.
 - That confirmed rulings survive crashes and bad disks, and that moderators can work at the same
   time, and when members have filled the memory.
 
-Generated rulings, appeals and power failures are also run through the whole server, and compared
-with a plain model. test/run.stet runs the built program with the largest inputs.
+Generated edits, rulings, appeals and power failures are also run through the whole server, and
+compared with a plain model. test/run.stet runs the built program with the largest inputs.
