@@ -311,6 +311,8 @@ fn State.requeue(edit self, post: PostId) {
     }
   }
 
+  claim @is_requeued(old self, post)
+
   lowest = @lowest_undecided(post) else return
   is_queued = @struck_version(post) is none
   _ = @cases.update((post, lowest), case => { case.is_queued = is_queued })
@@ -483,6 +485,7 @@ pub fn State.confirm(edit self, moderator: Name, shown: Preview, now: Moment) {
   }
 
   claim if succeeds and (old self).strikes_match_cases() { @strikes_match_cases() }
+  claim if succeeds and (old self).queues_lowest_waiting() { @queues_lowest_waiting() }
 
   Preview { post, version, .. } = shown
   if @preview(moderator, post, version, shown.verdict, now) != shown { fail Refusal.stale }
@@ -508,19 +511,10 @@ pub fn State.confirm(edit self, moderator: Name, shown: Preview, now: Moment) {
 
   // Only this case has a new ruling, so only this member's strikes for this post need checking.
   spec was = old self
-  prove every id: PostId, other: Version {
-    if id != post or other != version {
-      have_same_record(@cases.row((id, other)), was.cases.row((id, other)))
-    }
-  }
-
+  prove @rules_only_on(was, post, version)
+  proof a_ruling_keeps_the_queue(was, self, post, version)
+  proof a_ruling_keeps_other_dues(was, self, post, version)
   prove if was.strikes_match_cases() { @strikes_each_post_once() }
-  prove every member: Name, id: PostId {
-    if id != post or member != shown.member {
-      @strikes_due(member, id) == was.strikes_due(member, id)
-    }
-  }
-
   prove every member: Name, id: PostId {
     if id != post or member != shown.member {
       @strike_count(member, id) == was.strike_count(member, id)

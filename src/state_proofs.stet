@@ -179,11 +179,71 @@ spec fn State.versions_have_texts(self) -> Bool {
 // A post with any waiting version is in the queue of reports once, by the lowest of them.
 spec fn State.queues_lowest_waiting(self) -> Bool {
   every post: PostId, version: Version {
-    if @cases.row((post, version)) is some(case) and case.decision is none {
-      case.is_queued
-        == (not @was_struck(post) and every other: Version {
-          if @is_undecided(post, other) { version <= other }
-        })
+    if @is_undecided(post, version) {
+      @is_queued(post, version) == (@is_lowest_undecided(post, version) and not @was_struck(post))
+    }
+  }
+}
+
+spec fn State.is_queued(self, post: PostId, version: Version) -> Bool {
+  @cases.row((post, version))?.is_queued == true
+}
+
+spec fn State.is_lowest_undecided(self, post: PostId, version: Version) -> Bool {
+  @is_undecided(post, version) and every other: Version {
+    if @is_undecided(post, other) { version <= other }
+  }
+}
+
+// Whether that version has a new decision or hearing, and no other case's record has changed.
+spec fn State.rules_only_on(self, earlier: State, post: PostId, version: Version) -> Bool {
+  before = earlier.cases.row((post, version)) else return false
+  after = @cases.row((post, version)) else return false
+  after.member == before.member
+    and after.decision is not none
+    and (before.decision is none or after.decision == before.decision)
+    and every id: PostId, other: Version {
+      if id != post {
+        @cases.row((id, other)) == earlier.cases.row((id, other))
+      } else if other != version {
+        have_same_record(@cases.row((id, other)), earlier.cases.row((id, other)))
+      }
+    }
+}
+
+// Whether the post's lowest undecided version has joined the queue, or left it after a strike.
+spec fn State.is_requeued(self, earlier: State, post: PostId) -> Bool {
+  every version: Version {
+    if @is_undecided(post, version) {
+      @is_queued(post, version)
+        == if @is_lowest_undecided(post, version) {
+          not @was_struck(post)
+        } else {
+          earlier.is_queued(post, version)
+        }
+    }
+  }
+}
+
+proof fn a_ruling_keeps_the_queue(before: State, after: State, post: PostId, version: Version) {
+  require after.rules_only_on(before, post, version), after.is_requeued(before, post)
+  claim if before.queues_lowest_waiting() { after.queues_lowest_waiting() }
+
+  // A ruling only takes its own version out of the undecided ones.
+  prove every id: PostId, other: Version {
+    after.is_undecided(id, other)
+      == (before.is_undecided(id, other) and (id != post or other != version))
+  }
+
+  // So other posts keep their places.
+  prove every id: PostId { id == post or after.was_struck(id) == before.was_struck(id) }
+}
+
+proof fn a_ruling_keeps_other_dues(before: State, after: State, post: PostId, version: Version) {
+  require after.rules_only_on(before, post, version)
+  claim every member: Name, id: PostId {
+    if id != post or before.cases.row((post, version))?.member != member {
+      after.strikes_due(member, id) == before.strikes_due(member, id)
     }
   }
 }
