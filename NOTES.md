@@ -1,7 +1,9 @@
 # Notes
 
 ## Open questions
-None.
+- Should `REPORTER` show a moderator the reports of their own posts? The ticket asks for all of a
+  member's reports, but rule 9 forbids showing those, and the ticket doesn't name that rule. So
+  they're left out, even from the counts, and two moderators may see different records.
 
 ## Rules that must always hold
 1. However often my post is edited and reported, it earns me at most one strike, and no version is
@@ -20,6 +22,9 @@ None.
     very text that the moderator was shown.
 12. Unless the post has been struck, the version that I reported waits until a moderator has judged
     that version.
+13. Each line of my record as a reporter gives a report that I really made, and what became of the
+    very version that I reported.
+14. Looking up a reporter changes no case, hold or standing.
 
 ## Other rules
 - A suspension starts when it's confirmed. Those that overlap are served together.
@@ -58,6 +63,10 @@ None.
   waiting version. For appeals, the count is of the struck version's reports.
 - A report that arrives while a moderator turns the pages takes its place in that order, which may
   be on a page that they've read. A page that isn't a number is one that doesn't exist.
+- `REPORTER` answers as if the posts of the moderator who asks had never been reported, even by that
+  moderator. Those reports are in no line, count or page, and nothing says that any were left out.
+- In `REPORTER`, a report that came after its version was judged has that version's outcome. An
+  `unjudged` version stays so if the strike is overturned. Only `dismissed` counts as dismissed.
 - A version that isn't all digits gets `usage`, before the post is looked up. After `no_post` or
   `no_case` come `no_version`, `not_waiting`, `own_post`, `own_decision` and `held`, in that order.
 - Once memory is nearly full, new posts, edits, reports and appeals are refused. A small reserve
