@@ -13,21 +13,21 @@ const posts_each_side = 3
 const max_listed = 20
 
 const commands = """
-  MODE reports      judge reported posts
-  MODE appeals      hear appeals
-  QUEUE             list the cases that you can take
-  TAKE [post]       take that case, or the one that has waited longest
-  TAKE post version  take that version, and not the lowest that's waiting
-  RULE name         preview a strike for breaking that rule
-  DISMISS           preview closing the case with no strike
-  OVERTURN          preview removing the strike that was appealed
-  UPHOLD            preview rejecting the appeal
-  CONFIRM           apply what you've just previewed
-  RELEASE           put your case back
-  RULES             list the forum's rules
-  STANDING member   list a member's strikes and penalties
-  CASE post         read a post's reports and rulings
-  REPORTS post [page]  read all of a post's reports, a page at a time
+  MODE reports            judge reported posts
+  MODE appeals            hear appeals
+  QUEUE                   list the cases that you can take
+  TAKE [post]             take that case, or the one that has waited longest
+  TAKE post version       take that version, and not the lowest that's waiting
+  RULE name               preview a strike for breaking that rule
+  DISMISS                 preview closing the case with no strike
+  OVERTURN                preview removing the strike that was appealed
+  UPHOLD                  preview rejecting the appeal
+  CONFIRM                 apply what you've just previewed
+  RELEASE                 put your case back
+  RULES                   list the forum's rules
+  STANDING member         list a member's strikes and penalties
+  CASE post               read a post's reports and rulings
+  REPORTS post [page]     read all of a post's reports, a page at a time
   CONTEXT post [version]  read a post, by default as it is now, and those around it
   QUIT
   """

@@ -122,3 +122,17 @@ test "a standing gives each strike's penalty and dates" {
     OK points=7 suspended_until=none
     """
 }
+
+test "HELP's descriptions all begin in one column" {
+  var columns = Set<Int>()
+  for line in help().lines() {
+    (_, rest) = line.trim().cut_text("  ")
+    if rest is some(description) {
+      columns.add(line.size - description.trim().size)
+    } else {
+      expect line == "  QUIT" or line.starts_with("OK ")
+    }
+  }
+
+  expect columns.size == 1
+}
