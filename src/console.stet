@@ -32,6 +32,7 @@ type Command =
   | standing(member: Name)
   | case_record(post: PostId)
   | reports(post: PostId, page: Int?)  // The page is none if what was typed isn't a number.
+  | reporter(member: Name, page: Int)
   | context(post: PostId, version: Version?)
   | quit
 
@@ -52,8 +53,8 @@ fn parse(line: [u8]) -> Command {
     "confirm" => :confirm
     "standing" => :standing(words.typed_name())
     "case" => :case_record(words.post())
-    "reports" =>
-      :reports(words.post(), if words.is_empty() { 1 } else { words.word().parse_digits(10) })
+    "reports" => :reports(words.post(), words.page())
+    "reporter" => :reporter(words.typed_name(), words.page() else fail Refusal.usage)
     "context" => :context(words.post(), words.optional_version())
     "quit" => :quit
     else => fail Refusal.unknown
@@ -105,6 +106,7 @@ pub fn Session.respond(edit self, line: [u8]) -> Text fails Refusal {
     :standing(member) => screens.standing(database.state(), member, Clock.now())
     :case_record(post) => screens.case_record(database.state(), :moderator(@moderator), post)
     :reports(post, page) => screens.reports(database.state(), @moderator, post, page)
+    :reporter(member, page) => screens.reporter_record(database.state(), @moderator, member, page)
     :context(post, version) => screens.context(database.state(), post, version)
     :quit => {
       @has_quit = true

@@ -108,6 +108,11 @@ pub fn Words.optional_version(edit self) -> Version? {
   word.parse_digits(10) else Int.max_value()
 }
 
+// A page that's left out is the first. Returns none if what was typed isn't a number.
+pub fn Words.page(edit self) -> Int? {
+  if @is_empty() { 1 } else { @word().parse_digits(10) }
+}
+
 // A person may leave the quotes off a name of one word, unless it begins with a quote itself.
 pub fn Words.typed_name(edit self) -> Name {
   Name.of(if @rest.starts_with(`"`) { @string() } else { @word() }) else fail Refusal.bad_name

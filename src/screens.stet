@@ -6,7 +6,7 @@ import ./history { Revision, Standing }
 import ./policy { Penalty, Rule }
 import ./refusal { Refusal }
 import ./reply { time_text }
-import ./state { Report, State }
+import ./state { FiledReport, Report, State }
 import ./verdicts { Preview }
 
 const posts_each_side = 3
@@ -28,6 +28,7 @@ const commands = """
   STANDING member         list a member's strikes and penalties
   CASE post               read a post's reports and rulings
   REPORTS post [page]     read all of a post's reports, a page at a time
+  REPORTER member [page]  list a member's reports and their outcomes, except of your own posts
   CONTEXT post [version]  read a post, by default as it is now, and those around it
   QUIT
   """
@@ -140,9 +141,12 @@ fn report_lines(state: State, post: PostId, only: Version?) -> List<Text> {
 
 fn report_texts(state: State, post: PostId, listed: [(Version, Name, Report)]) -> List<Text> {
   listed.map(((version, reporter, report)) => {
-    label = if state.is_edited(post) { " (version {version})" } else { "" }
-    "{reporter}{label}: {report.reason}"
+    "{reporter}{version_label(state, post, version)}: {report.reason}"
   })
+}
+
+fn version_label(state: State, post: PostId, version: Version) -> Text {
+  if state.is_edited(post) { " (version {version})" } else { "" }
 }
 
 pub fn reports(state: State, moderator: Name, post: PostId, wanted: Int?) -> Text {
@@ -162,6 +166,21 @@ pub fn reports(state: State, moderator: Name, post: PostId, wanted: Int?) -> Tex
 
   listed = state.reports_of(post, max_listed, skipped: (page - 1) * max_listed)
   reply.ok("page {page} of {page_count}", report_texts(state, post, listed))
+}
+
+pub fn reporter_record(state: State, moderator: Name, member: Name, page: Int) -> Text {
+  record = state.reporter_page(moderator, member, page, max_listed)
+  page_count = max(record.report_count.ceil_div(max_listed), 1)  // An empty record has a page too.
+  if not (1 <= page <= page_count) { fail Refusal.usage }
+
+  total = record.report_count.with_noun("report", "reports")
+  var lines: List<Text> = ["{total}, {record.dismissed_count.with_commas()} dismissed"]
+  for FiledReport { post, version, author, outcome, reason } in record.listed {
+    label = version_label(state, post, version)
+    lines.push("post {post} by {author}{label}, {outcome.name}: {reason}")
+  }
+
+  reply.ok("page {page} of {page_count}", lines)
 }
 
 pub fn context(state: State, id: PostId, wanted: Version?) -> Text {

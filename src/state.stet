@@ -1,5 +1,5 @@
 // The saved data, and the rules that every change to it has to follow.
-part state_proofs, replay_proofs
+part reporters, state_proofs, replay_proofs
 
 import error
 import server/rules
@@ -219,7 +219,8 @@ pub fn State.report_count(self, post: PostId, only: Version? = none) -> Int {
 }
 
 // Returns up to `count` of those reports, each with its version and reporter, after the first
-// `skipped`. Keep this the only way to read them, since the claim about who sees them names it.
+// `skipped`. Keep this and `reporter_page` the only ways to read them, since the claims about who
+// sees them name those two.
 pub fn State.reports_of(
   self,
   post: PostId,
