@@ -1786,9 +1786,10 @@ type Steps = List<(Step, Bool)> where it.size <= 12
 fn send_step(step: Step) -> Bool {
   match step {
     :rewrite(post, text) => send("forum", "EDIT {post} \"{text.name}\"").starts_with("OK version ")
-    :report(post) => send("forum", "REPORT {post} \"dee\" \"Spam\"") == "OK reported"
+    :report(post, reporter) =>
+      send("forum", "REPORT {post} \"{reporter.name}\" \"Spam\"") == "OK reported"
     :judge(moderator, post, choice, rule) => {
-      run("forum", ["REPORT {post} \"dee\" \"Spam\""])
+      run("forum", ["REPORT {post} \"{moderator.name}\" \"Spam\""])
       verdict = if rule is some(broken) { "RULE {broken.name}" } else { "DISMISS" }
       try_ruling(moderator.name, "reports", post, verdict, choice)
     }
@@ -1854,6 +1855,10 @@ test "the server agrees with the model, and a power failure changes no record" (
         expect (status("forum", "CASE {post}") == "OK reported")
           == (expected.waiting(post).size > 0)
       }
+    }
+
+    for member in Person.all {
+      expect exchange("bo", "REPORTER {member.name}") == expected.reporter_pages(:bo, member)[0]
     }
   })
 }

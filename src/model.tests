@@ -2,6 +2,7 @@
 // calls none of the program's rules. src/main.tests runs them through the whole server too.
 import ./fields { Body, Name, PostId, ThreadId }
 import ./policy { Rule }
+import ./screens
 import ./state { Post, State }
 import ./verdicts { Verdict }
 
@@ -20,10 +21,10 @@ pub table Pause | days: Int {
 pub type Wording = hello | pills | sorry
 pub type Choice = Int where 1 <= it <= 3
 
-// A `judge` step begins with a report of the post's latest version.
+// A `judge` step begins with that moderator's report of the post's latest version.
 pub type Step =
   | rewrite(post: Number, text: Wording)
-  | report(post: Number)
+  | report(post: Number, reporter: Person)
   | judge(moderator: Person, post: Number, version: Choice?, rule: Rule?)
   | hear(moderator: Person, post: Number, overturns: Bool)
   | wait(Pause)
@@ -46,8 +47,9 @@ pub data Model {
   today: Int = 0,
   texts: List<List<Wording>> = List.filled(6, [:hello]),  // each post's, from version 1 on
   first_reports: Map<(Int, Int), Int> = Map(),            // the day, by post and version
+  reports: Set<(Int, Int, Person)> = Set(),
   judged: Set<(Int, Int)> = Set(),
-  struck: Set<Int> = Set(),
+  struck: Map<Int, Int> = Map(),  // the version, by post
   heard: Set<Int> = Set(),
   marks: List<Mark> = [],
 }
@@ -61,7 +63,8 @@ table points_and_days(rule: Rule) -> (Int, Int) {
   :harassment => (6, 365)
 }
 
-fn Model.report(edit self, post: Number) {
+fn Model.report(edit self, post: Number, reporter: Person) {
+  @reports.add((post, @texts[post].size, reporter))
   _ = @first_reports.get_or_insert((post, @texts[post].size), @today)
 }
 
@@ -87,14 +90,14 @@ pub fn Model.queue(self) -> List<(Int, Int, Int)> {
 pub fn Model.apply(edit self, step: Step) -> Bool {
   match step {
     :rewrite(post, text) => if @texts[post].last() != text { @texts[post].push(text) }
-    :report(post) => @report(post)
+    :report(post, reporter) => @report(post, reporter)
     :judge(moderator, post, choice, rule) => {
-      @report(post)
+      @report(post, moderator)
       version = choice else @waiting(post).first() else return false
       if moderator == author_of(post) or not @waiting(post).has(version) { return false }
       @judged.add((post, version))
       (points, days) = points_and_days(rule else return true)
-      @struck.add(post)
+      @struck[post] = version
       @marks.push(Mark { post, judge: moderator, points, day: @today, last_day: @today + days - 1 })
     }
     :hear(moderator, post, overturns) => {
@@ -123,12 +126,39 @@ pub fn Model.standing(self, member: Person) -> (Int, Int) {
   (live.filter(each => each.last_day >= @today).sum(each => each.points), days_left)
 }
 
+// The reply to REPORTER for each page.
+pub fn Model.reporter_pages(self, moderator: Person, reporter: Person) -> List<Text> {
+  var lines = List<Text>()
+  for post in 0..=5 {
+    if author_of(post) == moderator { continue }
+    for version in 1..=@texts[post].size {
+      if not @reports.has((post, version, reporter)) { continue }
+      label = if @texts[post].size > 1 { " (version {version})" } else { "" }
+      outcome = @outcome(post, version)
+      lines.push("  post {post} by {author_of(post).name}{label}, {outcome}: Spam\n")
+    }
+  }
+
+  dismissed = lines.count(line => line.contains("dismissed"))
+  counts = "  {lines.size.with_noun("report")}, {dismissed} dismissed\n"
+  var pages = lines.chunks(20).map(page => page.join(""))
+  if pages.is_empty() { pages.push("") }
+  List.filled_by(pages.size, at => "{counts}{pages[at]}OK page {at + 1} of {pages.size}\n")
+}
+
+fn Model.outcome(self, post: Number, version: Int) -> Text {
+  if @waiting(post).has(version) { return "waiting" }
+  if not @judged.has((post, version)) { return "unjudged" }
+  if @struck.get(post) != version { return "dismissed" }
+  if @marks.any(mark => mark.post == post) { "struck" } else { "overturned" }
+}
+
 // ## The program
 
 fn take_step(edit saved: State, step: Step, now: Moment) {
   match step {
     :rewrite(post, text) => _ = saved.add_edit(PostId(post), text.body())
-    :report(post) => saved.add_report(PostId(post), "dee", "Spam", now)
+    :report(post, reporter) => saved.add_report(PostId(post), reporter.login(), "Spam", now)
     :judge(moderator, post, choice, rule) => {
       saved.add_report(PostId(post), moderator.login(), "Spam", now)
       verdict: Verdict = if rule is some(broken) { :strike(broken) } else { :dismiss }
@@ -170,6 +200,16 @@ fn expect_same_versions(saved: State, model: Model, now: Moment) {
   expect queue == model.queue()
 }
 
+fn expect_same_reporters(saved: State, model: Model) {
+  for moderator in Person.all {
+    for member in Person.all {
+      for at, page in model.reporter_pages(moderator, member) {
+        expect screens.reporter_record(saved, moderator.login(), member.login(), at + 1) == page
+      }
+    }
+  }
+}
+
 test "the program allows what the model does, and has the same versions, queue and standings" (
   steps: List<Step>,
 ) {
@@ -189,6 +229,7 @@ test "the program allows what the model does, and has the same versions, queue a
     take_step(edit saved, step, now) catch _ { was_accepted = false }
     expect was_accepted == is_allowed
     expect_same_versions(saved, model, now)
+    expect_same_reporters(saved, model)
 
     for member in Person.all {
       standing = saved.history_of(member.login()).standing(now)
