@@ -1,6 +1,6 @@
 // Runs the built server over real sockets, with the largest posts, a pile of reports, a very long
-// history, thousands of versions, full memory, restarts and old data. It starts in an empty folder,
-// with PROGRAM and PORT set.
+// history, thousands of versions, a very busy reporter, full memory, restarts and old data. It
+// starts in an empty folder, with PROGRAM and PORT set.
 import exec
 import io
 import net
@@ -14,6 +14,9 @@ const version_count = 5_000
 // The last build that refused edits saved this. Post 1 is dismissed, 2 is struck, 3 is reported and
 // 4 is appealed. The zeros that padded state.1 have been cut off.
 const data_before_edits = embed "data_before_edits/"
+
+// The last build without REPORTER saved this, which has Dee's report of post 1 and its dismissal.
+const data_before_reporter = embed "data_before_reporter/"
 
 fn main() {
   port = settings.port("PORT") else panic("PORT isn't set")
@@ -37,7 +40,50 @@ fn main() {
   })
 
   judge_one_of_many_versions(port)
+  look_up_busy_reporter(port)
   upgrade_old_data(port)
+  look_up_reporter_in_old_data(port)
+}
+
+fn look_up_busy_reporter(port: net.Port) {
+  with_server(port, "1G", folder: "reporter", work: () => {
+    (forum, bo) = (sign_in(port, "forum"), sign_in(port, "bo"))
+    report(forum, 0, "mal")
+    for post in 1..=20_000 {
+      ask(forum, "POST {post} 3 \"sam\" \"Hello\"", "OK saved")
+      ask(forum, "REPORT {post} \"lou\" \"Spam\"", "OK reported")
+    }
+
+    listed = List.filled_by(20, at => "  post {19_981 + at} by sam, waiting: Spam\n").join("")
+    last_page = "  20,000 reports, 0 dismissed\n{listed}OK page 1000 of 1000"
+    expect_quickly(bo, "REPORTER lou 1000", last_page)
+    expect_quickly(bo, "REPORTER dee", "  1 report, 0 dismissed\n")
+
+    for post in 0..=1_000 { judge(bo, post, "DISMISS") }
+    expect_quickly(bo, "REPORTER lou", "  20,000 reports, 1,000 dismissed\n")
+    look_up_longest_reports(forum, bo)
+  })
+}
+
+fn look_up_longest_reports(forum: net.Conn, bo: net.Conn) {
+  (name, reason) = ("z".repeat(128), `\u000a`.repeat(8_192))
+  for post in 1..=20 {
+    ask(forum, "REPORT {post} \"{name}\" \"{reason}\"", "OK reported")
+  }
+
+  expect_quickly(bo, "REPORTER {name}", "  20 reports, 20 dismissed\n")
+}
+
+fn look_up_reporter_in_old_data(port: net.Port) {
+  io.make_folders("recent")
+  for (name, bytes) in data_before_reporter { io.save("recent/{name}", bytes) }
+  with_server(port, "1G", folder: "recent", work: () => {
+    expect_reply(
+      sign_in(port, "ann"),
+      "REPORTER dee",
+      "  1 report, 1 dismissed\n  post 1 by mal, dismissed: Dull\nOK page 1 of 1",
+    )
+  })
 }
 
 fn judge_one_of_many_versions(port: net.Port) {
@@ -81,6 +127,11 @@ fn upgrade_old_data(port: net.Port) {
   with_server(port, "1G", folder: "old", work: () => {
     (forum, ann, bo) = (sign_in(port, "forum"), sign_in(port, "ann"), sign_in(port, "bo"))
     read_old_data(bo)
+    expect_quickly(
+      bo,
+      "REPORTER zoe",
+      "  1 report, 0 dismissed\n  post 2 by mal, struck: Spam\nOK ",
+    )
     edit_old_data(forum, ann, bo)
   })
 
@@ -215,6 +266,7 @@ fn work_with_full_memory(forum: net.Conn, ann: net.Conn, bo: net.Conn) {
   }
 
   fill_memory(forum)
+  ask(ann, "REPORTER dee 150", "OK page 150 of 150")
   ask(ann, "REPORTS 4 10", "OK page 10 of ")
   for post in struck {
     _ = status(forum, "APPEAL {post} \"member-{post}\" \"{"x".repeat(8_192)}\"")
