@@ -72,6 +72,15 @@ pub fn Session.respond(edit self, line: [u8]) -> Text fails Refusal {
     not saved.is_against(old @moderator, post)
   }
 
+  // A reporter's record is the one that was asked for, as this moderator may see it. Looking it up
+  // saves nothing, and leaves the connection on its case.
+  claim before State.reporter_page(_, moderator, member, page, _) {
+    moderator == old @moderator
+      and any parse(_) returned command { command == :reporter(member, page) }
+  }
+
+  claim if parse returned :reporter(_, _) { change never called and @taken == old @taken }
+
   // A preview saves nothing. The one that's kept for CONFIRM was asked for, and is in the reply.
   claim if parse returned :preview(_) { change never called }
   claim if @shown is some(preview) {
