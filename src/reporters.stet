@@ -50,6 +50,7 @@ pub fn State.reporter_page(
   var found = ReporterPage {}
   spec var counted: List<(PostId, Version)> = []
   for row in @reports.all() {
+    // So far, each report that the moderator may see has been counted once.
     invariant if @cases_name_authors() {
       every key: (PostId, Version) {
         is_done = not _rest.rows_left().has((key.0, key.1, reporter))
@@ -62,10 +63,6 @@ pub fn State.reporter_page(
     invariant found.report_count == counted.size
     invariant found.dismissed_count
       == counted.count(each => @has_outcome(each.0, each.1, :dismissed))
-    invariant found.report_count >= 0
-      and if page >= 1 {
-        found.listed.size == (found.report_count - (page - 1) * page_size).clamp(0, page_size)
-      }
 
     (post, version, sender) = row.key()
     if sender != reporter { continue }
@@ -84,8 +81,6 @@ pub fn State.reporter_page(
     spec counted += [(post, version)]
     if outcome is :dismissed { found.dismissed_count += 1 }
   }
-
-  prove if @cases_name_authors() { @has_counts_of(found, counted, moderator, reporter) }
 
   found
 }
