@@ -88,12 +88,16 @@ Bo hears it, since Ann can't:
   edits and reports are only recorded, so no moderator is asked about them, whatever they say.
 - **Send a post's edits and reports in the order that they were made,** and repeat a line that got
   `unsure` before sending the next. A report is of the version that's latest when it arrives.
+- **A text that's edited away before any report arrives can be read, but not struck.** `REPORT`
+  doesn't name a version, and only a reported one can be judged. `CONTEXT post version` shows it.
 - **Reports and edits have no quota, so the forum has to limit floods.** About 11,000 of the longest
   reports fill 128 MB, and the longest edit takes as much as eight of them. Then nobody can report
   or appeal until the server is given more memory. With memory full, a reply of a megabyte or more
-  can also drop the moderator's connection. The largest page of `REPORTS` then needs a limit of
-  256 MB, and 1 GB is enough for the longest texts in `CONTEXT` or `TAKE`. `CASE` and `TAKE` also
-  have a line for each judged version, however many there are.
+  can also drop the moderator's connection. The largest page of `REPORTS` or `REPORTER` then needs
+  a limit of 256 MB, and 1 GB is enough for the longest texts in `CONTEXT` or `TAKE`. `CASE` and
+  `TAKE` also have a line for each judged version, however many there are. `REPORTER` goes through
+  every saved report while other commands wait. That takes about 40 ms for a million, and 0.3 s if
+  they're all that member's.
 - **Saved times stand after a clock is put right.** If it was fast, a suspension or a hold that
   began meanwhile lasts that much longer.
 - **A changed table of totals re-scores past strikes.** They keep their points and expiry dates, but
@@ -123,6 +127,7 @@ Other unprintable characters are escaped, as in `\u{1b}`.
 | | `CONFIRM` | Applies what the command just before it previewed |
 | | `CONTEXT post [version]` | Shows a post, by default at its latest version, and three on each side of it in its thread |
 | | `REPORTS post [page]` | Lists all the reports of someone else's post, 20 to a page. It needs no `TAKE` |
+| | `REPORTER member [page]` | Lists a member's reports and their outcomes, 20 to a page, except those of your own posts. It needs no `TAKE` |
 | | `RULES`, `HELP`, `QUIT` | |
 | Forum | `POST post thread "author" "text"` | Saves a post. Send reported ones, and those around them |
 | | `EDIT post "text"` | Saves the post's next version, unless the latest has that text. Replies `OK version N` |
@@ -160,6 +165,25 @@ around it are shown at their latest. `TAKE` lists only its own version's reports
       version 1 judged by bo at 2027-01-07T20:33:19Z, no rule was broken
       other versions waiting: 3
     OK you have post 5; RULE name, DISMISS or RELEASE
+
+## A member's record as a reporter
+
+`REPORTER` takes a name as `STANDING` does, and works in either mode. Each page begins with the
+counts for the whole list, which is in the order of posts and then versions:
+
+    » REPORTER zoe
+      3 reports, 1 dismissed
+      post 4 by eve (version 1), dismissed: Dull
+      post 4 by eve (version 2), unjudged: Off topic
+      post 4 by eve (version 3), struck: An advert
+    OK page 1 of 1
+
+The outcome is the reported version's, as it stands now. It's `waiting`, `dismissed`, `overturned`,
+`struck` (also while it's appealed and once it's upheld), or `unjudged` if it has no decision and
+another version was struck.
+
+A moderator never learns who reported their own posts. So those reports are left out of their list
+and its counts, and a colleague may see a longer record.
 
 ## Penalties
 
@@ -203,10 +227,18 @@ post, an edit, a report or an appeal, and only a moderator's can take, release o
 nothing else changes. A report is filed under the latest version. Neither makes a preview stale. A
 post's stage is `reported` exactly while a version waits.
 
-**Of reports:** no moderator's command calls `State.reports_of` for their own post. That it's the
-only way to a reporter's name or reason is only tested. The code that lists a page of reports opens
-exactly the pages that the count of reports calls for, from any moderator but the author. The count,
-and which reports are on a page, are only tested.
+**Of reports:** no moderator's command calls `State.reports_of` for their own post. That it and
+`REPORTER` are the only ways to a reporter's name or reason is only tested. The code behind
+`REPORTS` opens exactly the pages that the count of reports calls for, from any moderator but the
+author. That count, and which reports are on a page, are only tested.
+
+**Of a reporter's record:**
+- Each report that `REPORTER` lists is one that this member made, with its reason, its post's author
+  and the outcome of the very version that they reported. None is of the moderator's own post.
+- Its two counts are exact, and are of all the member's reports but those of the moderator's own
+  posts. Each page is full until the reports run out. Their order, that each is on just one page,
+  and which pages are refused are only tested.
+- It saves nothing, and the connection keeps the case that it had taken.
 
 **Of a preview and its confirmation:**
 - A `TAKE` makes the post and version that it shows the connection's current ones, and a preview is
@@ -251,7 +283,7 @@ of src/state.stet. That the commands pass every such request on to it is only te
   `REPORTS` are passed on to the proved code.
 - The order of the queues, a post's context, its lists of reports, decisions and other waiting
   versions, and which repeated posts are accepted.
-- That data from before edits opens as version 1.
+- That data from before edits opens as version 1, and that `REPORTER` lists older builds' reports.
 - That confirmed rulings survive crashes and bad disks, and that moderators can work at the same
   time, and when members have filled the memory.
 
