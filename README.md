@@ -208,12 +208,12 @@ penalty. Both tables are in src/policy.stet.
 **Of every change that's saved,** including those of commands that are added later:
 - A post has one strike if a version broke a rule and that wasn't overturned, and otherwise none. No
   second version is ever found to have broken one.
-- No saved post, edit, report, decision, appeal or hearing is changed or removed. All but the
-  reports are also checked before each save, and the proof doesn't rely on that check.
+- No saved post, edit, report, decision, appeal or hearing is changed or removed.
 - Only a waiting version is judged, so none is judged twice, or after its post has been struck.
 - Each report is of a version whose text is saved. That version waits until it's judged or the post
-  is struck. Of a post's waiting versions, just the lowest is marked for the queue. That `QUEUE` and
-  a bare `TAKE` then find it is only tested.
+  is struck.
+- Of a post's waiting versions, just the lowest is marked for the queue. That `QUEUE` and a bare
+  `TAKE` then find it is only tested.
 - A new strike has its decision's rule and time, that rule's points and expiry from the table above,
   and the penalty that its case records. It keeps its rule, points, dates and place in the member's
   history until it's overturned.
@@ -223,26 +223,28 @@ penalty. Both tables are in src/policy.stet.
 **Of who may do what:** only a connection that signed in as the forum can use the code that adds a
 post, an edit, a report or an appeal, and only a moderator's can take, release or rule on a case.
 
-**Of edits:** an edit's text is saved as the next version, unless the latest already has it, and
-nothing else changes. A report is filed under the latest version. Neither makes a preview stale. A
-post's stage is `reported` exactly while a version waits.
+**Of edits:** an edit's text is saved as the next version, unless the latest already has it. It
+changes no report, case, hold or strike. A report is filed under the latest version. Neither an edit
+nor a report makes a preview stale. A post counts as `reported` exactly while a version waits.
 
-**Of reports:** no moderator's command calls `State.reports_of` for their own post. That it and
-`REPORTER` are the only ways to a reporter's name or reason is only tested. The code behind
-`REPORTS` opens exactly the pages that the count of reports calls for, from any moderator but the
-author. That count, and which reports are on a page, are only tested.
+**Of reports:**
+- A moderator's commands never fetch the list of reports of their own post. That no reporter's name
+  or reason reaches them some other way is only tested.
+- Any moderator but the author can open every page of `REPORTS`, at 20 reports to a page. Counting
+  the reports, and which are on each page, are only tested.
 
 **Of a reporter's record:**
 - Each report that `REPORTER` lists is one that this member made, with its reason, its post's author
   and the outcome of the very version that they reported. None is of the moderator's own post.
-- Its two counts are exact, and are of all the member's reports but those of the moderator's own
-  posts. Each page is full until the reports run out. Their order, that each is on just one page,
+- Its counts of reports and of dismissed reports are exact, leaving out the moderator's own posts.
+- Each page is full until the reports run out. Their order, that none is skipped or listed twice,
   and which pages are refused are only tested.
 - It saves nothing, and the connection keeps the case that it had taken.
 
 **Of a preview and its confirmation:**
-- A `TAKE` makes the post and version that it shows the connection's current ones, and a preview is
-  of that version. That the reply has that version's text in it is only tested.
+- A preview straight after a successful `TAKE` is of the post and version that were taken. That
+  `TAKE` shows that version's text is only tested. Other commands in between, such as `CONTEXT` or a
+  refused `TAKE`, mustn't switch the version, but that isn't proved, and the tests can miss it.
 - A preview saves nothing. Only `CONFIRM` makes a ruling, and only the one that the command just
   before it previewed on that connection.
 - Every value in that preview is true of what's then done: the rule, the unexpired points and the
@@ -254,24 +256,23 @@ author. That count, and which reports are on a page, are only tested.
 
 **Of penalties and appeals:**
 - A penalty follows the table of totals, and expired strikes don't count toward it.
-- Take any run of today's commands in which a post's strike is overturned. Repeat those that were
-  accepted, at the same times, as if that post had never been reported. They're all accepted again,
-  and every member ends with the same strikes and standing.
+- Once a post's strike is overturned, every member has the strikes and standing that they'd have had
+  if that post had never been reported, with the same other verdicts given at the same times.
 - Overturning a strike never adds points, makes a penalty harsher or makes a suspension end later.
 
 **The rules don't refuse what's valid:** an edit or a report of a saved post, a member's first
 appeal against their strike, an impartial moderator's `TAKE` of a free post's waiting version, its
 holder's preview, or the confirmation of a preview that would still come out the same. That's proved
-of src/state.stet. That the commands pass every such request on to it is only tested.
+of the rules in src/state.stet. That the commands pass each request on to them is only tested.
 
 ### Where the proofs stop
 - They assume that the library's store works as it says, and that the data was saved by this
   program. They don't rule out a panic, or a refusal because the disk failed or memory is full.
 - They begin at a parsed command and a signed-in name, and end at the values that a reply is written
   from. A person is just their name, so a moderator who posts under another one isn't recognized.
-- The two runs are of the commands listed in src/replay_proofs.stet, called directly on the data,
-  with each `TAKE` naming the post and version that it got. Only the strikes and standing are the
-  same in both. A case keeps the penalty as it was confirmed.
+- The comparison with a post that was never reported covers today's commands, which are listed in
+  src/replay_proofs.stet. It supposes that the moderators would have taken the same other cases. It
+  compares only strikes and standing, since a case keeps the penalty as it was confirmed.
 
 ## What's only tested
 
