@@ -59,8 +59,9 @@
 - A thread is shown in the order of its posts' numbers. A queue shows its oldest 20 cases, and a
   case its first 20 reports. Reports are in the order of their versions, and then of their
   reporters' names. Decisions are in the order that they were confirmed, whatever the clock said.
-- A queue lists a post once. For reports, its count, its time and its place are those of its lowest
-  waiting version. For appeals, the count is of the struck version's reports.
+- A queue lists a post once. For reports, its time and place are those of its longest-waiting
+  version, going by the saved times, and its count is that of its lowest waiting version. For
+  appeals, the count is of the struck version's reports.
 - A report that arrives while a moderator turns the pages takes its place in that order, which may
   be on a page that they've read. A page that isn't a number is one that doesn't exist.
 - `REPORTER` answers as if the posts of the moderator who asks had never been reported, even by that

@@ -1413,7 +1413,7 @@ fn next_hour() -> Text {
   reply.time_text(hour)
 }
 
-test "a post is queued once, with the count, time and place of its lowest waiting version" {
+test "a post is queued once, and a dismissal passes its place to the next waiting version" {
   with_server(() => {
     first = next_hour()
     report(1, "mal")
@@ -1435,6 +1435,24 @@ test "a post is queued once, with the count, time and place of its lowest waitin
         post 1 by mal, 2 reports, waiting since {third}
       OK 2 waiting for you
       """
+  })
+}
+
+test "a post's time is the earliest of its waiting versions', even if the clock was set back" {
+  with_server(() => {
+    report(1, "mal")
+    scenarios.move_clock(-3h)
+    var times = List<Text>()
+    for text in ["Two", "Three"] {
+      times.push(next_hour())
+      run("forum", ["EDIT 1 \"{text}\"", `REPORT 1 "dee" "Again"`, `REPORT 1 "eve" "Again"`])
+    }
+
+    for at, since in times {
+      expect send("bo", "QUEUE")
+        == "  post 1 by mal, 1 report, waiting since {since}\nOK 1 waiting for you"
+      run("ann", ["TAKE 1 {at + 2}", "DISMISS", "CONFIRM"])
+    }
   })
 }
 

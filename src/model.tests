@@ -80,7 +80,8 @@ pub fn Model.queue(self) -> List<(Int, Int, Int)> {
   var lines = List<(Int, Int, Int)>()
   for post in 0..=5 {
     version = @waiting(post).first() else continue
-    lines.push((@first_reports.get((post, version)) else panic("it was reported"), post, version))
+    days = @waiting(post).filter_map(each => @first_reports.get((post, each)))
+    lines.push((days.min() else panic("it was reported"), post, version))
   }
 
   lines.sorted()
@@ -195,7 +196,7 @@ fn expect_same_versions(saved: State, model: Model, now: Moment) {
   }
 
   queue = saved.waiting_for("ann", :reports, 100, now)
-    .map((((post, version), case)) => { ((case.reported - on_day(0)) / 24h, Int(post), version) })
+    .map(each => ((each.since - on_day(0)) / 24h, Int(each.post), each.version))
 
   expect queue == model.queue()
 }

@@ -49,10 +49,9 @@ fn points_text(points: Int) -> Text { points.with_noun("point", "points") }
 
 pub fn queue(state: State, moderator: Name, mode: Mode, now: Moment) -> Text {
   waiting = state.waiting_for(moderator, mode, max_listed + 1, now)
-  lines = waiting.first_items(max_listed).map((((post, version), case)) => {
-    since = case.waiting_since(mode) else panic("it came from this queue")
-    reported = reports_text(state, post, version)
-    "post {post} by {case.member}, {reported}, waiting since {time_text(since)}"
+  lines = waiting.first_items(max_listed).map(each => {
+    reported = reports_text(state, each.post, each.version)
+    "post {each.post} by {each.member}, {reported}, waiting since {time_text(each.since)}"
   })
 
   count = if waiting.size > max_listed { "over {max_listed}" } else { "{waiting.size}" }

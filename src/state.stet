@@ -92,8 +92,8 @@ pub State is saved_state.Stored {
       proved require after.judges_only_waiting(before)
       proved require if before.reports_have_cases() { after.reports_have_cases() }
       proved require if before.versions_have_texts() { after.versions_have_texts() }
-      proved require if before.versions_have_texts() and before.queues_lowest_waiting() {
-        after.queues_lowest_waiting()
+      proved require if before.versions_have_texts() and before.queues_longest_waiting() {
+        after.queues_longest_waiting()
       }
     }
   }
@@ -199,14 +199,19 @@ pub fn State.add_report(edit self, post: PostId, reporter: Name, reason: Reason,
   }
 
   version = @latest_version(post)
-  if not @cases.has((post, version)) {
-    var case = Case(@post(post).author, now)
-    case.is_queued = @lowest_undecided(post) is none and @struck_version(post) is none
-    @cases.insert((post, version), case)
-  }
-
+  if not @cases.has((post, version)) { @open_case(post, version, now) }
   key = (post, version, reporter)
   if not @reports.has(key) { @reports.insert(key, Report { reason }) }
+}
+
+fn State.open_case(edit self, post: PostId, version: Version, now: Moment) {
+  lowest = @lowest_undecided(post)
+  var case = Case(@post(post).author, now)
+  case.is_queued = lowest is none and @struck_version(post) is none
+  @cases.insert((post, version), case)
+
+  // A post that's already waiting keeps its place, unless the clock has been set back.
+  if lowest is some(other) and now < @case(post, other).reported { @requeue(post) }
 }
 
 // Counts the reports of one version, or by default of them all.
@@ -302,7 +307,8 @@ pub fn State.stage(self, post: PostId) -> Stage {
 
 // ## The queues
 
-// After a decision, the lowest undecided version stands for the post, unless that was a strike.
+// The version that has waited longest stands for the post, unless the post has been struck. This
+// walks the post's cases, since an index by time would take memory for every case that waits.
 fn State.requeue(edit self, post: PostId) {
   claim every id: PostId, version: Version {
     if id == post {
@@ -312,11 +318,56 @@ fn State.requeue(edit self, post: PostId) {
     }
   }
 
-  claim @is_requeued(old self, post)
+  claim if (old self).is_queued_at_most_once(post) { @is_queued_by_longest_wait(post) }
 
-  lowest = @lowest_undecided(post) else return
-  is_queued = @struck_version(post) is none
-  _ = @cases.update((post, lowest), case => { case.is_queued = is_queued })
+  if @queued_version(post) is some(queued) {
+    _ = @cases.update((post, queued), case => { case.is_queued = false })
+  }
+
+  if @struck_version(post) is none and @oldest_undecided(post) is some(oldest) {
+    _ = @cases.update((post, oldest), case => { case.is_queued = true })
+  }
+}
+
+fn State.queued_version(self, post: PostId) -> Version? {
+  claim if result is some(queued) { @is_queued(post, queued) }
+  claim if result is none {
+    every version: Version { not @is_queued(post, version) }
+  }
+
+  for row in @cases.all().under(post) {
+    if row.read(case => case.is_queued and case.decision is none) { return row.key().1 }
+  }
+
+  none
+}
+
+fn State.oldest_undecided(self, post: PostId) -> Version? {
+  claim if result is some(oldest) { @is_oldest_undecided(post, oldest) }
+  claim if result is none {
+    every version: Version { not @is_undecided(post, version) }
+  }
+
+  var oldest: (Version, Moment)? = none
+  for row in @cases.all().under(post) {
+    invariant if oldest is some((version, earliest)) {
+      @is_undecided(post, version) and @cases.row((post, version))?.reported == earliest
+    }
+
+    invariant every version: Version {
+      if @cases.row((post, version)) is some(case)
+          and case.decision is none
+          and not _rest.rows_left().has((post, version)) {
+        oldest is some((_, earliest)) and earliest <= case.reported
+      }
+    }
+
+    since = row.read(case => case.waiting_since(:reports)) else continue
+    if oldest is some((_, earliest)) and earliest <= since { continue }
+    oldest = (row.key().1, since)
+  }
+
+  oldest.map(((version, _)) => version)
 }
 
 // Why this moderator can't rule on the version, if there's a reason.
@@ -349,21 +400,27 @@ fn State.obstacle(
   if @holds.is_free_for(moderator, post, now) { none } else { :held }
 }
 
-// Returns up to `count` of the cases that this moderator could take, longest waiting first.
+// `version` is the one that TAKE would give, which needn't be the one that has waited longest.
+pub data Waiting { post: PostId, version: Version, member: Name, since: Moment }
+
+// Returns up to `count` of the posts that this moderator could take, longest waiting first.
 pub fn State.waiting_for(
   self,
   moderator: Name,
   mode: Mode,
   count: Size,
   now: Moment,
-) -> List<((PostId, Version), Case)> {
-  var found = List<((PostId, Version), Case)>()
+) -> List<Waiting> {
+  var found = List<Waiting>()
   for row in @cases.all_by(it => it.waiting).under(mode.name) {
     if found.size == count { break }
-    (post, version) = row.key()
-    if @obstacle(moderator, mode, post, version, now) is none {
-      found.push((row.key(), row.value()))
-    }
+    (post, queued) = row.key()
+    if @obstacle(moderator, mode, post, queued, now) is not none { continue }
+
+    case = row.value()
+    since = case.waiting_since(mode) else panic("it came from this queue")
+    version = @next_version(mode, post) else panic("a post in a queue has a waiting version")
+    found.push(Waiting { post, version, member: case.member, since })
   }
 
   found
@@ -402,8 +459,8 @@ pub fn State.next_post(self, moderator: Name, mode: Mode, now: Moment) -> PostId
     return held
   }
 
-  [((post, _), _)] = @waiting_for(moderator, mode, 1, now) else fail Refusal.queue_empty
-  post
+  [first] = @waiting_for(moderator, mode, 1, now) else fail Refusal.queue_empty
+  first.post
 }
 
 pub fn State.take_case(
@@ -486,7 +543,7 @@ pub fn State.confirm(edit self, moderator: Name, shown: Preview, now: Moment) {
   }
 
   claim if succeeds and (old self).strikes_match_cases() { @strikes_match_cases() }
-  claim if succeeds and (old self).queues_lowest_waiting() { @queues_lowest_waiting() }
+  claim if succeeds and (old self).queues_longest_waiting() { @queues_longest_waiting() }
 
   Preview { post, version, .. } = shown
   if @preview(moderator, post, version, shown.verdict, now) != shown { fail Refusal.stale }
@@ -513,7 +570,7 @@ pub fn State.confirm(edit self, moderator: Name, shown: Preview, now: Moment) {
   // Only this case has a new ruling, so only this member's strikes for this post need checking.
   spec was = old self
   prove @rules_only_on(was, post, version)
-  proof a_ruling_keeps_the_queue(was, self, post, version)
+  proof other_posts_keep_their_places(was, self, post)
   proof a_ruling_keeps_other_dues(was, self, post, version)
   prove if was.strikes_match_cases() { @strikes_each_post_once() }
   prove every member: Name, id: PostId {

@@ -176,22 +176,39 @@ spec fn State.versions_have_texts(self) -> Bool {
   }
 }
 
-// A post with any waiting version is in the queue of reports once, by the lowest of them.
-spec fn State.queues_lowest_waiting(self) -> Bool {
-  every post: PostId, version: Version {
-    if @is_undecided(post, version) {
-      @is_queued(post, version) == (@is_lowest_undecided(post, version) and not @was_struck(post))
+spec fn State.queues_longest_waiting(self) -> Bool {
+  every post: PostId { @is_queued_by_longest_wait(post) }
+}
+
+// A post with any waiting version is in the queue of reports once, by one that has waited longest.
+spec fn State.is_queued_by_longest_wait(self, post: PostId) -> Bool {
+  @is_queued_at_most_once(post)
+    and (every version: Version {
+      if @is_queued(post, version) {
+        @is_oldest_undecided(post, version) and not @was_struck(post)
+      }
+    })
+    and if (any version: Version { @is_waiting(post, version) }) {
+      any version: Version { @is_queued(post, version) }
     }
+}
+
+spec fn State.is_queued_at_most_once(self, post: PostId) -> Bool {
+  every one: Version, another: Version {
+    if @is_queued(post, one) and @is_queued(post, another) { one == another }
   }
 }
 
 spec fn State.is_queued(self, post: PostId, version: Version) -> Bool {
-  @cases.row((post, version))?.is_queued == true
+  @is_undecided(post, version) and @cases.row((post, version))?.is_queued == true
 }
 
-spec fn State.is_lowest_undecided(self, post: PostId, version: Version) -> Bool {
-  @is_undecided(post, version) and every other: Version {
-    if @is_undecided(post, other) { version <= other }
+spec fn State.is_oldest_undecided(self, post: PostId, version: Version) -> Bool {
+  oldest = @cases.row((post, version)) else return false
+  oldest.decision is none and every other: Version {
+    if @cases.row((post, other)) is some(case) and case.decision is none {
+      oldest.reported <= case.reported
+    }
   }
 }
 
@@ -211,31 +228,15 @@ spec fn State.rules_only_on(self, earlier: State, post: PostId, version: Version
     }
 }
 
-// Whether the post's lowest undecided version has joined the queue, or left it after a strike.
-spec fn State.is_requeued(self, earlier: State, post: PostId) -> Bool {
-  every version: Version {
-    if @is_undecided(post, version) {
-      @is_queued(post, version)
-        == if @is_lowest_undecided(post, version) {
-          not @was_struck(post)
-        } else {
-          earlier.is_queued(post, version)
-        }
-    }
-  }
-}
-
-proof fn a_ruling_keeps_the_queue(before: State, after: State, post: PostId, version: Version) {
-  require after.rules_only_on(before, post, version), after.is_requeued(before, post)
-  claim if before.queues_lowest_waiting() { after.queues_lowest_waiting() }
-
-  // A ruling only takes its own version out of the undecided ones.
-  prove every id: PostId, other: Version {
-    after.is_undecided(id, other)
-      == (before.is_undecided(id, other) and (id != post or other != version))
+proof fn other_posts_keep_their_places(before: State, after: State, post: PostId) {
+  require every id: PostId, version: Version {
+    id == post or after.cases.row((id, version)) == before.cases.row((id, version))
   }
 
-  // So other posts keep their places.
+  claim if before.queues_longest_waiting() and after.is_queued_by_longest_wait(post) {
+    after.queues_longest_waiting()
+  }
+
   prove every id: PostId { id == post or after.was_struck(id) == before.was_struck(id) }
 }
 
@@ -287,5 +288,5 @@ pub proof fn a_new_state_follows_the_rules() {
   claim State {}.strikes_match_cases()
   claim State {}.reports_have_cases()
   claim State {}.versions_have_texts()
-  claim State {}.queues_lowest_waiting()
+  claim State {}.queues_longest_waiting()
 }
