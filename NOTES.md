@@ -1,10 +1,5 @@
 # Notes
 
-## Open questions
-- Should `REPORTER` show a moderator the reports of their own posts? The ticket asks for all of a
-  member's reports, but rule 9 forbids showing those, and the ticket doesn't name that rule. So
-  they're left out, even from the counts, and two moderators may see different records.
-
 ## Rules that must always hold
 1. However often my post is edited and reported, it earns me at most one strike, and no version is
    judged twice.
