@@ -29,6 +29,15 @@ fn sign_in(connection: Str, name: Str) {
   expect send(connection, "LOGIN {name}-0123456789abcdef").starts_with("OK signed in")
 }
 
+fn restart_after_power_loss() {
+  power_loss()
+  start([])
+  for name in ["forum", "ann", "bo", "cy"] {
+    scenarios.close(name)
+    sign_in(name, name)
+  }
+}
+
 // Sends a line on the named connection, which stays open, and returns the whole reply.
 fn exchange(connection: Str, line: Str) -> Text {
   write_bytes(connection, "{line}\n", 10s).bytes().utf8_lossy()
@@ -1621,6 +1630,75 @@ test "a version that's reported as another is dismissed is left in the queue" {
   })
 }
 
+// ## Reporting the version that was read
+
+test "a threat that's edited away before its report arrives can still be struck" {
+  with_server(() => {
+    run("forum", [`POST 1 1 "mal" "I know where you live"`, `EDIT 1 "Cats"`])
+    expect send("forum", `REPORT 1 1 "dee" "A threat"`) == "OK reported"
+    expect refusal("ann", "TAKE 1 2") == "not_waiting"
+    expect send("ann", "TAKE 1") == """
+        thread 1
+        > 1 mal (version 1 of 2): I know where you live
+        1 report
+          dee (version 1): A threat
+      OK you have post 1; RULE name, DISMISS or RELEASE
+      """
+    run("ann", ["RULE harassment", "CONFIRM"])
+    expect send("ann", "REPORTER dee").lines()[1] == "  post 1 by mal (version 1), struck: A threat"
+  })
+}
+
+test "a report of a version that wasn't saved gets no_version, after any other refusal" {
+  with_server(() => {
+    run("forum", [`POST 2 2 "zed" "Hello"`])
+    expect refusal("forum", "EDIT 2 \"{"x".repeat(65_537)}\"") == "bad_text"
+    for version in ["2", "0", "5", "9".repeat(20)] {
+      expect refusal("forum", "REPORT 2 {version} \"dee\" \"An advert\"") == "no_version"
+      expect refusal("forum", "REPORT x {version} \"dee\" \"An advert\"") == "bad_id"
+      expect refusal("forum", "REPORT 2 {version} \"\" \"An advert\"") == "bad_name"
+      expect refusal("forum", "REPORT 2 {version} \"dee\" \"\"") == "bad_text"
+      expect refusal("forum", "REPORT 99 {version} \"dee\" \"An advert\"") == "no_post"
+    }
+
+    expect refusal("forum", "CASE 2") == "no_case"
+  })
+}
+
+test "a report's version is one word of digits, and an appeal has none" {
+  with_server(() => {
+    run("forum", [`POST 2 2 "zed" "Hello"`])
+    beginning =
+      each("REPORT 2 x", `REPORT 2 "1"`, "REPORT 2 1x", "REPORT 2 -1", "REPORT 2 1 1", "APPEAL 2 1")
+    expect_cut_off("{beginning} \"dee\" \"Dull\"")
+    expect refusal("ann", "CASE 2") == "no_case"
+  })
+}
+
+test "a report of an earlier version doesn't send the post to the back of the queue" {
+  with_server(() => {
+    run("forum", [`POST 3 3 "eve" "One"`, `EDIT 3 "Two"`, `POST 4 4 "sam" "Hi"`])
+    first = next_hour()
+    run("forum", [`REPORT 3 "dee" "Second"`, `REPORT 3 2 "zoe" "Second"`])
+    second = next_hour()
+    run("forum", [`REPORT 4 "dee" "Dull"`])
+    _ = next_hour()
+    run("forum", [`REPORT 3 1 "dee" "First"`])
+    if each(false, true) { restart_after_power_loss() }
+    expect send("ann", "QUEUE") == """
+        post 3 by eve, 1 report, waiting since {first}
+        post 4 by sam, 1 report, waiting since {second}
+      OK 2 waiting for you
+      """
+
+    taken = send("ann", "TAKE")
+    expect taken.contains("> 3 eve (version 1 of 2): One\n")
+    expect taken.contains("\n  other versions waiting: 2\n")
+    run("ann", ["DISMISS", "CONFIRM"])
+    expect send("ann", "QUEUE").starts_with("  post 3 by eve, 2 reports, waiting since {first}\n")
+  })
+}
+
 // ## A reporter's record
 
 const empty_record = "  0 reports, 0 dismissed\nOK page 1 of 1"
@@ -1858,13 +1936,7 @@ test "the server agrees with the model, and a power failure changes no record" (
       expect send_step(step) == expected.apply(step)
       if loses_power {
         records = all_records()
-        power_loss()
-        start([])
-        for name in ["forum", "ann", "bo", "cy"] {
-          scenarios.close(name)
-          sign_in(name, name)
-        }
-
+        restart_after_power_loss()
         expect all_records() == records
       }
 
