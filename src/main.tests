@@ -1882,8 +1882,10 @@ type Steps = List<(Step, Bool)> where it.size <= 12
 fn send_step(step: Step) -> Bool {
   match step {
     :rewrite(post, text) => send("forum", "EDIT {post} \"{text.name}\"").starts_with("OK version ")
-    :report(post, reporter) =>
-      send("forum", "REPORT {post} \"{reporter.name}\" \"Spam\"") == "OK reported"
+    :report(post, choice, reporter) => send(
+      "forum",
+      "REPORT {post_and_version(post, choice)} \"{reporter.name}\" \"Spam\"",
+    ) == "OK reported"
     :judge(moderator, post, choice, rule) => {
       run("forum", ["REPORT {post} \"{moderator.name}\" \"Spam\""])
       verdict = if rule is some(broken) { "RULE {broken.name}" } else { "DISMISS" }
@@ -1900,10 +1902,13 @@ fn send_step(step: Step) -> Bool {
   }
 }
 
+fn post_and_version(post: Int, choice: Int?) -> Text {
+  if choice is some(version) { "{post} {version}" } else { "{post}" }
+}
+
 // It carries on after a refusal, as a careless moderator would.
 fn try_ruling(moderator: Str, mode: Str, post: Int, verdict: Str, choice: Int? = none) -> Bool {
-  version = choice.map(number => " {number}") else ""
-  for line in ["MODE {mode}", "TAKE {post}{version}"] { _ = send(moderator, line) }
+  for line in ["MODE {mode}", "TAKE {post_and_version(post, choice)}"] { _ = send(moderator, line) }
   shown = send(moderator, verdict)
   outcome = send(moderator, "CONFIRM").strip_suffix("OK confirmed") else return false
   expect shown == "{outcome}OK preview; CONFIRM applies it"

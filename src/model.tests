@@ -24,7 +24,7 @@ pub type Choice = Int where 1 <= it <= 3
 // A `judge` step begins with that moderator's report of the post's latest version.
 pub type Step =
   | rewrite(post: Number, text: Wording)
-  | report(post: Number, reporter: Person)
+  | report(post: Number, version: Choice?, reporter: Person)
   | judge(moderator: Person, post: Number, version: Choice?, rule: Rule?)
   | hear(moderator: Person, post: Number, overturns: Bool)
   | wait(Pause)
@@ -63,9 +63,13 @@ table points_and_days(rule: Rule) -> (Int, Int) {
   :harassment => (6, 365)
 }
 
-fn Model.report(edit self, post: Number, reporter: Person) {
-  @reports.add((post, @texts[post].size, reporter))
-  _ = @first_reports.get_or_insert((post, @texts[post].size), @today)
+// Returns false if the post has no such version.
+fn Model.report(edit self, post: Number, choice: Choice?, reporter: Person) -> Bool {
+  version: Int = choice else @texts[post].size
+  if version > @texts[post].size { return false }
+  @reports.add((post, version, reporter))
+  _ = @first_reports.get_or_insert((post, version), @today)
+  true
 }
 
 pub fn Model.waiting(self, post: Number) -> List<Int> {
@@ -91,9 +95,9 @@ pub fn Model.queue(self) -> List<(Int, Int, Int)> {
 pub fn Model.apply(edit self, step: Step) -> Bool {
   match step {
     :rewrite(post, text) => if @texts[post].last() != text { @texts[post].push(text) }
-    :report(post, reporter) => @report(post, reporter)
+    :report(post, choice, reporter) => return @report(post, choice, reporter)
     :judge(moderator, post, choice, rule) => {
-      @report(post, moderator)
+      _ = @report(post, none, moderator)
       version = choice else @waiting(post).first() else return false
       if moderator == author_of(post) or not @waiting(post).has(version) { return false }
       @judged.add((post, version))
@@ -159,7 +163,7 @@ fn Model.outcome(self, post: Number, version: Int) -> Text {
 fn take_step(edit saved: State, step: Step, now: Moment) {
   match step {
     :rewrite(post, text) => _ = saved.add_edit(PostId(post), text.body())
-    :report(post, reporter) => saved.add_report(PostId(post), reporter.login(), "Spam", now)
+    :report(post, _, reporter) => saved.add_report(PostId(post), reporter.login(), "Spam", now)
     :judge(moderator, post, choice, rule) => {
       saved.add_report(PostId(post), moderator.login(), "Spam", now)
       verdict: Verdict = if rule is some(broken) { :strike(broken) } else { :dismiss }
