@@ -20,6 +20,7 @@
 13. Each line of my record as a reporter gives a report that I really made, and what became of the
     very version that I reported.
 14. Looking up a reporter changes no case, hold or standing.
+15. My report is filed under the very version that it names, or is refused.
 
 ## Other rules
 - A suspension starts when it's confirmed. Those that overlap are served together.
@@ -33,9 +34,10 @@
 - A post's version 1 is the text that the forum first sent, even if that was only as another's
   context. Repeating the latest text adds no version, but going back to an older text does.
 - A repeated `POST` may carry any version's text, with the same thread and author.
-- A report is of the version that's latest when it arrives. Only a reported version can be judged.
-- A dismissal clears one version, so a report of a later one reopens the case. An edit alone
-  doesn't.
+- A report that names no version is of the one that's latest when it arrives. Only a reported
+  version can be judged.
+- A dismissal clears one version, so a report of another, earlier or later, reopens the case. An
+  edit alone doesn't.
 - Once a post has been struck, even if that's overturned, none of its versions waits for a verdict.
 - A verdict is on the version that `TAKE` last showed on that connection. If that has stopped
   waiting, a preview or `CONFIRM` gets `not_waiting`.
@@ -65,6 +67,8 @@
   `unjudged` version stays so if the strike is overturned. Only `dismissed` counts as dismissed.
 - A version that isn't all digits gets `usage`, before the post is looked up. After `no_post` or
   `no_case` come `no_version`, `not_waiting`, `own_post`, `own_decision` and `held`, in that order.
+- A `REPORT` gets `no_version` after `bad_id`, `bad_name`, `bad_text` and `no_post`. So does one
+  whose version is too large to read.
 - Once memory is nearly full, new posts, edits, reports and appeals are refused. A small reserve
   lets the moderators go on with the cases that are waiting.
 - A public address gets 30 wrong tries at a token under 16 bytes, and then one every 2 seconds.

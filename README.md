@@ -86,10 +86,14 @@ Bo hears it, since Ann can't:
   member can close them and write commands, which the server can't tell from the forum's own.
 - **Lock a post on the forum once it has been struck,** even if the strike is overturned. Its later
   edits and reports are only recorded, so no moderator is asked about them, whatever they say.
-- **Send a post's edits and reports in the order that they were made,** and repeat a line that got
-  `unsure` before sending the next. A report is of the version that's latest when it arrives.
-- **A text that's edited away before any report arrives can be read, but not struck.** `REPORT`
-  doesn't name a version, and only a reported one can be judged. `CONTEXT post version` shows it.
+- **Send a post's edits in the order that they were made,** and repeat a line that got `unsure`
+  before sending the next.
+- **In each `REPORT`, name the version that the member read.** That's 1 for the text of the first
+  `POST`, or else the number that `EDIT` replied with. Don't count edits yourself, since one that's
+  repeated or refused takes no number. A report that names no version is filed under the latest, so
+  a quick edit would escape it.
+- **Hold a report back until its text is saved,** which is when its `POST` or `EDIT` gets `OK`. A
+  text that's refused can't be reported, so keep members within the limits on names and texts.
 - **Reports and edits have no quota, so the forum has to limit floods.** About 11,000 of the longest
   reports fill 128 MB, and the longest edit takes as much as eight of them. Then nobody can report
   or appeal until the server is given more memory. With memory full, a reply of a megabyte or more
@@ -131,7 +135,7 @@ Other unprintable characters are escaped, as in `\u{1b}`.
 | | `RULES`, `HELP`, `QUIT` | |
 | Forum | `POST post thread "author" "text"` | Saves a post. Send reported ones, and those around them |
 | | `EDIT post "text"` | Saves the post's next version, unless the latest has that text. Replies `OK version N` |
-| | `REPORT post "reporter" "reason"` | Reports the post's latest version |
+| | `REPORT post [version] "reporter" "reason"` | Reports that version, by default the latest. One that the post doesn't have gets `no_version` |
 | | `APPEAL post "member" "reason"` | Appeals against the member's strike |
 | Both | `CASE post` | Ends with `OK` and reported, dismissed, struck, appealed, upheld or overturned |
 | | `STANDING "member"` | Lists the strikes, and ends with `OK points=N suspended_until=TIME`, or `=none` |
@@ -144,14 +148,18 @@ A post's text may take 64 KiB, and a reason 8 KiB. These limits count decoded by
 
 The forum sends each name, text and reason as a JSON string, and an empty text as `""`. If a string
 is missing, bare, unclosed or invalid, or more follows the last, the reply is `ERR usage`, nothing
-is saved and the connection closes. A well-formed line with a bad number, name or text is only
-refused. The forum has to enforce suspensions, by asking for `STANDING`.
+is saved and the connection closes. The same goes for a report's version that isn't all digits. A
+well-formed line with a bad number, name or text is only refused. The forum has to enforce
+suspensions, by asking for `STANDING`.
 
 ## Edited posts
 
 Each reported version waits until it's dismissed or the post is struck, and `CASE` ends
 `OK reported` while any does. A post gets one strike at most, so `TAKE` names the lowest 20 of the
 other waiting versions, and a moderator can take the worst. An appeal is of the struck version.
+
+A post's time and place in the queue are those of its longest-waiting version, so no report sends it
+back. Its count of reports there, and a `TAKE` that names no version, go by the lowest that waits.
 
 Once a post has a second version, its text, reports and decisions say which is meant. The posts
 around it are shown at their latest. `TAKE` lists only its own version's reports, while `CASE` and

@@ -45,11 +45,14 @@ pub fn Words.finish(self) {
 // A line without the JSON strings that its command takes, or with more after them.
 pub data BadQuoting {}
 
-// Checks that what's left is that many words and then that many strings, whatever their values.
-pub fn Words.check_quoting(self, numbers: Size, strings: Size) fails BadQuoting {
+// Checks that what's left is that many words and then that many strings, whatever their values. If
+// it `allows_version`, a word of digits may come between them.
+pub fn Words.check_quoting(self, numbers: Size, strings: Size, allows_version: Bool = false)
+    fails BadQuoting {
   var ahead = copy self
   {
     for _ in 0..numbers { _ = ahead.word() }
+    if allows_version { _ = ahead.optional_version() }
     for _ in 0..strings { _ = ahead.string() }
     ahead.finish()
   } catch _ {
@@ -100,9 +103,10 @@ pub fn Words.name(edit self) -> Name { Name.of(@string()) else fail Refusal.bad_
 pub fn Words.body(edit self) -> Body { Body.of(@string()) else fail Refusal.bad_text }
 pub fn Words.reason(edit self) -> Reason { Reason.of(@string()) else fail Refusal.bad_text }
 
-// A version may be left out. A number that's too large to read is still one that no post has.
+// A version may be left out, at the end of a line or before a string. A number that's too large to
+// read is still one that no post has.
 pub fn Words.optional_version(edit self) -> Version? {
-  if @is_empty() { return none }
+  if @is_empty() or @rest.starts_with(`"`) { return none }
   word = @word()
   if not word.bytes.all(byte => byte.is_digit()) { fail Refusal.usage }
   word.parse_digits(10) else Int.max_value()

@@ -24,9 +24,10 @@ pub fn respond(line: [u8]) -> Text fails Refusal | BadQuoting {
       reply.ok("version {version}")
     }
     "report" => {
-      words.check_quoting(numbers: 1, strings: 2)
-      (post, reporter, reason) = (words.post(), words.name(), words.reason())
-      change(:forum, (draft, now) => draft.add_report(post, reporter, reason, now))
+      words.check_quoting(numbers: 1, strings: 2, allows_version: true)
+      (post, version) = (words.post(), words.optional_version())
+      (reporter, reason) = (words.name(), words.reason())
+      change(:forum, (draft, now) => draft.add_report(post, version, reporter, reason, now))
       reply.ok("reported")
     }
     "appeal" => {

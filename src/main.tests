@@ -652,14 +652,15 @@ test "a forum line with bad quoting closes the connection, even if a value is al
   })
 }
 
-table Request | start: Str | string_count: Size {
-  post        | "POST 9 7" | 2
-  bad_post    | "POST x 7" | 2
-  edit_post   | "EDIT 1"   | 1
-  bad_edit    | "EDIT x"   | 1
-  report      | "REPORT 1" | 2
-  appeal      | "APPEAL 1" | 2
-  standing    | "STANDING" | 1
+table Request    | start: Str   | string_count: Size {
+  post           | "POST 9 7"   | 2
+  bad_post       | "POST x 7"   | 2
+  edit_post      | "EDIT 1"     | 1
+  bad_edit       | "EDIT x"     | 1
+  report         | "REPORT 1"   | 2
+  report_version | "REPORT 1 1" | 2
+  appeal         | "APPEAL 1"   | 2
+  standing       | "STANDING"   | 1
 }
 
 type Damage = missing | bare | unclosed | bad_escape | half_pair | line_break | followed

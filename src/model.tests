@@ -163,9 +163,10 @@ fn Model.outcome(self, post: Number, version: Int) -> Text {
 fn take_step(edit saved: State, step: Step, now: Moment) {
   match step {
     :rewrite(post, text) => _ = saved.add_edit(PostId(post), text.body())
-    :report(post, _, reporter) => saved.add_report(PostId(post), reporter.login(), "Spam", now)
+    :report(post, choice, reporter) =>
+      saved.add_report(PostId(post), choice, reporter.login(), "Spam", now)
     :judge(moderator, post, choice, rule) => {
-      saved.add_report(PostId(post), moderator.login(), "Spam", now)
+      saved.add_report(PostId(post), none, moderator.login(), "Spam", now)
       verdict: Verdict = if rule is some(broken) { :strike(broken) } else { :dismiss }
       rule_on(edit saved, moderator.login(), PostId(post), choice, verdict, now)
     }

@@ -7,7 +7,7 @@ part of state
 pub type Command =
   | add_post(id: PostId, post: Post)
   | add_edit(id: PostId, body: Body)
-  | report(post: PostId, reporter: Name, reason: Reason)
+  | report(post: PostId, version: Version?, reporter: Name, reason: Reason)
   | appeal(post: PostId, member: Name, reason: Reason)
   | take_case(moderator: Name, mode: Mode, post: PostId, version: Version)
   | release(moderator: Name)
@@ -93,7 +93,7 @@ fn State.carry_out(edit self, command: Command, now: Moment) {
   match command {
     :add_post(id, post) => @add_post(id, post)
     :add_edit(id, body) => _ = @add_edit(id, body)
-    :report(post, reporter, reason) => @add_report(post, reporter, reason, now)
+    :report(post, version, reporter, reason) => @add_report(post, version, reporter, reason, now)
     :appeal(post, member, reason) => @add_appeal(post, member, reason, now)
     :take_case(moderator, mode, post, version) => @take_case(moderator, mode, post, version, now)
     :release(moderator) => @release_case(moderator)
@@ -182,7 +182,7 @@ proof fn ruling_keeps_mirror(
 // What's left of the command if this post has no case. Taking a case also puts back the last one.
 fn Command.without(self, unreported: PostId) -> Command? {
   match self {
-    :report(post, _, _) | :appeal(post, _, _) if post == unreported => none
+    :report(post, _, _, _) | :appeal(post, _, _) if post == unreported => none
     :rule(ruling) if ruling.post == unreported => none
     :take_case(moderator, _, post, _) if post == unreported => :release(moderator)
     else => self

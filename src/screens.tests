@@ -19,7 +19,7 @@ fn forum() -> State {
   var state = State.new()
   for post in 11..=14 {
     state.add_post(PostId(post), Post { thread: ThreadId(7), author: "mal", body: "Hello" })
-    state.add_report(PostId(post), "dee", "Look at this", january(1))
+    state.add_report(PostId(post), 1, "dee", "Look at this", january(1))
   }
 
   _ = state.rule_on("ann", 11, :strike(:privacy), day: 2)
@@ -106,7 +106,7 @@ test "a case lists 20 reports in the order of their reporters, and counts the re
   var state = forum()
   for number in reverse 10..31 {
     reporter = Name.of("eve{number}") else panic("this is a valid name")
-    state.add_report(PostId(14), reporter, "Spam", january(6))
+    state.add_report(PostId(14), 1, reporter, "Spam", january(6))
   }
 
   listed = List.filled_by(19, at => "    eve{10 + at}: Spam\n").join("")

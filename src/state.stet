@@ -169,6 +169,10 @@ pub fn State.latest_version(self, id: PostId) -> Version { 1 + @edits.count_unde
 
 pub fn State.is_edited(self, id: PostId) -> Bool { @latest_version(id) > 1 }
 
+fn State.has_version(self, id: PostId, version: Version) -> Bool {
+  1 <= version <= @latest_version(id)
+}
+
 pub fn State.text(self, id: PostId, version: Version) -> Body {
   claim if succeeds { result == @text_of(id, version) }
 
@@ -188,17 +192,32 @@ pub fn State.posts_around(self, id: PostId, count: Size) -> List<(PostId, Post)>
 // ## Reports and appeals
 
 // A version's first report opens its case. A member's second report of a version adds nothing.
-pub fn State.add_report(edit self, post: PostId, reporter: Name, reason: Reason, now: Moment) {
-  claim if @posts.row(post) is not none {
-    succeeds and @cases.row((post, @latest_version(post))) is not none
+// A report that names no version is of the latest.
+pub fn State.add_report(
+  edit self,
+  post: PostId,
+  named: Version?,
+  reporter: Name,
+  reason: Reason,
+  now: Moment,
+) {
+  // It's filed under that very version and no other, or else it's refused.
+  spec meant = named else (old @last_version(post))
+  claim succeeds == (@posts.row(post) is not none and 1 <= meant <= @last_version(post))
+  claim if succeeds { @cases.row((post, meant)) is not none }
+  claim every key: (PostId, Version, Name) {
+    @reports.row(key)
+      == if succeeds and key == (post, meant, reporter) {
+        some((old self).reports.row(key) else Report { reason })
+      } else {
+        (old self).reports.row(key)
+      }
   }
 
-  claim if succeeds {
-    @reports.row((post, @latest_version(post), reporter))
-      == ((old self).reports.row((post, @latest_version(post), reporter)) else Report { reason })
-  }
+  if not @posts.has(post) { fail Refusal.no_post }
+  version = named else @latest_version(post)
+  if not @has_version(post, version) { fail Refusal.no_version }
 
-  version = @latest_version(post)
   if not @cases.has((post, version)) { @open_case(post, version, now) }
   key = (post, version, reporter)
   if not @reports.has(key) { @reports.insert(key, Report { reason }) }
@@ -380,7 +399,7 @@ fn State.ruling_obstacle(
 ) -> Refusal? {
   case = @cases.get((post, version)) else {
     if not @is_reported(post) { return :no_case }
-    return if 1 <= version <= @latest_version(post) { :not_waiting } else { :no_version }
+    return if @has_version(post, version) { :not_waiting } else { :no_version }
   }
 
   if mode is :reports and @struck_version(post) is not none { return :not_waiting }

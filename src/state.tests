@@ -13,7 +13,7 @@ fn State.rule_on(edit self, moderator: Name, post: PostId, verdict: Verdict) {
 fn struck() -> State {
   var state = State {}
   state.add_post(advert, Post { thread: ThreadId(1), author: "mal", body: "Buy my pills" })
-  state.add_report(advert, "dee", "An advert", noon)
+  state.add_report(advert, 1, "dee", "An advert", noon)
   state.rule_on("ann", advert, :strike(:spam))
   state
 }

@@ -275,7 +275,7 @@ pub fn a_preview_outlasts_edits_and_reports(
 ) -> Bool fails nothing {
   claim result
 
-  if command is not :add_edit(_, _) | :report(_, _, _) { return true }
+  if command is not :add_edit(_, _) | :report(_, _, _, _) { return true }
   Ruling { moderator, post, version, verdict } = ruling
   before = state.preview(moderator, post, version, verdict, now) catch _ { return true }
   state.carry_out(command, now) catch _ { return true }
