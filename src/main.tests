@@ -4,7 +4,7 @@ import net
 import tasks
 import time
 import server/scenarios { checkpoint, power_loss, send_sigterm, set_disk_fault, start, write_bytes }
-import ./model { Model, Person, Step, author_of }
+import ./model { Choice, Model, Person, Step, author_of }
 import ./reply
 
 with scenarios
@@ -1792,6 +1792,89 @@ test "a report that races with TAKE is either shown by it or is a new report" {
     run("ann", ["DISMISS"])
     expect (refusal("ann", "CONFIRM") == "new_reports")
       != answers.any(answer => answer.contains("zoe: A threat"))
+  })
+}
+
+// ## One moderator's connection, against a model
+
+type EitherPost = Int where 1 <= it <= 2
+
+type Move =
+  | take_post(post: EitherPost, version: Choice)
+  | report(post: EitherPost, version: Choice, reporter: Person)
+  | rewrite(post: EitherPost)
+  | rule(strikes: Bool)
+
+type Moves = List<Move> where it.size <= 16
+
+// What Ann's connection should remember.
+data Sitting {
+  reports: Set<(Int, Int, Person)> = Set(),
+  taken: (Int, Int)? = none,  // the post and the version
+  has_new_report: Bool = false,
+  was_told: Bool = false,
+}
+
+fn Sitting.make(edit self, move: Move) {
+  match move {
+    :take_post(post, version) => if status("ann", "TAKE {post} {version}").starts_with("OK ") {
+      self = Sitting { reports: @reports, taken: (post, version) }
+    }
+    :report(post, version, reporter) => {
+      run("forum", ["REPORT {post} {version} \"{reporter.name}\" \"Spam\""])
+      is_new = @reports.add((post, version, reporter))
+      if is_new and @taken is some((taken, _)) and taken == post { @has_new_report = true }
+    }
+    :rewrite(post) => run("forum", ["EDIT {post} \"After {@reports.size} reports\""])
+    :rule(strikes) => @rule(if strikes { "RULE spam" } else { "DISMISS" })
+  }
+}
+
+fn Sitting.rule(edit self, verdict: Str) {
+  (post, version) = @taken else {
+    expect refusal("ann", verdict) == "not_held"
+    return
+  }
+
+  var judged = judged_versions(post)
+  run("ann", [verdict])
+  if @has_new_report and not @was_told {
+    expect refusal("ann", "CONFIRM") == "new_reports"
+    expect refusal("bo", "TAKE {post}") == "held"
+    @was_told = true
+  } else {
+    expect status("ann", "CONFIRM") == "OK confirmed"
+    judged.push(version)
+    @taken = none
+  }
+
+  expect judged_versions(post) == judged
+}
+
+fn judged_versions(post: Int) -> List<Int> {
+  send("forum", "CASE {post}").lines().filter_map(line => {
+    ["version", number, "judged", ..] = line.words().list() else return none
+    number.to_int()
+  })
+}
+
+test "a verdict is on the version taken, and is refused once if its post has new reports" (
+  moves: Moves,
+) {
+  with_server(() => {
+    var sitting = Sitting {}
+    for post in 1..=2 {
+      run("forum", [
+        "POST {post} 7 \"mal\" \"One\"",
+        "EDIT {post} \"Two\"",
+        "EDIT {post} \"Three\"",
+      ])
+      for version in 1..=2 { sitting.make(:report(post, version, :cy)) }
+    }
+
+    sitting.make(:take_post(1, 1))
+    for move in moves { sitting.make(move) }
+    for _ in 0..2 { sitting.rule("DISMISS") }
   })
 }
 
