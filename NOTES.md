@@ -21,6 +21,8 @@
     very version that I reported.
 14. Looking up a reporter changes no case, hold or standing.
 15. My report is filed under the very version that it names, or is refused.
+16. Before my verdict on a report is saved, I'm told if more came since I took the post, yet no
+    flood of reports or edits can stop me ruling.
 
 ## Other rules
 - A suspension starts when it's confirmed. Those that overlap are served together.
@@ -51,6 +53,9 @@
   the lowest that waits, even if the moderator last took another.
 - `CONFIRM` is refused as stale if the preview would now come out differently. After any refusal,
   even `not_saved`, it needs a new preview. Edits and reports never make a preview stale.
+- A report of any version brings `new_reports`, even of one that's been judged. Each connection goes
+  by its own last successful `TAKE`, and reading the report with another command doesn't count.
+  `stale` and the refusals before it come first, and don't use up the one warning.
 - Names are compared exactly, so a renamed member or moderator is a new person. A name that the
   server hasn't seen has a clean record.
 - A thread is shown in the order of its posts' numbers. A queue shows its oldest 20 cases, and a

@@ -174,6 +174,16 @@ around it are shown at their latest. `TAKE` lists only its own version's reports
       other versions waiting: 3
     OK you have post 5; RULE name, DISMISS or RELEASE
 
+## Reports that arrive after `TAKE`
+
+If any version of the post has gained a report since the connection's last successful `TAKE`,
+confirming a strike or a dismissal gets `ERR new_reports`. Nothing is saved, and the moderator keeps
+the post. They can take it again to see what now waits, and `REPORTS` lists every report.
+
+This happens at most once for each `TAKE`, so nobody can stall a ruling. A new preview can then be
+confirmed, whatever else arrives. Edits and repeated reports don't count, and a ruling on an appeal
+is never refused for this.
+
 ## A member's record as a reporter
 
 `REPORTER` takes a name as `STANDING` does, and works in either mode. Each page begins with the

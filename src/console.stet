@@ -14,6 +14,8 @@ pub type Session {
   mode: Mode = :reports,
   // the version that TAKE last showed here, though a colleague may have taken the post over
   taken: (PostId, Version)? = none,
+  // how many reports its post had then, or none once the moderator has been told of more
+  reports_seen: Int? = none,
   shown: Preview? = none,  // what the last command previewed
   pub readonly has_quit: Bool = false,
 }
@@ -91,8 +93,18 @@ pub fn Session.respond(edit self, line: [u8]) -> Text fails Refusal {
   }
 
   // Only CONFIRM makes a ruling. It's the one that the last reply showed, in this moderator's name.
-  claim before State.confirm(_, moderator, shown, _) {
+  claim before State.confirm(_, moderator, shown, _, _) {
     parse returned :confirm and moderator == old @moderator and shown == old @shown
+  }
+
+  // A ruling is checked against the last successful TAKE's count, until that has refused one.
+  claim before State.confirm(reports_seen: seen) { seen == old @reports_seen }
+  claim if succeeds and parse returned :take_case(_, _) {
+    @reports_seen is not none
+  } else if fails :new_reports and parse returned :confirm {
+    @reports_seen is none
+  } else {
+    @reports_seen == old @reports_seen
   }
 
   // A preview lasts for one command, so a mistyped second RULE can't leave the first in force.
@@ -134,6 +146,13 @@ fn Session.take_case(edit self, wanted_post: PostId?, wanted_version: Version?) 
       and screens.taken_case(post: post, version: version) returned _
   }
 
+  // A report is new unless it's in the very data that the reply was written from.
+  claim if succeeds {
+    any screens.taken_case(state: saved, post: post) returned _ {
+      @reports_seen == saved.report_count(post)
+    }
+  }
+
   taken = change(:moderator, (draft, now) => {
     post = wanted_post else draft.next_post(@moderator, @mode, now)
     version = wanted_version else draft.version_to_take(@mode, post)
@@ -141,8 +160,10 @@ fn Session.take_case(edit self, wanted_post: PostId?, wanted_version: Version?) 
     (post, version)
   })
 
+  saved = database.state()
   @taken = taken
-  screens.taken_case(database.state(), @moderator, @mode, taken.0, taken.1)
+  @reports_seen = saved.report_count(taken.0)
+  screens.taken_case(saved, @moderator, @mode, taken.0, taken.1)
 }
 
 fn Session.release(edit self) {
@@ -163,7 +184,13 @@ fn Session.confirm(edit self, shown: Preview) -> Text {
   claim if succeeds { change returned _ and result == screens.confirmed(shown) }
   claim before screens.confirmed(told) { State.confirm(shown: told) returned _ }
 
-  change(:moderator, (draft, now) => draft.confirm(@moderator, shown, now))
+  change(:moderator, (draft, now) => {
+    draft.confirm(@moderator, shown, @reports_seen, now)
+  }) catch :new_reports {
+    @reports_seen = none  // Or a flood of reports could put off the ruling forever.
+    fail Refusal.new_reports
+  }
+
   @taken = none
   screens.confirmed(shown)
 }

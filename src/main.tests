@@ -1492,6 +1492,12 @@ test "edits and reports don't make any kind of preview stale" {
 
     run("bo", ["TAKE", verdict])
     run("forum", [`REPORT 1 "eve" "Spam"`, `EDIT 1 "Sorry"`, `REPORT 1 "eve" "Still spam"`])
+    if verdict is "RULE spam" | "DISMISS" {
+      expect refusal("bo", "CONFIRM") == "new_reports"
+      run("bo", [verdict])
+      run("forum", [`REPORT 1 1 "zoe" "Spam"`, `EDIT 1 "Bye"`, `REPORT 1 "zoe" "Still spam"`])
+    }
+
     expect status("bo", "CONFIRM") == "OK confirmed"
   })
 }
@@ -1622,7 +1628,9 @@ test "a version that's reported as another is dismissed is left in the queue" {
   with_server(() => {
     report(1, "mal")
     run("ann", ["TAKE", "DISMISS"])
-    run("forum", [`EDIT 1 "Worse"`])
+    run("forum", [`REPORT 1 "eve" "Spam"`, `EDIT 1 "Worse"`])
+    expect refusal("ann", "CONFIRM") == "new_reports"  // So the next one is accepted in any order.
+    run("ann", ["DISMISS"])
     _ = simulate(
       only: [],
       () => tasks.all(() => run("ann", ["CONFIRM"]), () => run("forum", [`REPORT 1 "dee" "Spam"`])),

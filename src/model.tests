@@ -189,7 +189,12 @@ fn rule_on(
 ) {
   version = choice else saved.version_to_take(verdict.mode(), post)
   saved.take_case(moderator, verdict.mode(), post, version, now)
-  saved.confirm(moderator, saved.preview(moderator, post, version, verdict, now), now)
+  saved.confirm(
+    moderator,
+    saved.preview(moderator, post, version, verdict, now),
+    reports_seen: none,
+    now,
+  )
 }
 
 fn expect_same_versions(saved: State, model: Model, now: Moment) {

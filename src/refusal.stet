@@ -20,6 +20,7 @@ pub table Refusal | message: Str {
   no_rule         | "there's no such rule, and RULES lists them"
   no_preview      | "CONFIRM has to come straight after a preview"
   stale           | "the member's strikes have changed since that preview, so preview it again"
+  new_reports     | "more reports have arrived, so TAKE the post again"
   no_strike       | "that member has no strike for that post"
   appealed        | "that strike has already been appealed"
   own_decision    | "you made that decision, so another moderator has to hear the appeal"

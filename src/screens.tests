@@ -10,7 +10,7 @@ fn january(day: Int) -> Moment { Moment.epoch() + 24h * (day - 1) }
 fn State.rule_on(edit self, moderator: Name, post: Int, verdict: Verdict, day: Int) -> Preview {
   @take_case(moderator, verdict.mode(), PostId(post), 1, january(day))
   shown = @preview(moderator, PostId(post), 1, verdict, january(day))
-  @confirm(moderator, shown, january(day))
+  @confirm(moderator, shown, reports_seen: none, january(day))
   shown
 }
 

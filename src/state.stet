@@ -531,12 +531,23 @@ pub fn State.preview(
 }
 
 // Since the preview, a strike may have expired, or a colleague may have ruled on the same member.
-pub fn State.confirm(edit self, moderator: Name, shown: Preview, now: Moment) {
-  // A preview that still stands is always accepted.
+// `reports_seen` is how many reports the post had when it was taken, or none to ignore new ones.
+pub fn State.confirm(edit self, moderator: Name, shown: Preview, reports_seen: Int?, now: Moment) {
+  // A preview that still stands is accepted, unless it would bury a report. None is ever removed,
+  // so any new one raises the count.
+  spec buries_reports = shown.verdict is :strike(_) | :dismiss
+    and reports_seen is some(seen)
+    and (old self).reports.count_in(:under(shown.post)) > seen
   claim if (old self).preview(
     moderator, shown.post, shown.version, shown.verdict, now,
   ) returns fresh {
-    succeeds == (fresh == shown)
+    if fresh != shown {
+      fails :stale
+    } else if buries_reports {
+      fails :new_reports
+    } else {
+      succeeds
+    }
   }
 
   claim if succeeds {
@@ -566,6 +577,11 @@ pub fn State.confirm(edit self, moderator: Name, shown: Preview, now: Moment) {
 
   Preview { post, version, .. } = shown
   if @preview(moderator, post, version, shown.verdict, now) != shown { fail Refusal.stale }
+  if shown.verdict.mode() is :reports
+      and reports_seen is some(seen)
+      and @report_count(post) > seen {
+    fail Refusal.new_reports
+  }
 
   var case = @case(post, version)
   position = @cases.count_by(it => it.decided, post)

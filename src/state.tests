@@ -6,7 +6,7 @@ const noon = Moment.epoch() + 12h
 
 fn State.rule_on(edit self, moderator: Name, post: PostId, verdict: Verdict) {
   @take_case(moderator, verdict.mode(), post, 1, noon)
-  @confirm(moderator, @preview(moderator, post, 1, verdict, noon), noon)
+  @confirm(moderator, @preview(moderator, post, 1, verdict, noon), reports_seen: none, noon)
 }
 
 // Ann has given Mal a strike.
