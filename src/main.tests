@@ -1575,9 +1575,18 @@ test "TAKE names the lowest 20 of the other waiting versions, and by default tak
     report_versions(23)
     taken = each(1, 7, 21, 22)
     others = List.filled_by(23, at => at + 1).filter(version => version != taken).first_items(20)
-    expect send("ann", "TAKE 1 {taken}")
-      .contains("\n  other versions waiting: {others.map(other => "{other}").join(", ")}\nOK ")
+    expect send("ann", "TAKE 1 {taken}").contains(
+      "\n  other versions waiting: {others.map(other => "{other}").join(", ")} and 2 more\nOK "
+    )
     expect send("ann", each("TAKE", "TAKE 1")).contains("> 1 mal (version 1 of 23): ")
+  })
+}
+
+test "TAKE says how many waiting versions it has left out" {
+  with_server(() => {
+    (count, ending) = each((21, "20, 21"), (22, "20, 21 and 1 more"), (31, "20, 21 and 10 more"))
+    report_versions(count)
+    expect send("ann", "TAKE 1").contains(" {ending}\nOK ")
   })
 }
 

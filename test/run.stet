@@ -98,9 +98,10 @@ fn judge_one_of_many_versions(port: net.Port) {
     expect_quickly(forum, "EDIT 8 \"Text {version_count}\"", "OK version {version_count}")
     expect_quickly(forum, `REPORT 8 "dee" "Spam"`, "OK reported")
     expect_quickly(forum, `POST 8 13 "mal" "Text 2"`, "OK saved")
+    expect_quickly(bo, "TAKE 8 {version_count}", " 19, 20 and 4,979 more\nOK ")
     expect_quickly(bo, "TAKE 8", "> 8 mal (version 1 of {version_count}): Text 1\n")
     others = List.filled_by(20, at => "{at + 2}").join(", ")
-    expect_quickly(bo, "TAKE 8", "\n  other versions waiting: {others}\nOK ")
+    expect_quickly(bo, "TAKE 8", "\n  other versions waiting: {others} and 4,979 more\nOK ")
     expect_quickly(bo, "DISMISS", "OK preview")
     expect_quickly(bo, "CONFIRM", "OK confirmed")
   })
