@@ -1,15 +1,22 @@
 // The proofs stop at the values in a preview or a case. These tests check the words that show them,
 // with a different number or time in every place, so that no two can be swapped unnoticed.
-import ./fields { ThreadId }
+import ./fields { Body, ThreadId }
 import ./state { Post }
 import ./verdicts { Verdict }
 
 fn january(day: Int) -> Moment { Moment.epoch() + 24h * (day - 1) }
 
 // Returns the preview that the moderator confirmed.
-fn State.rule_on(edit self, moderator: Name, post: Int, verdict: Verdict, day: Int) -> Preview {
-  @take_case(moderator, verdict.mode(), PostId(post), 1, january(day))
-  shown = @preview(moderator, PostId(post), 1, verdict, january(day))
+fn State.rule_on(
+  edit self,
+  moderator: Name,
+  post: Int,
+  verdict: Verdict,
+  day: Int,
+  version: Version = 1,
+) -> Preview {
+  @take_case(moderator, verdict.mode(), PostId(post), version, january(day))
+  shown = @preview(moderator, PostId(post), version, verdict, january(day))
   @confirm(moderator, shown, reports_seen: none, january(day))
   shown
 }
@@ -112,6 +119,38 @@ test "a case lists 20 reports in the order of their reporters, and counts the re
   listed = List.filled_by(19, at => "    eve{10 + at}: Spam\n").join("")
   expect case_record(state, :forum, PostId(14))
     == "  22 reports\n    dee: Look at this\n{listed}    and 2 more\nOK reported\n"
+}
+
+type VersionCount = Int where 1 <= it <= 60
+
+test "TAKE names or counts each of the post's other waiting versions, and no more" (
+  count: VersionCount,
+  unreported: List<VersionCount>,
+  dismissed: List<VersionCount>,
+) {
+  post = PostId(15)
+  var state = forum(), waiting = List<Version>()
+  state.add_post(post, Post { thread: ThreadId(8), author: "mal", body: "1" })
+  for version in 1..=count {
+    _ = state.add_edit(post, Body.of("{version}") else panic("this is short"))
+    if unreported.has(version) { continue }
+    state.add_report(post, version, "dee", "Spam", january(6))
+    if dismissed.has(version) {
+      _ = state.rule_on("ann", 15, :dismiss, day: 6, version: version)
+    } else {
+      waiting.push(version)
+    }
+  }
+
+  // The taken version may itself have been judged, on another connection, before the reply.
+  for taken in 1..=count {
+    others = waiting.filter(version => version != taken)
+    screen = taken_case(state, "bo", :reports, post, taken)
+    line = (screen.cut_text("other versions waiting: ").1 else "").cut('\n').0
+    (named, more) = line.trim_suffix(" more").cut_text(" and ")
+    expect named == others.first_items(20).map(version => "{version}").join(", ")
+    expect more?.to_int() == if others.size > 20 { some(others.size - 20) } else { none }
+  }
 }
 
 test "a standing gives each strike's penalty and dates" {
