@@ -1,5 +1,10 @@
 # Notes
 
+## Open questions
+- Should the `and 4980 more` under a case's first 20 reports have a comma? The ticket asks for
+  `TAKE`'s count of unlisted versions "as `CASE` writes its own", and gives `4,979 more`. `CASE` only
+  has commas in its total, as in `5,000 reports`. So the new count has them, and that line doesn't.
+
 ## Rules that must always hold
 1. However often my post is edited and reported, it earns me at most one strike, and no version is
    judged twice.

@@ -156,7 +156,8 @@ suspensions, by asking for `STANDING`.
 
 Each reported version waits until it's dismissed or the post is struck, and `CASE` ends
 `OK reported` while any does. A post gets one strike at most, so `TAKE` names the lowest 20 of the
-other waiting versions, and a moderator can take the worst. An appeal is of the struck version.
+other waiting versions and counts the rest, as in `20, 21 and 4,979 more`. A moderator can then take
+the worst. An appeal is of the struck version.
 
 A post's time and place in the queue are those of its longest-waiting version, so no report sends it
 back. Its count of reports there, and a `TAKE` that names no version, go by the lowest that waits.

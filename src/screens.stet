@@ -86,7 +86,9 @@ fn waiting_lines(state: State, post: PostId, taken: Version) -> List<Text> {
   others = state.waiting_versions(post, max_listed + 1).filter(version => version != taken)
   if others.is_empty() { return [] }
   listed = others.first_items(max_listed).map(version => "{version}")
-  ["other versions waiting: {listed.join(", ")}"]
+  unlisted = state.waiting_count(post, besides: taken) - listed.size
+  more = if unlisted > 0 { " and {unlisted.with_commas()} more" } else { "" }
+  ["other versions waiting: {listed.join(", ")}{more}"]
 }
 
 pub fn case_record(state: State, reader: Caller, post: PostId) -> Text {

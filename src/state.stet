@@ -299,6 +299,16 @@ pub fn State.waiting_versions(self, post: PostId, count: Size) -> List<Version> 
   @cases.all_with_key(it => it.undecided, post).limit(count).keys().map(key => key.1)
 }
 
+pub fn State.waiting_count(self, post: PostId, besides: Version) -> Int {
+  if @struck_version(post) is not none { return 0 }
+  count = @cases.count_by(it => it.undecided, post)
+  if @cases.get((post, besides)) is some(case) and case.decision is none {
+    count - 1
+  } else {
+    count
+  }
+}
+
 fn State.lowest_undecided(self, post: PostId) -> Version? {
   claim if result is some(lowest) { @is_undecided(post, lowest) }
   claim every version: Version {
