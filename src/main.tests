@@ -1480,6 +1480,18 @@ test "a verdict doesn't move on to the next version when its own stops waiting" 
   })
 }
 
+test "neither CONTEXT nor a refused TAKE switches the version that a verdict is on" {
+  with_server(() => {
+    run("forum", [`POST 8 8 "max" "One"`, `REPORT 8 "dee" "First"`])
+    run("forum", [`EDIT 8 "Two"`, `REPORT 8 "dee" "Second"`, `EDIT 8 "Three"`])
+    run("ann", ["TAKE 8 1", "CONTEXT 8 2"])
+    expect refusal("ann", "TAKE 8 3") == "not_waiting"
+    run("ann", ["RULE spam", "CONFIRM"])
+    record = send("ann", "CASE 8")
+    expect record.count("judged by") == 1 and record.contains("\n  version 1 judged by ann")
+  })
+}
+
 test "edits and reports don't make any kind of preview stale" {
   with_server(() => {
     verdict = each("RULE spam", "DISMISS", "OVERTURN", "UPHOLD")
