@@ -28,6 +28,7 @@
 15. My report is filed under the very version that it names, or is refused.
 16. Before my verdict on a report is saved, I'm told if more came since I took the post, yet no
     flood of reports or edits can stop me ruling.
+17. Only a successful `TAKE` chooses the text that my verdict is on.
 
 ## Other rules
 - A suspension starts when it's confirmed. Those that overlap are served together.

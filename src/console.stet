@@ -83,6 +83,16 @@ pub fn Session.respond(edit self, line: [u8]) -> Text fails Refusal {
 
   claim if parse returned :reporter(_, _) { change never called and @taken == old @taken }
 
+  // Only a successful TAKE chooses what a verdict is on, and that's the version that it showed.
+  claim if succeeds and (parse returned :release or parse returned :confirm) {
+    @taken is none
+  } else {
+    @taken == old @taken or (succeeds and parse returned :take_case(_, _))
+  }
+
+  claim not (succeeds and parse returned :take_case(_, _))
+    or any screens.taken_case(post: post, version: version) returned _ { @taken == (post, version) }
+
   // A preview saves nothing. The one that's kept for CONFIRM was asked for, and is in the reply.
   claim if parse returned :preview(_) { change never called }
   claim if @shown is some(preview) {
@@ -161,9 +171,10 @@ fn Session.take_case(edit self, wanted_post: PostId?, wanted_version: Version?) 
   })
 
   saved = database.state()
+  screen = screens.taken_case(saved, @moderator, @mode, taken.0, taken.1)
   @taken = taken
   @reports_seen = saved.report_count(taken.0)
-  screens.taken_case(saved, @moderator, @mode, taken.0, taken.1)
+  screen
 }
 
 fn Session.release(edit self) {

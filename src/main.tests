@@ -1844,6 +1844,18 @@ data Sitting {
   was_told: Bool = false,
 }
 
+// Each post has three versions, of which the first two wait. Ann takes version 1 of post 1.
+fn Sitting.begin() -> Sitting {
+  var sitting = Sitting {}
+  for post in 1..=2 {
+    run("forum", ["POST {post} 7 \"mal\" \"One\"", "EDIT {post} \"Two\"", "EDIT {post} \"Three\""])
+    for version in 1..=2 { sitting.make(:report(post, version, :cy)) }
+  }
+
+  sitting.make(:take_post(1, 1))
+  sitting
+}
+
 fn Sitting.make(edit self, move: Move) {
   match move {
     :take_post(post, version) => if status("ann", "TAKE {post} {version}").starts_with("OK ") {
@@ -1891,19 +1903,28 @@ test "a verdict is on the version taken, and is refused once if its post has new
   moves: Moves,
 ) {
   with_server(() => {
-    var sitting = Sitting {}
-    for post in 1..=2 {
-      run("forum", [
-        "POST {post} 7 \"mal\" \"One\"",
-        "EDIT {post} \"Two\"",
-        "EDIT {post} \"Three\"",
-      ])
-      for version in 1..=2 { sitting.make(:report(post, version, :cy)) }
-    }
-
-    sitting.make(:take_post(1, 1))
+    var sitting = Sitting.begin()
     for move in moves { sitting.make(move) }
     for _ in 0..2 { sitting.rule("DISMISS") }
+  })
+}
+
+// The commands come from HELP, so that this covers any that's added.
+test "no command but a successful TAKE moves a verdict, or uses up its warning of new reports" {
+  with_server(() => {
+    var sitting = Sitting.begin()
+    sitting.make(:report(1, 2, :bo))
+    run("bo", ["TAKE 2"])
+    arguments = each("", "1", "2", "1 2", "1 3", "1 4", "1 2 x", "2 1", "mal", "spam", "appeals")
+    for line in send("ann", "HELP").lines() {
+      command = line.words().first() else panic("HELP has no blank lines")
+      if arguments == "" and command is "RELEASE" | "CONFIRM" | "QUIT" { continue }
+      if command == "TAKE" and arguments is "" | "1" | "1 2" { continue }
+      _ = send("ann", "{command} {arguments}")
+    }
+
+    run("ann", ["MODE reports"])
+    for _ in 0..2 { sitting.rule("RULE spam") }
   })
 }
 
