@@ -39,10 +39,34 @@ fn main() {
     work_with_full_memory(forum, ann, bo)
   })
 
+  read_with_full_memory(port)
   judge_one_of_many_versions(port)
   look_up_busy_reporter(port)
   upgrade_old_data(port)
   look_up_reporter_in_old_data(port)
+}
+
+fn read_with_full_memory(port: net.Port) {
+  with_server(port, "128M", folder: "reading", work: () => {
+    (forum, ann) = (sign_in(port, "forum"), sign_in(port, "ann"))
+    ask(forum, "POST 1 1 \"mal\" \"{`\n`.repeat(32_768)}\"", "OK saved")
+    ask(forum, `POST 2 2 "mal" "x"`, "OK saved")
+    context = exchange(ann, "CONTEXT 1")
+
+    report_until_full(forum, 2)
+    for _ in 0..3 { expect_reply(ann, "CONTEXT 1", context) }
+    ask(ann, "TAKE 2", "OK you have post 2;")
+    judge(ann, 2, "DISMISS")
+  })
+}
+
+fn report_until_full(forum: net.Conn, post: Int) {
+  for number in 0..20_000 {
+    answer = status(forum, "REPORT {post} \"member-{number}\" \"{"x".repeat(8_192)}\"")
+    if answer.starts_with("ERR not_saved") { return }
+  }
+
+  panic("the server's memory never filled up")
 }
 
 fn look_up_busy_reporter(port: net.Port) {
