@@ -40,6 +40,7 @@ fn main() {
   })
 
   read_with_full_memory(port)
+  ask_for_largest_replies_with_full_memory(port)
   judge_one_of_many_versions(port)
   look_up_busy_reporter(port)
   upgrade_old_data(port)
@@ -58,6 +59,75 @@ fn read_with_full_memory(port: net.Port) {
     ask(ann, "TAKE 2", "OK you have post 2;")
     judge(ann, 2, "DISMISS")
   })
+}
+
+fn ask_for_largest_replies_with_full_memory(port: net.Port) {
+  with_server(port, "128M", folder: "largest", work: () => {
+    forum = sign_in(port, "forum")
+    save_largest_records(forum, sign_in(port, "ann"))
+    requests: List<(Literal, Str)> = [
+      ("ann", "TAKE 4"),
+      ("ann", "CONTEXT 4"),
+      ("ann", "CASE 4"),
+      ("ann", "REPORTS 4"),
+      ("ann", "REPORTER zoe"),
+      ("ann", "STANDING mal"),
+      ("ann", "QUEUE"),
+      ("ann", "HELP"),
+      ("ann", "RULES"),
+      ("forum", "CASE 4"),
+      ("forum", `STANDING "mal"`),
+    ]
+    replies = requests.map(((name, line)) => exchange(sign_in(port, name), line))
+
+    report_until_full(forum, 1)
+    for at, (name, line) in requests {
+      expect_reply(sign_in(port, name), line, replies[at])
+      refusals = ask_in_a_crowd(port, name, line, replies[at])
+      if line == "TAKE 4" and refusals == 0 { panic("the crowd didn't use up the memory") }
+    }
+  })
+}
+
+// Mal gets a long history. Post 4, its context and all of Zoe's reports are the longest there are.
+fn save_largest_records(forum: net.Conn, ann: net.Conn) {
+  for post in 100..100 + strike_count {
+    report(forum, post, "mal")
+    judge(ann, post)
+  }
+
+  (body, reason) = (`\n`.repeat(65_536), `\n`.repeat(8_192))
+  for post in 1..=20 { ask(forum, "POST {post} 1 \"zed\" \"{body}\"", "OK saved") }
+  for number in 1..=20 {
+    ask(forum, "REPORT {number} \"zoe\" \"{reason}\"", "OK reported")
+    ask(forum, "REPORT 4 \"member-{number}\" \"{reason}\"", "OK reported")
+  }
+}
+
+// Each client stops reading once its reply has begun, so the server has to hold them all at once.
+// Returns how many were told that it's busy.
+fn ask_in_a_crowd(port: net.Port, name: Literal, line: Str, expected: Str) -> Int {
+  var clients = List<(net.Conn, List<u8>)>(), refusals = 0
+  for _ in 0..20 {
+    client = sign_in(port, name)
+    client.add("{line}\n".bytes)
+    beginning = next_bytes(client)
+    clients.push((client, beginning))
+  }
+
+  for (client, beginning) in clients {
+    answer = read_reply(client, beginning)
+    is_busy = answer == "ERR busy the server is busy, so try again later"
+    if is_busy { refusals += 1 } else if answer != expected { panic("{line} got a wrong reply") }
+
+    // The connection is still open, and a TAKE that was refused has chosen nothing to rule on.
+    ask(client, `STANDING "zed"`, "OK points=0 ")
+    if line.starts_with("TAKE") {
+      ask(client, "DISMISS", if is_busy { "ERR not_held" } else { "OK preview" })
+    }
+  }
+
+  refusals
 }
 
 fn report_until_full(forum: net.Conn, post: Int) {
@@ -412,11 +482,21 @@ fn status(client: net.Conn, line: Str) -> Text {
 // Sends a line, and returns the whole reply without its last line break.
 fn exchange(client: net.Conn, line: Str) -> Text {
   client.add("{line}\n".bytes)
-  var received = List<u8>()
+  read_reply(client, next_bytes(client))
+}
+
+fn read_reply(client: net.Conn, beginning: [u8]) -> Text {
+  var received = copy beginning
   loop {
-    received.extend(client.next() else panic("the server closed the connection"))
-    lines = received.strip_suffix("\n") else continue
-    (first, rest) = lines.cut_last('\n')
-    if not (rest else first).starts_with(" ") { return lines.utf8_lossy() }
+    if received.strip_suffix("\n") is some(lines) {
+      (first, rest) = lines.cut_last('\n')
+      if not (rest else first).starts_with(" ") { return lines.utf8_lossy() }
+    }
+
+    received.extend(next_bytes(client))
   }
+}
+
+fn next_bytes(client: net.Conn) -> List<u8> {
+  client.next() else panic("the server closed the connection")
 }
