@@ -82,6 +82,8 @@
   whose version is too large to read.
 - Once memory is nearly full, new posts, edits, reports and appeals are refused. A small reserve
   lets the moderators go on with the cases that are waiting.
+- If there's no memory for the reply to `TAKE`, a preview or any other command that only reads, it
+  gets `busy`, and the connection stays open. Such a `TAKE` has still moved the moderator's hold.
 - A public address gets 30 wrong tries at a token under 16 bytes, and then one every 2 seconds.
 - A connection is closed after a failed sign-in, a line that's too long or an idle hour. The forum's
   is also closed after a line that isn't a command, even a blank one, isn't UTF-8 or has bad

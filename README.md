@@ -96,12 +96,20 @@ Bo hears it, since Ann can't:
   text that's refused can't be reported, so keep members within the limits on names and texts.
 - **Reports and edits have no quota, so the forum has to limit floods.** About 11,000 of the longest
   reports fill 128 MB, and the longest edit takes as much as eight of them. Then nobody can report
-  or appeal until the server is given more memory. With memory full, a reply of a megabyte or more
-  can also drop the moderator's connection. The largest page of `REPORTS` or `REPORTER` then needs
-  a limit of 256 MB, and 1 GB is enough for the longest texts in `CONTEXT` or `TAKE`. `CASE` and
-  `TAKE` also have a line for each judged version, however many there are. `REPORTER` goes through
-  every saved report while other commands wait. That takes about 40 ms for a million, and 0.3 s if
-  they're all that member's.
+  or appeal until the server is given more memory. The moderators' reserve lasts for about 30,000
+  more rulings at that size, and then they get `not_saved` too.
+- **Set `STET_MEMORY` to `128M` or more.** Then, even with memory full, `TAKE`, a preview and every
+  other command that only reads get their whole reply or else just `ERR busy`, and the connection
+  stays open. A `TAKE` that gets `busy` may still hold the post, but has to be repeated before a
+  verdict on it. At `64M`, a reply over about 3 MB gets `busy`, and the forum's longest lines can
+  close its connection.
+- **With memory full, about an eighth of the limit is left for replies.** At `128M`, that fits the
+  longest texts and reports, which make a `TAKE` of 5.6 MB. A reply takes its room until it's been
+  read, so clients that stop reading can make others get `busy`, and can leave the forum too little
+  for its longest lines. Two things have no bound: `CASE` and `TAKE` have a line for each judged
+  version, and `STANDING` one for each strike. 8,000 versions and 4,000 strikes fit at `128M`.
+- **`REPORTER` goes through every saved report while other commands wait.** That takes about 40 ms
+  for a million, and 0.3 s if they're all that member's.
 - **Saved times stand after a clock is put right.** If it was fast, a suspension or a hold that
   began meanwhile lasts that much longer.
 - **A changed table of totals re-scores past strikes.** They keep their points and expiry dates, but

@@ -3,7 +3,7 @@ import ./cases { Mode }
 import ./fields { Name, PostId, Version, Words }
 import ./policy { Rule }
 import ./refusal { Refusal }
-import ./reply
+import ./reply { unless_busy }
 import ./screens
 import ./state { State, change, database }
 import ./verdicts { Preview, Verdict }
@@ -126,7 +126,7 @@ pub fn Session.respond(edit self, line: [u8]) -> Text fails Refusal {
       @mode = mode
       reply.ok("mode {mode.name}")
     }
-    :queue => screens.queue(database.state(), @moderator, @mode, Clock.now())
+    :queue => unless_busy(() => screens.queue(database.state(), @moderator, @mode, Clock.now()))
     :take_case(post, version) => @take_case(post, version)
     :release => {
       @release()
@@ -134,11 +134,14 @@ pub fn Session.respond(edit self, line: [u8]) -> Text fails Refusal {
     }
     :preview(verdict) => @preview(verdict)
     :confirm => @confirm(shown else fail Refusal.no_preview)
-    :standing(member) => screens.standing(database.state(), member, Clock.now())
-    :case_record(post) => screens.case_record(database.state(), :moderator(@moderator), post)
-    :reports(post, page) => screens.reports(database.state(), @moderator, post, page)
-    :reporter(member, page) => screens.reporter_record(database.state(), @moderator, member, page)
-    :context(post, version) => screens.context(database.state(), post, version)
+    :standing(member) => unless_busy(() => screens.standing(database.state(), member, Clock.now()))
+    :case_record(post) =>
+      unless_busy(() => screens.case_record(database.state(), :moderator(@moderator), post))
+    :reports(post, page) =>
+      unless_busy(() => screens.reports(database.state(), @moderator, post, page))
+    :reporter(member, page) =>
+      unless_busy(() => screens.reporter_record(database.state(), @moderator, member, page))
+    :context(post, version) => unless_busy(() => screens.context(database.state(), post, version))
     :quit => {
       @has_quit = true
       reply.ok("bye")
@@ -171,7 +174,7 @@ fn Session.take_case(edit self, wanted_post: PostId?, wanted_version: Version?) 
   })
 
   saved = database.state()
-  screen = screens.taken_case(saved, @moderator, @mode, taken.0, taken.1)
+  screen = unless_busy(() => screens.taken_case(saved, @moderator, @mode, taken.0, taken.1))
   @taken = taken
   @reports_seen = saved.report_count(taken.0)
   screen
@@ -185,7 +188,12 @@ fn Session.release(edit self) {
 fn Session.preview(edit self, verdict: Verdict) -> Text {
   if verdict.mode() != @mode { fail Refusal.wrong_mode }
   (post, version) = @taken else fail Refusal.not_held
-  preview = database.state().preview(@moderator, post, version, verdict, Clock.now())
+  Preview { member, outcome, .. } = reply.in_own_task(
+    () => database.state().preview(@moderator, post, version, verdict, Clock.now())
+  )
+
+  // It's put together here, since a proof can't follow a value out of another task.
+  preview = Preview { post, version, member, verdict, outcome }
   @shown = preview
   screens.preview(preview)
 }

@@ -1,7 +1,7 @@
 // The commands that the forum's own software sends.
 import ./fields { BadQuoting, Words }
 import ./refusal { Refusal }
-import ./reply
+import ./reply { unless_busy }
 import ./screens
 import ./state { Post, change, database }
 
@@ -39,11 +39,12 @@ pub fn respond(line: [u8]) -> Text fails Refusal | BadQuoting {
     "case" => {
       post = words.post()
       words.finish()
-      screens.case_record(database.state(), :forum, post)
+      unless_busy(() => screens.case_record(database.state(), :forum, post))
     }
     "standing" => {
       words.check_quoting(numbers: 0, strings: 1)
-      screens.standing(database.state(), words.name(), Clock.now())
+      member = words.name()
+      unless_busy(() => screens.standing(database.state(), member, Clock.now()))
     }
     else => fail Refusal.unknown
   }

@@ -10,6 +10,10 @@ const report_count = 500
 const strike_count = 1_000
 const backlog_size = 500
 const version_count = 5_000
+const busy = "ERR busy the server is busy, so try again later"
+
+// Each of these posts is alone in its thread, and has as many line breaks as its number.
+const shorter_posts = [65_536, 16_384, 8_192, 6_000, 4_096, 3_000]
 
 // The last build that refused edits saved this. Post 1 is dismissed, 2 is struck, 3 is reported and
 // 4 is appealed. The zeros that padded state.1 have been cut off.
@@ -65,6 +69,10 @@ fn ask_for_largest_replies_with_full_memory(port: net.Port) {
   with_server(port, "128M", folder: "largest", work: () => {
     forum = sign_in(port, "forum")
     save_largest_records(forum, sign_in(port, "ann"))
+    for post in shorter_posts {
+      ask(forum, "POST {post} {post} \"zed\" \"{`\n`.repeat(post)}\"", "OK saved")
+    }
+
     requests: List<(Literal, Str)> = [
       ("ann", "TAKE 4"),
       ("ann", "CONTEXT 4"),
@@ -80,12 +88,14 @@ fn ask_for_largest_replies_with_full_memory(port: net.Port) {
     ]
     replies = requests.map(((name, line)) => exchange(sign_in(port, name), line))
 
-    report_until_full(forum, 1)
+    report_until_full(forum, 100)  // No reply above shows this post's reports.
     for at, (name, line) in requests {
       expect_reply(sign_in(port, name), line, replies[at])
       refusals = ask_in_a_crowd(port, name, line, replies[at])
       if line == "TAKE 4" and refusals == 0 { panic("the crowd didn't use up the memory") }
     }
+
+    fill_to_the_brim(port)
   })
 }
 
@@ -117,7 +127,7 @@ fn ask_in_a_crowd(port: net.Port, name: Literal, line: Str, expected: Str) -> In
 
   for (client, beginning) in clients {
     answer = read_reply(client, beginning)
-    is_busy = answer == "ERR busy the server is busy, so try again later"
+    is_busy = answer == busy
     if is_busy { refusals += 1 } else if answer != expected { panic("{line} got a wrong reply") }
 
     // The connection is still open, and a TAKE that was refused has chosen nothing to rule on.
@@ -128,6 +138,30 @@ fn ask_in_a_crowd(port: net.Port, name: Literal, line: Str, expected: Str) -> In
   }
 
   refusals
+}
+
+// Clients ask for ever shorter replies and don't read them, until there's room to build one but not
+// to send it. Each asks several times, or the socket's own buffer would take it all.
+fn fill_to_the_brim(port: net.Port) {
+  var lines: List<Text> = ["CONTEXT 4", "CASE 4"]
+  for post in shorter_posts { lines.push("CONTEXT {post}") }
+  replies = lines.map(line => exchange(sign_in(port, "ann"), line))
+  var clients = List<(net.Conn, List<u8>, Int)>(), at = 0
+  while at < lines.size and clients.size < 55 {
+    client = sign_in(port, "ann")
+    client.add("{"{lines[at]}\n".repeat(1 + 500_000 / replies[at].size)}QUIT\n".bytes)
+    beginning = next_bytes(client)
+    is_busy = beginning.starts_with("ERR")
+    clients.push((client, beginning, at))
+    if is_busy { at += 1 }
+  }
+
+  for (client, beginning, asked) in clients {
+    var received = copy beginning
+    while not received.ends_with("OK bye\n") { received.extend(next_bytes(client)) }
+    rest = received.replace("{replies[asked]}\n", "").replace("{busy}\n", "")
+    if rest != "OK bye\n" { panic("{lines[asked]} got a wrong reply") }
+  }
 }
 
 fn report_until_full(forum: net.Conn, post: Int) {
