@@ -214,6 +214,10 @@ pub fn State.add_report(
       }
   }
 
+  // CONFIRM goes by the count, which a new report raises and a repeated one doesn't.
+  claim @reports.count_in(:under(post)) - (old self).reports.count_in(:under(post))
+    == if succeeds and (old self).reports.row((post, meant, reporter)) is none { 1 } else { 0 }
+
   if not @posts.has(post) { fail Refusal.no_post }
   version = named else @latest_version(post)
   if not @has_version(post, version) { fail Refusal.no_version }
@@ -224,6 +228,9 @@ pub fn State.add_report(
 }
 
 fn State.open_case(edit self, post: PostId, version: Version, now: Moment) {
+  proved require @cases.row((post, version)) is none
+  claim if (old self).queues_longest_waiting() { @queues_longest_waiting() }
+
   lowest = @lowest_undecided(post)
   var case = Case(@post(post).author, now)
   case.is_queued = lowest is none and @struck_version(post) is none
@@ -231,6 +238,11 @@ fn State.open_case(edit self, post: PostId, version: Version, now: Moment) {
 
   // A post that's already waiting keeps its place, unless the clock has been set back.
   if lowest is some(other) and now < @case(post, other).reported { @requeue(post) }
+
+  spec was = old self
+  prove @was_struck(post) == was.was_struck(post)
+  prove if was.is_queued_by_longest_wait(post) { @is_queued_by_longest_wait(post) }
+  proof other_posts_keep_their_places(was, self, post)
 }
 
 // Counts the reports of one version, or by default of them all.
@@ -339,6 +351,7 @@ pub fn State.stage(self, post: PostId) -> Stage {
 // The version that has waited longest stands for the post, unless the post has been struck. This
 // walks the post's cases, since an index by time would take memory for every case that waits.
 fn State.requeue(edit self, post: PostId) {
+  claim identical(self, State { ..old self, cases: @cases })
   claim every id: PostId, version: Version {
     if id == post {
       have_same_record(@cases.row((id, version)), (old self).cases.row((id, version)))
@@ -608,22 +621,26 @@ pub fn State.confirm(edit self, moderator: Name, shown: Preview, reports_seen: I
     :upheld => case.hear(moderator, is_overturned: false, now)
   }
 
-  @cases.put((post, version), case)
-  @requeue(post)
-  @holds.release(moderator)
-
-  // Only this case has a new ruling, so only this member's strikes for this post need checking.
+  // The strikes are simplest to follow before the queue changes.
   spec was = old self
-  prove @rules_only_on(was, post, version)
-  proof other_posts_keep_their_places(was, self, post)
-  proof a_ruling_keeps_other_dues(was, self, post, version)
-  prove if was.strikes_match_cases() { @strikes_each_post_once() }
+  prove case.member == shown.member
+  prove shown.describes(was.strikes_of(shown.member), @strikes_of(shown.member), now)
   prove every member: Name, id: PostId {
     if id != post or member != shown.member {
       @strike_count(member, id) == was.strike_count(member, id)
     }
   }
 
+  @cases.put((post, version), case)
+  prove if was.queues_longest_waiting() { @is_queued_at_most_once(post) }
+  @requeue(post)
+  @holds.release(moderator)
+
+  // Only this case has a new ruling, so only this member's strikes for this post need checking.
+  prove @rules_only_on(was, post, version)
+  proof other_posts_keep_their_places(was, self, post)
+  proof a_ruling_keeps_other_dues(was, self, post, version)
+  prove if was.strikes_match_cases() { @strikes_each_post_once() }
   prove if was.strikes_match_cases() {
     @strike_count(shown.member, post) == @strikes_due(shown.member, post)
   } by {
