@@ -239,6 +239,7 @@ fn State.open_case(edit self, post: PostId, version: Version, now: Moment) {
   // A post that's already waiting keeps its place, unless the clock has been set back.
   if lowest is some(other) and now < @case(post, other).reported { @requeue(post) }
 
+  // A new case strikes nothing, and only its own post's place can change.
   spec was = old self
   prove @was_struck(post) == was.was_struck(post)
   prove if was.is_queued_by_longest_wait(post) { @is_queued_by_longest_wait(post) }
@@ -643,7 +644,5 @@ pub fn State.confirm(edit self, moderator: Name, shown: Preview, reports_seen: I
   prove if was.strikes_match_cases() { @strikes_each_post_once() }
   prove if was.strikes_match_cases() {
     @strike_count(shown.member, post) == @strikes_due(shown.member, post)
-  } by {
-    cases shown.outcome
   }
 }
