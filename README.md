@@ -104,10 +104,11 @@ Bo hears it, since Ann can't:
   verdict on it. At `64M`, a reply over about 3 MB gets `busy`, and the forum's longest lines can
   close its connection.
 - **With memory full, about an eighth of the limit is left for replies.** At `128M`, that fits the
-  longest texts and reports, which make a `TAKE` of 5.6 MB. A reply takes its room until it's been
-  read, so clients that stop reading can make others get `busy`, and can leave the forum too little
-  for its longest lines. Two things have no bound: `CASE` and `TAKE` have a line for each judged
-  version, and `STANDING` one for each strike. 8,000 versions and 4,000 strikes fit at `128M`.
+  longest texts and reports, which make a `TAKE` of 5.6 MB. A reply needs at least twice its size to
+  build, and its size until it's been read. So clients that stop reading can make others get `busy`,
+  and then the forum's longest lines can close its connection. `CASE` and `TAKE` also have a line
+  for each judged version, and `STANDING` one for each strike, however many there are. At least
+  7,000 versions or 4,000 strikes fit at `128M`. If a reply keeps getting `busy`, raise the limit.
 - **`REPORTER` goes through every saved report while other commands wait.** That takes about 40 ms
   for a million, and 0.3 s if they're all that member's.
 - **Saved times stand after a clock is put right.** If it was fast, a suspension or a hold that
@@ -239,8 +240,8 @@ penalty. Both tables are in src/policy.stet.
 - Only a waiting version is judged, so none is judged twice, or after its post has been struck.
 - Each report is of a version whose text is saved. That version waits until it's judged or the post
   is struck.
-- Of a post's waiting versions, just the lowest is marked for the queue. That `QUEUE` and a bare
-  `TAKE` then find it is only tested.
+- Just one of a post's waiting versions is marked for the queue, and none has an earlier time. That
+  `QUEUE` and a bare `TAKE` then find it is only tested.
 - A new strike has its decision's rule and time, that rule's points and expiry from the table above,
   and the penalty that its case records. It keeps its rule, points, dates and place in the member's
   history until it's overturned.
@@ -251,10 +252,12 @@ penalty. Both tables are in src/policy.stet.
 post, an edit, a report or an appeal, and only a moderator's can take, release or rule on a case.
 
 **Of edits:** an edit's text is saved as the next version, unless the latest already has it. It
-changes no report, case, hold or strike. A report is filed under the latest version. Neither an edit
-nor a report makes a preview stale. A post counts as `reported` exactly while a version waits.
+changes no report, case, hold or strike. Neither an edit nor a report makes a preview stale. A post
+counts as `reported` exactly while a version waits.
 
 **Of reports:**
+- A report is filed under the very version that it names, by default the latest, and under no other.
+  It's refused if the post has no such version. A member's second report of a version adds nothing.
 - A moderator's commands never fetch the list of reports of their own post. That no reporter's name
   or reason reaches them some other way is only tested.
 - Any moderator but the author can open every page of `REPORTS`, at 20 reports to a page. Counting
@@ -269,9 +272,13 @@ nor a report makes a preview stale. A post counts as `reported` exactly while a 
 - It saves nothing, and the connection keeps the case that it had taken.
 
 **Of a preview and its confirmation:**
-- A preview straight after a successful `TAKE` is of the post and version that were taken. That
-  `TAKE` shows that version's text is only tested. Other commands in between, such as `CONTEXT` or a
-  refused `TAKE`, mustn't switch the version, but that isn't proved, and the tests can miss it.
+- A preview is of the post and version that the connection's last successful `TAKE` took. No other
+  command switches them, and nor does a refused `TAKE`. That `TAKE` shows that version's text is
+  only tested.
+- A strike or a dismissal that would otherwise be confirmed is refused exactly if the post has more
+  reports than when that `TAKE`'s reply was written. Once `CONFIRM` has been answered `new_reports`,
+  reports refuse no other until the next successful `TAKE`. That the refusal reaches the moderator
+  under that name, and leaves them the hold, is only tested.
 - A preview saves nothing. Only `CONFIRM` makes a ruling, and only the one that the command just
   before it previewed on that connection.
 - Every value in that preview is true of what's then done: the rule, the unexpired points and the
@@ -287,14 +294,18 @@ nor a report makes a preview stale. A post counts as `reported` exactly while a 
   if that post had never been reported, with the same other verdicts given at the same times.
 - Overturning a strike never adds points, makes a penalty harsher or makes a suspension end later.
 
-**The rules don't refuse what's valid:** an edit or a report of a saved post, a member's first
-appeal against their strike, an impartial moderator's `TAKE` of a free post's waiting version, its
-holder's preview, or the confirmation of a preview that would still come out the same. That's proved
-of the rules in src/state.stet. That the commands pass each request on to them is only tested.
+**The rules don't refuse what's valid:** an edit of a saved post, a report of a saved version, a
+member's first appeal against their strike, an impartial moderator's `TAKE` of a free post's waiting
+version, its holder's preview, or, but for that one `new_reports`, the confirmation of a preview
+that would still come out the same. That's proved of the rules in src/state.stet. That the commands
+pass each request on to them is only tested.
 
 ### Where the proofs stop
 - They assume that the library's store works as it says, and that the data was saved by this
   program. They don't rule out a panic, or a refusal because the disk failed or memory is full.
+- Builds from before `REPORT` named a version queued a post by its lowest waiting one. That has the
+  earliest time, unless the clock was set back between their reports. If it was, the proof about the
+  queue doesn't cover that data, and the post may keep its old place until its next ruling.
 - They begin at a parsed command and a signed-in name, and end at the values that a reply is written
   from. A person is just their name, so a moderator who posts under another one isn't recognized.
 - The comparison with a post that was never reported covers today's commands, which are listed in
@@ -309,11 +320,13 @@ of the rules in src/state.stet. That the commands pass each request on to them i
   as the end of a reply. This is tried with generated names, texts and damaged strings.
 - That each command is given the current time, and that the forum's commands, `STANDING`, `CASE` and
   `REPORTS` are passed on to the proved code.
-- The order of the queues, a post's context, its lists of reports, decisions and other waiting
-  versions, and which repeated posts are accepted.
+- The order of the queues, a post's context, its lists of reports and decisions, the list and count
+  of its other waiting versions, and which repeated posts are accepted.
 - That data from before edits opens as version 1, and that `REPORTER` lists older builds' reports.
 - That confirmed rulings survive crashes and bad disks, and that moderators can work at the same
   time, and when members have filled the memory.
+- That with memory full, a reply arrives whole or as `ERR busy`, and the connection stays open. The
+  limits above were measured, and depend on the runtime, so run test/run.stet after upgrading Stet.
 
 Generated edits, rulings, appeals and power failures are also run through the whole server, and
 compared with a plain model. test/run.stet runs the built program with the largest inputs.
