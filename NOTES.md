@@ -1,34 +1,26 @@
 # Notes
 
-## Open questions
-- Should the `and 4980 more` under a case's first 20 reports have a comma? The ticket asks for
-  `TAKE`'s count of unlisted versions "as `CASE` writes its own", and gives `4,979 more`. `CASE` only
-  has commas in its total, as in `5,000 reports`. So the new count has them, and that line doesn't.
-
 ## Rules that must always hold
 1. However often my post is edited and reported, it earns me at most one strike, and no version is
    judged twice.
 2. Nobody hears an appeal against their own decision, and nobody rules on their own post.
-3. After I win an appeal, my standing is exactly what it would have been without that strike.
-4. Winning an appeal never makes any of my penalties harsher.
-5. A strike that has expired never counts toward a new penalty.
-6. What I confirm is what I was shown in the preview, and a preview alone changes nothing.
-7. A decision that the server has confirmed is never lost, rewritten or half applied.
-8. Whatever I write, within the limits, is saved whole under my own name, and is never run as a
+3. After I win an appeal, my standing is exactly what it would have been without that strike, and
+   none of my penalties is harsher.
+4. A strike that has expired never counts toward a new penalty.
+5. What I confirm is what I was shown in the preview, and a preview alone changes nothing.
+6. A decision that the server has confirmed is never lost, rewritten or half applied.
+7. Whatever I write, within the limits, is saved whole under my own name, and is never run as a
    command or read as the end of a reply.
-9. If I report a moderator's post, no command shows that moderator my report or that I made it.
-10. A moderator can read every report of anyone else's post.
-11. No edit changes or hides the text that I reported, and a ruling or an appeal is always on the
-    very text that the moderator was shown.
-12. Unless the post has been struck, the version that I reported waits until a moderator has judged
-    that version.
-13. Each line of my record as a reporter gives a report that I really made, and what became of the
-    very version that I reported.
-14. Looking up a reporter changes no case, hold or standing.
-15. My report is filed under the very version that it names, or is refused.
-16. Before my verdict on a report is saved, I'm told if more came since I took the post, yet no
+8. A moderator can read every report of anyone else's post, but no command shows them a report of
+   their own post, or who made it.
+9. My report is filed under the very version that it names, or is refused. Unless the post has been
+   struck, that version waits until a moderator has judged it.
+10. No edit changes or hides the text that I reported. A ruling on a report or an appeal is always
+    on the very text that the moderator's last successful `TAKE` showed on that connection.
+11. Before my verdict on a report is saved, I'm told if more came since I took the post, yet no
     flood of reports or edits can stop me ruling.
-17. Only a successful `TAKE` chooses the text that my verdict is on.
+12. Each line of my record as a reporter gives a report that I really made, and what became of the
+    very version that I reported. Looking it up changes no case, hold or standing.
 
 ## Other rules
 - A suspension starts when it's confirmed. Those that overlap are served together.
