@@ -6,6 +6,11 @@ import time
 import server/scenarios { checkpoint, power_loss, send_sigterm, set_disk_fault, start, write_bytes }
 import ./model { Choice, Model, Person, Step, author_of }
 import ./reply
+import ./scenarios/helpers {
+  all_records, appeal_to_bo, clean_record, confirm_at_once, empty_record, escaped, exchange,
+  expect_cut_off, next_hour, refusal, report, report_versions, restart_after_power_loss, run,
+  screen, send, sign_in, status, strike,
+}
 
 with scenarios
 
@@ -23,72 +28,6 @@ fn with_server(scenario: fn()) {
     for name in ["forum", "ann", "bo", "cy"] { sign_in(name, name) }
     scenario()
   })
-}
-
-fn sign_in(connection: Str, name: Str) {
-  expect send(connection, "LOGIN {name}-0123456789abcdef").starts_with("OK signed in")
-}
-
-fn restart_after_power_loss() {
-  power_loss()
-  start([])
-  for name in ["forum", "ann", "bo", "cy"] {
-    scenarios.close(name)
-    sign_in(name, name)
-  }
-}
-
-// Sends a line on the named connection, which stays open, and returns the whole reply.
-fn exchange(connection: Str, line: Str) -> Text {
-  write_bytes(connection, "{line}\n", 10s).bytes().utf8_lossy()
-}
-
-// The same, without the last line break, for tests in which no member writes part of a token.
-fn send(connection: Str, line: Str) -> Text {
-  answer = exchange(connection, line)
-  expect not answer.contains("0123456789abcdef")  // No reply gives away a token.
-  answer.trim_end()
-}
-
-// Sends a line, and returns the name of the refusal, or else the whole reply.
-fn refusal(connection: Str, line: Str) -> Text {
-  answer = send(connection, line)
-  if answer.words().list() is ["ERR", name, ..] { name } else { answer }
-}
-
-// Sends lines that all have to be accepted.
-fn run(connection: Str, lines: [Str]) {
-  for line in lines {
-    answer = send(connection, line)
-    expect answer.starts_with("OK ") or answer.contains("\nOK ")
-  }
-}
-
-// Sends a line, and returns the last line of the reply.
-fn status(connection: Str, line: Str) -> Text { "{send(connection, line).lines().last() else ""}" }
-
-// Like `send`, but with TIME in place of each time in the reply.
-fn screen(connection: Str, line: Str) -> Text {
-  var text = send(connection, line)
-  for word in copy text.replace("=", " ").words().map(word => "{word.trim_chars(",")}") {
-    if word.size == 20 and word.ends_with("Z") { text = text.replace(word, "TIME") }
-  }
-
-  text
-}
-
-// Has the forum send a post, and a report of it.
-fn report(post: Int, author: Str) {
-  run("forum", [
-    "POST {post} {post} \"{author}\" \"Buy my pills\"",
-    "REPORT {post} \"dee\" \"An advert\"",
-  ])
-}
-
-// Has Ann give Mal a strike for a new post.
-fn strike(post: Int, rule: Str) {
-  report(post, "mal")
-  run("ann", ["TAKE {post}", "RULE {rule}", "CONFIRM"])
 }
 
 // ## Signing in
@@ -571,21 +510,6 @@ fn name_of(writing: Writing) -> Text {
   if text.is_blank() { "John Smith" } else { text.words().list().join(" ") }
 }
 
-// Writes a JSON string in its longest form, with every character escaped.
-fn escaped(text: Str) -> Text {
-  var units = List<Int>()
-  for c in text.chars {
-    above = Int(c) - 0x10000
-    if above < 0 {
-      units.push(Int(c))
-    } else {
-      units.extend([0xd800 + above / 1_024, 0xdc00 + above % 1_024])
-    }
-  }
-
-  "\"{units.map(unit => "\\u{unit.hex(4)}").join("")}\""
-}
-
 test "whatever a member writes is saved whole under their name, and gets one reply" (
   signature: Writing,
   writing: Writing,
@@ -618,14 +542,6 @@ test "whatever a member writes is saved whole under their name, and gets one rep
     expect exchange("bo", "CONTEXT 2")
       == reply.ok("post 2", ["thread 8", "> 2 mal (version 2 of 2): {text}"])
   })
-}
-
-// Sends a line with a valid post right behind it, and expects that neither is run.
-fn expect_cut_off(line: Str) {
-  answer = write_bytes("forum", "{line}\nPOST 9 7 \"mal\" \"Hi\"\n", 1s)
-  expect answer.bytes().utf8_lossy() == "ERR usage that command takes other arguments\n"
-  expect answer.is_closed()
-  expect refusal("bo", "CONTEXT 9") == "no_post"
 }
 
 test "a forum line with bad quoting closes the connection, even if a value is also bad" {
@@ -1009,11 +925,6 @@ test "a moderator can't confirm a case that a colleague has taken over" {
   })
 }
 
-// Returns the last lines of the replies, in sorted order.
-fn confirm_at_once(connections: [Str]) -> List<Text> {
-  simulate(only: [], () => tasks.map(connections, name => status(name, "CONFIRM"))).sorted()
-}
-
 test "when two strikes against one member are confirmed at once, one needs a new preview" {
   with_server(() => {
     for post in 1..=2 { report(post, "mal") }
@@ -1035,8 +946,6 @@ test "when one post is confirmed on two connections at once, it gets one strike"
 }
 
 // ## Standing
-
-const clean_record = "OK points=0 suspended_until=none"
 
 test "the forum sees a suspension begin and end, and the strikes expire" {
   with_server(() => {
@@ -1160,12 +1069,6 @@ test "a post with no strike can't be appealed" {
     expect refusal("forum", `APPEAL 1 "mal" "Please"`) == "no_strike"
     expect refusal("forum", `APPEAL 2 "mal" "Please"`) == "no_case"
   })
-}
-
-// Has Mal appeal against a strike, and Bo take the appeal.
-fn appeal_to_bo(post: Int) {
-  run("forum", ["APPEAL {post} \"mal\" \"It was a joke\""])
-  run("bo", ["MODE appeals", "TAKE"])
 }
 
 test "overturning a strike shrinks or removes the later suspensions" {
@@ -1416,13 +1319,6 @@ test "a report of a new version reopens a dismissed case" {
   })
 }
 
-// Moves the clock on to the start of an hour, and returns that time as a reply would show it.
-fn next_hour() -> Text {
-  hour = Clock.now().round_down(1h) + 1h
-  scenarios.move_clock(hour - Clock.now())
-  reply.time_text(hour)
-}
-
 test "a post is queued once, and a dismissal passes its place to the next waiting version" {
   with_server(() => {
     first = next_hour()
@@ -1555,14 +1451,6 @@ test "a moderator can strike the worst of the waiting versions, and then none wa
       OK points=6 suspended_until=TIME
       """
   })
-}
-
-// Has the forum send Mal's post 1, with this many versions and a report of each.
-fn report_versions(count: Int) {
-  report(1, "mal")
-  for version in 2..=count {
-    run("forum", ["EDIT 1 \"Text {version}\"", `REPORT 1 "dee" "Spam"`])
-  }
 }
 
 test "TAKE is refused for no case, then for no such version, and then for one that isn't waiting" {
@@ -1930,8 +1818,6 @@ test "no command but a successful TAKE moves a verdict, or uses up its warning o
 
 // ## A reporter's record
 
-const empty_record = "  0 reports, 0 dismissed\nOK page 1 of 1"
-
 fn report_two_posts() {
   run("forum", [
     `POST 10 1 "mal" "Buy pills"`,
@@ -2151,12 +2037,6 @@ fn standing_of(member: Person) -> (Int, Int) {
   ["OK", "points", points, "suspended_until", until] = answer.words().list() else panic("refused")
   end = if until == "none" { Clock.now() } else { time.parse(until) else panic("not a time") }
   (points.to_int() else panic("not a number"), (end - Clock.now() + 12h) / 24h)
-}
-
-fn all_records() -> List<Text> {
-  List.filled_by(6, post => send("forum", "CASE {post}"))
-    + [send("ann", "CONTEXT 3"), send("ann", "MODE reports\nQUEUE")]
-    + Person.all.map(member => send("forum", "STANDING \"{member.name}\""))
 }
 
 test "the server agrees with the model, and a power failure changes no record" (steps: Steps) {
