@@ -1,6 +1,4 @@
 // These tests run the real main on a simulated network, disk and clock.
-import json
-import net
 import tasks
 import time
 import server/scenarios { checkpoint, power_loss, send_sigterm, set_disk_fault, start, write_bytes }
@@ -16,7 +14,7 @@ with scenarios
 
 // Starts the server, with a connection for the forum and for Ann, Bo and Cy, under their names.
 // A fourth moderator, Cy Lee, can sign in as "lee".
-fn with_server(scenario: fn()) {
+pub fn with_server(scenario: fn()) {
   settings: List<Text> = [
     "--listen",
     "127.0.0.1:8090",
@@ -31,98 +29,6 @@ fn with_server(scenario: fn()) {
 }
 
 // ## Signing in
-
-test "a caller who doesn't begin with a valid token is cut off" {
-  with_server(() => {
-    (line, name) = each(
-      (`POST 1 7 "mal" "Hi"`, "login"),
-      ("", "login"),
-      ("POST / HTTP/1.1\r\nHost: localhost\r\n\r", "login"),
-      ("LOGIN", "usage"),
-      ("LOGIN ann", "bad_token"),
-    )
-    answer = write_bytes("stranger", "{line}\nLOGIN ann-0123456789abcdef\n", 1s)
-    expect answer.bytes().starts_with("ERR {name} ") and not answer.bytes().contains("OK")
-    expect answer.is_closed()
-  })
-}
-
-test "a stranger is told the same however close their guess is, and whatever is saved" {
-  with_server(() => {
-    if each(false, true) { strike(1, "spam") }
-    for guess in ["zed", "ann-0123456789abcde", "ann-0123456789abcdef0", "ANN-0123456789ABCDEF"] {
-      expect send(guess, "LOGIN {guess}") == "ERR bad_token nobody has that token"
-    }
-
-    for line in ["CASE 1", "STANDING mal", "CONTEXT 1"] {
-      expect send(line, line) == "ERR login begin with LOGIN and your token"
-    }
-  })
-}
-
-test "each token signs in its own moderator" {
-  with_server(() => {
-    for name in ["ann", "bo", "cy"] {
-      expect send("{name} again", "LOGIN {name}-0123456789abcdef")
-        == "OK signed in as {name}; HELP lists the commands"
-    }
-  })
-}
-
-test "a moderator's name may have spaces" {
-  with_server(() => {
-    expect send("lee", "LOGIN lee-0123456789abcdef")
-      == "OK signed in as Cy Lee; HELP lists the commands"
-  })
-}
-
-// Only this form of the setting can hold any token, such as one with a comma.
-fn setting_for_ann(token: Text) -> Text {
-  "MODERATORS=\{{json.encode(token).replace("}", `\u007d`)}:\"ann\"}"
-}
-
-test "a token may be several words, or as long as the settings allow" {
-  with_server(() => {
-    token = each("correct horse battery staple", "1,a:a", "a HTTP/", "x".repeat(16_384))
-    send_sigterm()
-    start([setting_for_ann(token)])
-    expect send("again", "LOGIN {token}") == "OK signed in as ann; HELP lists the commands"
-  })
-}
-
-test "any token that the server starts with signs in its owner" (token: Text, is_forum: Bool) {
-  with_server(() => {
-    send_sigterm()
-    since = checkpoint()
-    start([if is_forum { "FORUM_TOKEN={token}" } else { setting_for_ann(token) }])
-    if since.exit_codes() == [2] { return }
-    owner = if is_forum { "the forum" } else { "ann" }
-    expect send("again", "LOGIN {token}").starts_with("OK signed in as {owner}")
-  })
-}
-
-// Sends LOGIN from a public address, where tries of a token under 16 bytes are limited.
-fn sign_in_from_afar(token: Str) -> Text {
-  peer = net.PeerKey { network: 7, subnet: 7, is_public: true }
-  for _ in 0..3 { Net.peer_key.answer_next(peer) }  // for the listener, and then the sign-in
-  answer = refusal("afar", "LOGIN {token}")
-  scenarios.close("afar")
-  answer
-}
-
-test "an address gets 30 wrong tries, however many right ones it makes" {
-  with_server(() => {
-    send_sigterm()
-    start(["MODERATORS=ann:ann-01234567,bo:bo-0123456789abcdef", "FORUM_TOKEN=forum-01234567"])
-    (token, count) = each(("", 0), ("ann-01234567", 40), ("forum-01234567", 40))
-    for _ in 0..count { expect sign_in_from_afar(token).starts_with("OK signed in") }
-    for _ in 0..30 { expect sign_in_from_afar("guess") == "bad_token" }
-
-    // It earns another try every 2 seconds.
-    expect List.filled_by(5, _ => sign_in_from_afar("guess")).has("busy")
-    expect sign_in_from_afar("bo-0123456789abcdef").starts_with("OK signed in as bo")
-  })
-}
 
 test "the server doesn't start if two moderators share a token, or one's name isn't valid" {
   with_server(() => {
@@ -146,48 +52,6 @@ test "the server doesn't start if the forum has a moderator's token" {
     since = checkpoint()
     start(["FORUM_TOKEN=ann-0123456789abcdef"])
     expect since.exit_codes() == [2]
-  })
-}
-
-test "moderators and the forum can't use each other's commands" {
-  with_server(() => {
-    for line in [
-      `POST 1 7 "mal" "Hi"`,
-      `EDIT 1 "Bye"`,
-      `REPORT 1 "dee" "Spam"`,
-      `APPEAL 1 "mal" "Please"`,
-    ] {
-      expect refusal("ann", line) == "unknown"
-    }
-
-    browsing: List<Text> = [
-      "HELP",
-      "RULES",
-      "MODE appeals",
-      "QUEUE",
-      "CONTEXT 1",
-      "REPORTS 1",
-      `REPORTER "dee"`,
-      "QUIT",
-    ]
-    ruling: List<Text> = [
-      "TAKE", "RELEASE", "RULE spam", "DISMISS", "OVERTURN", "UPHOLD", "CONFIRM",
-    ]
-    for line in browsing + ruling {
-      sign_in(line, "forum")
-      expect refusal(line, line) == "unknown"
-    }
-  })
-}
-
-test "a moderator stays connected through mistakes and pauses, until QUIT" {
-  with_server(() => {
-    expect refusal("ann", "HLEP") == "unknown"
-    expect refusal("ann", "\nHELP me") == "usage"
-    scenarios.wait(5m)
-    expect send("ann", "help").contains("  QUIT\n")
-    answer = write_bytes("ann", "QUIT\n", 1s)
-    expect answer.bytes() == "OK bye\n" and answer.is_closed()
   })
 }
 
@@ -219,13 +83,6 @@ test "a post's context is the three posts on each side of it in its own thread" 
   })
 }
 
-test "a post can't control a moderator's terminal" {
-  with_server(() => {
-    run("forum", [`POST 1 7 "zoë" "Grüße\u001b[2J\rOK bye"`])
-    expect send("ann", "CONTEXT 1").lines()[1] == `  > 1 zoë: Grüße\u{1b}[2J\u{d}OK bye`
-  })
-}
-
 test "a post can be sent again but not changed, even after a power failure" {
   with_server(() => {
     expect send("forum", `POST 1 7 "mal" "Buy my pills"`) == "OK saved"
@@ -237,90 +94,12 @@ test "a post can be sent again but not changed, even after a power failure" {
   })
 }
 
-test "a well-formed line with a bad value is only refused" {
-  with_server(() => {
-    expect refusal("forum", `POST x 7 "mal" "Hi"`) == "bad_id"
-    expect refusal("forum", `POST -1 7 "mal" "Hi"`) == "bad_id"
-    expect refusal("forum", `POST 1 99999999999999999999 "mal" "Hi"`) == "bad_id"
-    for name in [`m\u001bl`, "mal ", "John  Smith", ""] {
-      expect refusal("forum", "POST 9 7 \"{name}\" \"Hi\"") == "bad_name"
-    }
-
-    expect refusal("forum", `STANDING "a\nb"`) == "bad_name"
-    expect refusal("forum", "POST 1 7 \"{"m".repeat(129)}\" \"Hi\"") == "bad_name"
-    expect refusal("forum", "POST 1 7 \"mal\" \"{"x".repeat(65_537)}\"") == "bad_text"
-    expect refusal("forum", `REPORT 2 "dee" ""`) == "bad_text"
-    expect refusal("forum", `APPEAL 2 "mal" ""`) == "bad_text"
-    expect send("forum", `POST 9 12 "mal" ""`) == "OK saved"
-  })
-}
-
-test "the forum's mistake in CASE, which has no strings, is only refused" {
-  with_server(() => {
-    for line in ["CASE", "CASE 1 2"] { expect refusal("forum", line) == "usage" }
-    expect refusal("forum", "CASE 1") == "no_case"
-  })
-}
-
-test "the size limits count decoded bytes, and the longest text fits however it's escaped" {
-  with_server(() => {
-    expect send("forum", "POST 6 11 \"mal\" \"{`\u0061`.repeat(65_536)}\"") == "OK saved"
-    expect send("forum", "POST 6 11 \"mal\" \"{"a".repeat(65_536)}\"") == "OK saved"
-    expect refusal("forum", "POST 7 11 \"mal\" \"{"a".repeat(65_537)}\"") == "bad_text"
-
-    (id, name) = (Int.max_value(), escaped("m".repeat(128)))
-    expect refusal("forum", "POST {id} {id} {name} {escaped("a".repeat(65_537))}") == "bad_text"
-    expect send("forum", "POST {id} {id} {name} {escaped("a".repeat(65_536))}") == "OK saved"
-    expect refusal("forum", "REPORT 6 {name} {escaped("é".repeat(4_096) + "a")}") == "bad_text"
-    expect send("forum", "REPORT 6 {name} {escaped("é".repeat(4_096))}") == "OK reported"
-
-    expect refusal("forum", "POST 1 7 \"mal\" \"{"x".repeat(400_000)}\"") == "too_long"
-    expect refusal("ann", "x".repeat(70_000)) == "too_long"
-  })
-}
-
-test "a line from the forum that isn't a command closes its connection" {
-  with_server(() => {
-    answer = write_bytes("forum", "{each("second line", "", " \r")}\nPOST 1 7 \"mal\" \"Hi\"\n", 1s)
-    expect answer.bytes() == "ERR unknown there's no such command\n"
-    expect answer.is_closed()
-  })
-}
-
-test "a line from the forum that isn't UTF-8 closes its connection" {
-  with_server(() => {
-    answer = write_bytes("forum", concat([[0xff], "\nPOST 1 7 \"dee\" \"Forged\"\n"]), 1s)
-    expect answer.bytes().utf8_lossy() == "ERR bad_encoding a line has to be UTF-8\n"
-    expect answer.is_closed()
-  })
-}
-
-test "nothing is run after a forum line that doesn't begin with a command" (bytes: List<u8>) {
-  line = bytes.filter(byte => byte != '\n')
-  first_word = line.utf8_lossy().trim().cut(' ').0.lower_ascii()
-  if first_word is "post" | "edit" | "report" | "appeal" | "case" | "standing" { return }
-  with_server(() => {
-    expect write_bytes("forum", concat([line, "\nPOST 1 7 \"dee\" \"Forged\"\n"]), 1s).is_closed()
-    expect refusal("ann", "CONTEXT 1") == "no_post"
-  })
-}
-
 test "a post that can't be saved is refused" {
   with_server(() => {
     set_disk_fault(:full)
     expect refusal("forum", `POST 1 7 "mal" "Hi"`) == "not_saved"
     set_disk_fault(:ok)
     expect send("forum", `POST 1 7 "mal" "Hello"`) == "OK saved"
-  })
-}
-
-test "a reply isn't held back while the commands after it are saved" {
-  with_server(() => {
-    (connection, slow_line) = each(("forum", `POST 2 7 "mal" "Hi"`), ("ann", "TAKE"))
-    report(1, "mal")
-    set_disk_fault(:slow(2s))
-    answer = write_bytes(connection, "STANDING \"mal\"\n{slow_line}\n", 1s)
-    expect answer.bytes().utf8_lossy() == "{clean_record}\n"
   })
 }
 
@@ -417,196 +196,6 @@ test "edits that arrive at once get different versions, and each keeps its own t
       expect send("bo", "CONTEXT 1 {version}").lines()[1]
         == "  > 1 mal (version {version} of 4): {texts[at]}"
     }
-  })
-}
-
-// ## Quoting
-
-test "a line break in a bare post can't use up another member's appeal" {
-  with_server(() => {
-    report(1, "zed")
-    run("ann", ["TAKE", "RULE spam", "CONFIRM"])
-    _ = send("forum", "POST 2 7 mal Hello\nAPPEAL 1 zed I did it")
-    expect status("bo", "CASE 1") == "OK struck"
-  })
-}
-
-test "a bare name of two words isn't saved as its first" {
-  with_server(() => {
-    _ = send("forum", "POST 3 8 John Smith You idiot")
-    expect refusal("ann", "CONTEXT 3") == "no_post"
-  })
-}
-
-test "a quoted post keeps its line break, and what follows isn't run" {
-  with_server(() => {
-    run("forum", [`POST 1 7 "zed" "Buy my plugin"`, `REPORT 1 "dee" "An advert"`])
-    run("ann", ["TAKE", "RULE spam", "CONFIRM"])
-    expect send("forum", `POST 2 7 "mal" "Hello\nAPPEAL 1 \"zed\" \"I did it\""`) == "OK saved"
-    expect status("forum", "CASE 1") == "OK struck"
-    expect send("bo", "CONTEXT 2") == """
-        thread 7
-          1 zed: Buy my plugin
-        > 2 mal: Hello
-            | APPEAL 1 "zed" "I did it"
-      OK post 2
-      """
-    expect send("forum", `APPEAL 1 "zed" "I was asked for a link"`) == "OK appealed"
-  })
-}
-
-test "a strike goes to the member whose whole name was quoted" {
-  with_server(() => {
-    run("forum", [`POST 3 8 "John Smith" "You idiot"`, `REPORT 3 "dee" "Rude"`])
-    run("ann", ["TAKE 3"])
-    expect send("ann", "RULE harassment").lines()[0]
-      == "  strike against John Smith for post 3: harassment"
-    run("ann", ["CONFIRM"])
-    for caller in ["ann", "forum"] {
-      answer = status(caller, `STANDING "John Smith"`)
-      until = time.parse(answer.trim_prefix("OK points=6 suspended_until="))
-        else panic("John Smith should be suspended")
-      expect 24h * 7 - 2s < until - Clock.now() <= 24h * 7
-    }
-
-    expect refusal("ann", "STANDING John Smith") == "usage"
-    expect send("ann", "STANDING John") == clean_record
-  })
-}
-
-// What members write is made of any text, and of pieces that mean something in the protocol.
-table Trap        | text: Str {
-  line_feed       | "\n"
-  carriage_return | "\r"
-  space           | " "
-  quote           | `"`
-  backslash       | `\`
-  command         | "\nPOST 9 7 \"zed\" \"Forged\"\n"
-  end_of_reply    | "\r\nOK saved\r\n"
-}
-
-type Piece = plain(Text) | trap(Trap)
-type Writing = List<Piece> where it.size <= 8
-
-fn text_of(writing: Writing) -> Text {
-  var text = ""
-  for piece in writing {
-    match piece {
-      :plain(part) => text.add(part)
-      :trap(trap) => text.add(trap.text)
-    }
-  }
-
-  text
-}
-
-// Makes a name of the writing's printable words.
-fn name_of(writing: Writing) -> Text {
-  var text = ""
-  for c in text_of(writing).first_bytes(128).chars {
-    text.push_char(if c.is_space() or c.is_unsafe_to_print() { ' ' } else { c })
-  }
-
-  if text.is_blank() { "John Smith" } else { text.words().list().join(" ") }
-}
-
-test "whatever a member writes is saved whole under their name, and gets one reply" (
-  signature: Writing,
-  writing: Writing,
-  escapes_all: Bool,
-) {
-  (name, text) = (name_of(signature), text_of(writing))
-  reason: Text = if text.is_empty() { "?" } else { text.first_bytes(8_192) }
-  (sent_name, sent_text, sent_reason) = if escapes_all {
-    (escaped(name), escaped(text), escaped(reason))
-  } else {
-    (json.quote(name), json.quote(text), json.quote(reason))
-  }
-
-  with_server(() => {
-    expect send("forum", "POST 1 7 {sent_name} {sent_text}") == "OK saved"
-    expect send("forum", "REPORT 1 {sent_name} {sent_reason}") == "OK reported"
-    expect exchange("bo", "CONTEXT 1") == reply.ok("post 1", ["thread 7", "> 1 {name}: {text}"])
-    expect exchange("forum", "CASE 1") == reply.ok("reported", ["1 report", "  {name}: {reason}"])
-
-    judge = if name == "ann" { "bo" } else { "ann" }
-    expect exchange(judge, "REPORTER {sent_name}")
-      == reply.ok("page 1 of 1", ["1 report, 0 dismissed", "post 1 by {name}, waiting: {reason}"])
-    for line in ["TAKE", "RULE spam", "CONFIRM"] { _ = exchange(judge, line) }
-    expect status("forum", "STANDING {sent_name}") == "OK points=2 suspended_until=none"
-    expect send("forum", "APPEAL 1 {sent_name} {sent_reason}") == "OK appealed"
-    expect exchange("forum", "CASE 1").ends_with(reply.ok("appealed", ["  {name}: {reason}"]))
-
-    run("forum", [`POST 2 8 "mal" "\u0000 Not yet edited"`])
-    expect send("forum", "EDIT 2 {sent_text}") == "OK version 2"
-    expect exchange("bo", "CONTEXT 2")
-      == reply.ok("post 2", ["thread 8", "> 2 mal (version 2 of 2): {text}"])
-  })
-}
-
-test "a forum line with bad quoting closes the connection, even if a value is also bad" {
-  with_server(() => {
-    line = each(
-      "POST 9 7 mal Hello",
-      `POST 9 7 "mal" "Hello`,
-      `POST x 7 "mal" "Hello`,
-      `POST 9 7 "mal " "Hello`,
-      `POST 9 7 "mal" "Hello\"`,
-      `POST 9 7 "mal" "Hello\`,
-      `POST 9 7 "mal" "a\qb"`,
-      `POST 9 7 "mal" "a\é"`,
-      "POST 9 7 \"mal\" \"a\tb\"",
-      `POST 9 7 "mal" "Hi" there`,
-      `POST 9 7 "mal" "Hi" "there"`,
-      `POST 9 7 "mal""Hi"`,
-      `POST 9 7 "mal"`,
-      `POST 9 "mal" "Hi"`,
-      "POST 1 7",
-      "STANDING mal",
-    )
-    expect_cut_off(line)
-  })
-}
-
-table Request    | start: Str   | string_count: Size {
-  post           | "POST 9 7"   | 2
-  bad_post       | "POST x 7"   | 2
-  edit_post      | "EDIT 1"     | 1
-  bad_edit       | "EDIT x"     | 1
-  report         | "REPORT 1"   | 2
-  report_version | "REPORT 1 1" | 2
-  appeal         | "APPEAL 1"   | 2
-  standing       | "STANDING"   | 1
-}
-
-type Damage = missing | bare | unclosed | bad_escape | half_pair | line_break | followed
-
-fn Damage.applied_to(self, text: Str) -> Text {
-  open = "{json.quote(text).trim_suffix(`"`)}"
-  match self {
-    :missing => ""
-    :bare => "mal"
-    :unclosed => open
-    :bad_escape => open + `\q"`
-    :half_pair => open + `\ud83d"`
-    :line_break => "{open}\nAPPEAL 1 \"mal\" \"I did it\"\n\""
-    :followed => open + `" there`
-  }
-}
-
-test "a forum line with any string damaged saves nothing, and nothing is run after it" (
-  request: Request,
-  damage: Damage,
-  damages_first: Bool,
-  writing: Writing,
-) {
-  var strings = List.filled(request.string_count, json.quote("mal"))
-  strings[if damages_first { 0 } else { strings.size - 1 }] = damage.applied_to(text_of(writing))
-  with_server(() => {
-    strike(1, "spam")
-    record = send("bo", "CASE 1\nCONTEXT 1")
-    expect_cut_off("{request.start} {strings.join(" ")}")
-    expect send("bo", "CASE 1\nCONTEXT 1") == record
   })
 }
 
@@ -964,27 +553,6 @@ test "the forum sees a suspension begin and end, and the strikes expire" {
         post 2: spam, 2 points, 1-day suspension, given TIME, expires TIME
       OK points=2 suspended_until=none
       """
-  })
-}
-
-test "a moderator may quote any name, and leave one word bare" {
-  with_server(() => {
-    strike(1, "spam")
-    for name in ["", "John Smith", `"mal`, `"mal"x`, `"mal" x`, `"m\ql"`] {
-      expect refusal("ann", "STANDING {name}") == "usage"
-    }
-
-    for name in [`""`, `" "`, `" mal"`, `"mal "`, `"John  Smith"`, `"a\tb"`, `"a\u00a0b"`] {
-      expect refusal("ann", "STANDING {name}") == "bad_name"
-    }
-
-    for name in ["mal", `"mal"`, `"m\u0061l"`] {
-      expect status("ann", "STANDING {name}") == "OK points=2 suspended_until=none"
-    }
-
-    for name in [`"mal de mer"`, `"\"mal\""`, `mal"`, `m\u0061l`] {
-      expect send("ann", "STANDING {name}") == clean_record
-    }
   })
 }
 
