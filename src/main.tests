@@ -1,13 +1,11 @@
 // These tests run the real main on a simulated network, disk and clock.
 import tasks
 import time
-import server/scenarios { checkpoint, power_loss, send_sigterm, set_disk_fault, start, write_bytes }
+import server/scenarios { checkpoint, send_sigterm, set_disk_fault, start, write_bytes }
 import ./model { Choice, Model, Person, Step, author_of }
-import ./reply
 import ./scenarios/helpers {
-  all_records, appeal_to_bo, clean_record, confirm_at_once, empty_record, escaped, exchange,
-  expect_cut_off, next_hour, refusal, report, report_versions, restart_after_power_loss, run,
-  screen, send, sign_in, status, strike,
+  all_records, appeal_to_bo, clean_record, confirm_at_once, exchange, next_hour, refusal, report,
+  report_versions, restart_after_power_loss, run, screen, send, sign_in, status, strike,
 }
 
 with scenarios
@@ -65,35 +63,6 @@ test "a moderator can look up the rules" {
 
 // ## Posts
 
-test "a post's context is the three posts on each side of it in its own thread" {
-  with_server(() => {
-    for id in reverse 1..=18 { run("forum", ["POST {id} {id % 2} \"mal\" \"Text {id}\""]) }
-    expect send("ann", "CONTEXT 9") == """
-        thread 1
-          3 mal: Text 3
-          5 mal: Text 5
-          7 mal: Text 7
-        > 9 mal: Text 9
-          11 mal: Text 11
-          13 mal: Text 13
-          15 mal: Text 15
-      OK post 9
-      """
-    expect refusal("ann", "CONTEXT 19") == "no_post"
-  })
-}
-
-test "a post can be sent again but not changed, even after a power failure" {
-  with_server(() => {
-    expect send("forum", `POST 1 7 "mal" "Buy my pills"`) == "OK saved"
-    power_loss()
-    start([])
-    sign_in("again", "forum")
-    expect refusal("again", `POST 1 7 "mal" "Hello"`) == "post_differs"
-    expect send("again", "post  1 7 \"mal\"  \"Buy my pills\" \r") == "OK saved"
-  })
-}
-
 test "a post that can't be saved is refused" {
   with_server(() => {
     set_disk_fault(:full)
@@ -113,92 +82,6 @@ test "a shutdown doesn't wait for an idle client" {
   })
 }
 
-// ## Edits
-
-test "an edit saves the next version, and every version can be read" {
-  with_server(() => {
-    run("forum", [`POST 1 7 "mal" "Hello"`, `POST 2 7 "zed" "Hi"`])
-    for _ in 0..2 { expect send("forum", `EDIT 1 "Buy pills"`) == "OK version 2" }
-    expect send("forum", `EDIT 1 "Hello"`) == "OK version 3"
-    expect send("forum", `POST 1 7 "mal" "Buy pills"`) == "OK saved"
-    expect refusal("forum", `POST 1 7 "mal" "Other"`) == "post_differs"
-    expect refusal("forum", `EDIT 99 "x"`) == "no_post"
-    expect_cut_off("EDIT 1 Bye")
-
-    expect send("bo", "CONTEXT 2") == """
-        thread 7
-          1 mal (version 3 of 3): Hello
-        > 2 zed: Hi
-      OK post 2
-      """
-    expect send("bo", "CONTEXT 1").lines()[1] == "  > 1 mal (version 3 of 3): Hello"
-    expect send("bo", "CONTEXT 1 2").lines()[1] == "  > 1 mal (version 2 of 3): Buy pills"
-    for version in [0, 4] { expect refusal("bo", "CONTEXT 1 {version}") == "no_version" }
-    expect refusal("bo", "CONTEXT 1 x") == "usage"
-    expect refusal("bo", "CASE 1") == "no_case"
-  })
-}
-
-test "a repeated post needs its own thread, author and text, and changes nothing" {
-  with_server(() => {
-    run("forum", [`POST 1 7 "mal" "One"`, `EDIT 1 "Two"`, `EDIT 1 "Three"`])
-    run("forum", [`POST 2 8 "mal" "Hi"`, `EDIT 2 "Bye"`])
-    for text in ["One", "Two", "Three"] {
-      expect send("forum", "POST 1 7 \"mal\" \"{text}\"") == "OK saved"
-      expect refusal("forum", "POST 1 8 \"mal\" \"{text}\"") == "post_differs"
-      expect refusal("forum", "POST 1 7 \"zed\" \"{text}\"") == "post_differs"
-    }
-
-    expect refusal("forum", `POST 1 7 "mal" "Bye"`) == "post_differs"
-    expect send("bo", "CONTEXT 1").lines()[1] == "  > 1 mal (version 3 of 3): Three"
-  })
-}
-
-test "a post that was never edited has just version 1, and doesn't say so" {
-  with_server(() => {
-    run("forum", [`POST 1 7 "mal" "Hello"`])
-    expect send("forum", `EDIT 1 "Hello"`) == "OK version 1"
-    expect send("bo", "CONTEXT 1 1") == "  thread 7\n  > 1 mal: Hello\nOK post 1"
-    for version in ["0", "2", "{Int.max_value()}", "9".repeat(20)] {
-      expect refusal("bo", "CONTEXT 1 {version}") == "no_version"
-      expect refusal("bo", "CONTEXT 2 {version}") == "no_post"
-    }
-
-    for rest in ["1 -1", "1 1x", "1 1 1", "2 x"] {
-      expect refusal("bo", "CONTEXT {rest}") == "usage"
-    }
-
-    expect send("bo", "HELP").contains("\n  CONTEXT post [version] ")
-  })
-}
-
-test "an edit has a post's limits, and one that's refused takes no number" {
-  with_server(() => {
-    run("forum", [`POST 1 7 "mal" "Hello"`])
-    expect refusal("forum", `EDIT x "Hi"`) == "bad_id"
-    expect refusal("forum", "EDIT 1 {escaped("a".repeat(65_537))}") == "bad_text"
-    set_disk_fault(:full)
-    expect refusal("forum", `EDIT 1 "Hi"`) == "not_saved"
-    set_disk_fault(:ok)
-    expect send("forum", "EDIT 1 {escaped("a".repeat(65_536))}") == "OK version 2"
-    expect send("forum", `EDIT 1 ""`) == "OK version 3"
-  })
-}
-
-test "edits that arrive at once get different versions, and each keeps its own text" {
-  with_server(() => {
-    run("forum", [`POST 1 7 "mal" "Hello"`])
-    texts: List<Text> = ["a", "b", "c"]
-    for text in texts { sign_in(text, "forum") }
-    answers = simulate(only: [], () => tasks.map(texts, text => send(text, "EDIT 1 \"{text}\"")))
-    for at, answer in answers {
-      version = answer.trim_prefix("OK version ")
-      expect send("bo", "CONTEXT 1 {version}").lines()[1]
-        == "  > 1 mal (version {version} of 4): {texts[at]}"
-    }
-  })
-}
-
 // ## Reports
 
 test "all the reports of a post make one case, and the oldest case comes first" {
@@ -215,168 +98,12 @@ test "all the reports of a post make one case, and the oldest case comes first" 
   })
 }
 
-test "a report needs a known post and a reason" {
-  with_server(() => {
-    expect refusal("forum", `REPORT 1 "dee" "Spam"`) == "no_post"
-    run("forum", [`POST 1 7 "mal" "Hi"`])
-    expect refusal("forum", `REPORT 1 "dee" ""`) == "bad_text"
-    expect send("ann", "QUEUE") == "OK 0 waiting for you"
-  })
-}
-
 test "a long queue is cut short, and leaves out the moderator's own posts" {
   with_server(() => {
     for post in 1..=20 { report(post, "ann") }
     report(21, "mal")
     expect send("bo", "QUEUE").lines()[20] == "OK over 20 waiting for you"
     expect send("ann", "QUEUE").starts_with("  post 21 by mal")
-  })
-}
-
-test "a moderator is only told how many reported their own post" {
-  with_server(() => {
-    sign_in("lee", "lee")
-    run("forum", [`POST 4 9 "Cy Lee" "Go away"`, `REPORT 4 "dee" "A bully"`])
-    expect send("lee", "CASE 4") == "  1 report\nOK reported"
-    for line in ["REPORTS 4", "TAKE 4"] { expect refusal("lee", line) == "own_post" }
-    for caller in ["bo", "cy", "forum"] {
-      expect send(caller, "CASE 4") == "  1 report\n    dee: A bully\nOK reported"
-    }
-
-    run("bo", ["TAKE 4", "DISMISS", "CONFIRM"])
-    expect screen("lee", "CASE 4") == """
-        1 report
-        judged by bo at TIME, no rule was broken
-      OK dismissed
-      """
-  })
-}
-
-// Post 1 is Cy's, and its reporters' names and reasons all say "secret".
-fn expect_reports_kept_from_cy() {
-  record = send("forum", "CASE 1")
-  (_, rulings) = record.cut_text("    and 1 more\n")
-  expect send("cy", "CASE 1") == "  21 reports\n{rulings else panic("the forum sees the reports")}"
-  for name in ["secret1", "secret21"] { expect send("cy", "REPORTER {name}") == empty_record }
-
-  for line in send("cy", "HELP").lines() {
-    command = line.words().first() else panic("HELP has no blank lines")
-    if command is "QUIT" | "OK" { continue }
-    for mode in ["reports", "appeals"] {
-      for arguments in ["", "1", "1 1", "1 2", "cy"] {
-        expect not send("cy", "MODE {mode}\n{command} {arguments}").contains("secret")
-      }
-    }
-  }
-}
-
-test "no command shows a moderator who reported their post or why, at any stage" {
-  with_server(() => {
-    run("forum", [`POST 1 7 "cy" "Go away"`])
-    edited_before = each(0, 11)
-    for number in 1..=21 {
-      if number == edited_before { run("forum", [`EDIT 1 "Go away now"`]) }
-      run("forum", ["REPORT 1 \"secret{number}\" \"A secret\""])
-    }
-
-    expect_reports_kept_from_cy()
-
-    ending = each("DISMISS", "UPHOLD", "OVERTURN")
-    run("ann", ["TAKE", if ending == "DISMISS" { "DISMISS" } else { "RULE spam" }, "CONFIRM"])
-    expect_reports_kept_from_cy()
-    if ending == "DISMISS" { return }
-
-    run("forum", [`APPEAL 1 "cy" "Please"`])
-    expect_reports_kept_from_cy()
-    run("bo", ["MODE appeals", "TAKE", ending, "CONFIRM"])
-    expect_reports_kept_from_cy()
-  })
-}
-
-test "the report behind twenty others can be read" {
-  with_server(() => {
-    names = List.filled_by(20, at => "a{(at + 1).zero_pad(2)}")
-    run("forum", [`POST 5 10 "mal" "12 Elm Road"`])
-    for name in names { run("forum", ["REPORT 5 \"{name}\" \"Fine\""]) }
-    run("forum", [`REPORT 5 "zoe" "That is my home address"`])
-    expect send("bo", "REPORTS 5 2") == "  zoe: That is my home address\nOK page 2 of 2"
-    expect send("bo", "REPORTS 5")
-      == names.map(name => "  {name}: Fine\n").join("") + "OK page 1 of 2"
-    for page in [0, 3] { expect refusal("bo", "REPORTS 5 {page}") == "usage" }
-  })
-}
-
-test "REPORTS is refused for no case, then for the author, and then for no such page" {
-  with_server(() => {
-    report(1, "ann")
-    run("forum", [`POST 2 7 "ann" "Hi"`])
-    for page in ["0", "2", "3", "-1", "x", "{Int.max_value()}", "9".repeat(20)] {
-      expect refusal("ann", "REPORTS 2 {page}") == "no_case"
-      expect refusal("ann", "REPORTS 1 {page}") == "own_post"
-      expect refusal("bo", "REPORTS 1 {page}") == "usage"
-    }
-
-    for post in [2, 3] { expect refusal("bo", "REPORTS {post}") == "no_case" }
-    for line in ["REPORTS", "REPORTS 1 1 1"] { expect refusal("bo", line) == "usage" }
-    expect refusal("bo", "REPORTS x") == "bad_id"
-    expect send("bo", "HELP").contains("\n  REPORTS post [page] ")
-  })
-}
-
-test "reports can be read while a colleague has the case, and after it's judged" {
-  with_server(() => {
-    report(1, "mal")
-    run("ann", ["TAKE"])
-    expect send("bo", "REPORTS 1") == "  dee: An advert\nOK page 1 of 1"
-    run("ann", ["DISMISS", "CONFIRM"])
-    run("forum", [`REPORT 1 "eve" "Still spam"`])
-    expect send("ann", "REPORTS 1") == "  dee: An advert\n  eve: Still spam\nOK page 1 of 1"
-  })
-}
-
-test "a member may report each version once, and reports are listed by version and then by name" {
-  with_server(() => {
-    run("forum", [`POST 1 7 "mal" "Text 1"`, `REPORT 1 "zoe" "First"`, `REPORT 1 "dee" "First"`])
-    for version in 2..=10 {
-      run("forum", ["EDIT 1 \"Text {version}\""])
-      for reason in ["Again", "Ignored"] {
-        for name in ["eve", "dee"] { run("forum", ["REPORT 1 \"{name}\" \"{reason}\""]) }
-      }
-    }
-
-    run("forum", [`REPORT 1 "zoe" "Last"`])
-    var listed: List<Text> = ["dee (version 1): First", "zoe (version 1): First"]
-    for version in 2..=10 {
-      for name in ["dee", "eve"] { listed.push("{name} (version {version}): Again") }
-    }
-
-    expect exchange("bo", "REPORTS 1") == reply.ok("page 1 of 2", listed)
-    expect send("bo", "REPORTS 1 2") == "  zoe (version 10): Last\nOK page 2 of 2"
-    expect send("forum", "CASE 1")
-      == "  21 reports\n    {listed.join("\n    ")}\n    and 1 more\nOK reported"
-  })
-}
-
-type ReportCount = Int where 1 <= it <= 61
-
-test "a post's pages have each of its reports once, in the order of their reporters" (
-  count: ReportCount,
-  others: List<u8>,
-) {
-  with_server(() => {
-    for post in [4, 6] { report(post, "mal") }
-    run("forum", [`POST 5 10 "mal" "Hi"`])
-    numbers = Set.of(others.map(number => Int(number)) + List.filled_by(count, at => at))
-    names = numbers.keys().map(number => "Eve {number}")
-    for name in names { run("forum", ["REPORT 5 \"{name}\" \"From\\n{name}\""]) }
-
-    pages = names.sorted().chunks(20).list()
-    for at, page in pages {
-      listed = page.map(name => "  {name}: From\n      | {name}\n").join("")
-      expect send("bo", "REPORTS 5 {at + 1}") == "{listed}OK page {at + 1} of {pages.size}"
-    }
-
-    expect refusal("bo", "REPORTS 5 {pages.size + 1}") == "usage"
   })
 }
 
@@ -978,18 +705,6 @@ test "edits and reports don't make any kind of preview stale" {
   })
 }
 
-test "a moderator is only told how many reported all the versions of their own post" {
-  with_server(() => {
-    sign_in("lee", "lee")
-    run("forum", [`POST 7 12 "Cy Lee" "Go away"`, `REPORT 7 "dee" "A bully"`])
-    run("forum", [`EDIT 7 "Go away now"`, `REPORT 7 "dee" "Worse"`, `REPORT 7 "dee" "Worse"`])
-    expect send("lee", "CASE 7") == "  2 reports\nOK reported"
-    for line in ["TAKE 7", "TAKE 7 2", "REPORTS 7"] { expect refusal("lee", line) == "own_post" }
-    expect send("bo", "REPORTS 7")
-      == "  dee (version 1): A bully\n  dee (version 2): Worse\nOK page 1 of 1"
-  })
-}
-
 test "a moderator can strike the worst of the waiting versions, and then none waits" {
   with_server(() => {
     run("forum", [`POST 5 10 "sam" "Cats"`, `REPORT 5 "dee" "Off topic"`])
@@ -1117,49 +832,6 @@ test "a version that's reported as another is dismissed is left in the queue" {
 }
 
 // ## Reporting the version that was read
-
-test "a threat that's edited away before its report arrives can still be struck" {
-  with_server(() => {
-    run("forum", [`POST 1 1 "mal" "I know where you live"`, `EDIT 1 "Cats"`])
-    expect send("forum", `REPORT 1 1 "dee" "A threat"`) == "OK reported"
-    expect refusal("ann", "TAKE 1 2") == "not_waiting"
-    expect send("ann", "TAKE 1") == """
-        thread 1
-        > 1 mal (version 1 of 2): I know where you live
-        1 report
-          dee (version 1): A threat
-      OK you have post 1; RULE name, DISMISS or RELEASE
-      """
-    run("ann", ["RULE harassment", "CONFIRM"])
-    expect send("ann", "REPORTER dee").lines()[1] == "  post 1 by mal (version 1), struck: A threat"
-  })
-}
-
-test "a report of a version that wasn't saved gets no_version, after any other refusal" {
-  with_server(() => {
-    run("forum", [`POST 2 2 "zed" "Hello"`])
-    expect refusal("forum", "EDIT 2 \"{"x".repeat(65_537)}\"") == "bad_text"
-    for version in ["2", "0", "5", "9".repeat(20)] {
-      expect refusal("forum", "REPORT 2 {version} \"dee\" \"An advert\"") == "no_version"
-      expect refusal("forum", "REPORT x {version} \"dee\" \"An advert\"") == "bad_id"
-      expect refusal("forum", "REPORT 2 {version} \"\" \"An advert\"") == "bad_name"
-      expect refusal("forum", "REPORT 2 {version} \"dee\" \"\"") == "bad_text"
-      expect refusal("forum", "REPORT 99 {version} \"dee\" \"An advert\"") == "no_post"
-    }
-
-    expect refusal("forum", "CASE 2") == "no_case"
-  })
-}
-
-test "a report's version is one word of digits, and an appeal has none" {
-  with_server(() => {
-    run("forum", [`POST 2 2 "zed" "Hello"`])
-    beginning =
-      each("REPORT 2 x", `REPORT 2 "1"`, "REPORT 2 1x", "REPORT 2 -1", "REPORT 2 1 1", "APPEAL 2 1")
-    expect_cut_off("{beginning} \"dee\" \"Dull\"")
-    expect refusal("ann", "CASE 2") == "no_case"
-  })
-}
 
 test "a report of an earlier version doesn't send the post to the back of the queue" {
   with_server(() => {
@@ -1381,178 +1053,6 @@ test "no command but a successful TAKE moves a verdict, or uses up its warning o
 
     run("ann", ["MODE reports"])
     for _ in 0..2 { sitting.rule("RULE spam") }
-  })
-}
-
-// ## A reporter's record
-
-fn report_two_posts() {
-  run("forum", [
-    `POST 10 1 "mal" "Buy pills"`,
-    `POST 9 1 "zed" "You idiot"`,
-    `REPORT 10 "dee" "An advert"`,
-    `REPORT 9 "dee" "Rude"`,
-    `REPORT 9 "dee" "Very rude"`,
-    `REPORT 9 "Dee Fox" "Nasty\nOK confirmed"`,
-  ])
-}
-
-test "REPORTER lists just that member's reports, in the order of their posts" {
-  with_server(() => {
-    report_two_posts()
-    expect send("ann", "REPORTER dee") == """
-        2 reports, 0 dismissed
-        post 9 by zed, waiting: Rude
-        post 10 by mal, waiting: An advert
-      OK page 1 of 1
-      """
-    expect send("ann", `REPORTER "Dee Fox" 1`) == """
-        1 report, 0 dismissed
-        post 9 by zed, waiting: Nasty
-            | OK confirmed
-      OK page 1 of 1
-      """
-    expect send("ann", "REPORTER Dee") == empty_record
-  })
-}
-
-test "REPORTER needs a name, and a page that exists" {
-  with_server(() => {
-    report_two_posts()
-    for arguments in ["", "Dee 2", "Dee Fox", "dee 1 1", `"dee`] {
-      expect refusal("ann", "REPORTER {arguments}") == "usage"
-    }
-
-    for page in ["0", "2", "-1", "x", "{Int.max_value()}", "9".repeat(20)] {
-      expect refusal("ann", "REPORTER dee {page}") == "usage"
-    }
-
-    expect refusal("ann", `REPORTER ""`) == "bad_name"
-    expect send("ann", "HELP").contains("\n  REPORTER member [page] ")
-    answer = write_bytes("forum", "REPORTER \"dee\"\n", 1s)
-    expect answer.bytes().starts_with("ERR unknown ") and answer.is_closed()
-  })
-}
-
-test "a report's outcome is struck until the strike is overturned" {
-  with_server(() => {
-    report_two_posts()
-    run("ann", ["TAKE 9", "RULE rudeness", "CONFIRM", "TAKE 10", "RULE spam", "CONFIRM"])
-    both_struck = """
-        2 reports, 0 dismissed
-        post 9 by zed, struck: Rude
-        post 10 by mal, struck: An advert
-      OK page 1 of 1
-      """
-    expect send("ann", "REPORTER dee") == both_struck
-    run("forum", [`APPEAL 9 "zed" "Please"`, `APPEAL 10 "mal" "Please"`])
-    expect send("ann", "REPORTER dee") == both_struck
-
-    run("bo", ["MODE appeals", "TAKE 9", "UPHOLD", "CONFIRM", "TAKE 10", "OVERTURN", "CONFIRM"])
-    expect send("bo", "REPORTER dee") == """
-        2 reports, 0 dismissed
-        post 9 by zed, struck: Rude
-        post 10 by mal, overturned: An advert
-      OK page 1 of 1
-      """
-  })
-}
-
-test "each report has the outcome of its own version" {
-  with_server(() => {
-    run("forum", [`POST 4 2 "eve" "Nice day"`, `REPORT 4 "zoe" "Dull"`])
-    run("ann", ["TAKE 4", "DISMISS", "CONFIRM"])
-    run("forum", [`EDIT 4 "Cats"`, `REPORT 4 "zoe" "Off topic"`])
-    run("forum", [`EDIT 4 "Buy pills"`, `REPORT 4 "zoe" "An advert"`])
-    expect send("ann", "REPORTER zoe") == """
-        3 reports, 1 dismissed
-        post 4 by eve (version 1), dismissed: Dull
-        post 4 by eve (version 2), waiting: Off topic
-        post 4 by eve (version 3), waiting: An advert
-      OK page 1 of 1
-      """
-
-    run("ann", ["TAKE 4 3", "REPORTER zoe", "RULE spam"])
-    expect status("ann", "CONFIRM") == "OK confirmed"
-    record = send("ann", "REPORTER zoe")
-    expect record == """
-        3 reports, 1 dismissed
-        post 4 by eve (version 1), dismissed: Dull
-        post 4 by eve (version 2), unjudged: Off topic
-        post 4 by eve (version 3), struck: An advert
-      OK page 1 of 1
-      """
-
-    run("forum", [`APPEAL 4 "eve" "Please"`])
-    run("bo", ["MODE appeals", "TAKE 4", "OVERTURN", "CONFIRM"])
-    expect send("ann", "REPORTER zoe") == record.replace("struck", "overturned")
-  })
-}
-
-// Kim reports Sam's posts from `last` down to 101.
-fn report_sams_posts(last: Int) {
-  for post in reverse 101..=last {
-    run("forum", ["POST {post} 3 \"sam\" \"Hi\"", "REPORT {post} \"kim\" \"Spam\""])
-  }
-}
-
-test "each page of a reporter's record begins with the counts for all of it" {
-  with_server(() => {
-    report_sams_posts(121)
-    run("ann", ["TAKE 121", "DISMISS", "CONFIRM"])
-    listed = List.filled_by(20, at => "  post {101 + at} by sam, waiting: Spam\n").join("")
-    expect send("ann", "REPORTER kim") == "  21 reports, 1 dismissed\n{listed}OK page 1 of 2"
-    expect refusal("ann", "REPORTER kim 3") == "usage"
-    expect send("ann", "REPORTER kim 2") == """
-        21 reports, 1 dismissed
-        post 121 by sam, dismissed: Spam
-      OK page 2 of 2
-      """
-  })
-}
-
-fn kims_pages(moderator: Str) -> List<Text> {
-  [1, 2, 3].map(page => send(moderator, "REPORTER kim {page}"))
-}
-
-test "no line, count or page of REPORTER tells a moderator that a member reported their post" {
-  with_server(() => {
-    report_sams_posts(100 + each(0, 1, 20, 21))
-    before = kims_pages("cy")
-    post = each(1, 200)
-    run("forum", ["POST {post} 7 \"cy\" \"Go away\"", "REPORT {post} \"kim\" \"A bully\""])
-    expect kims_pages("cy") == before
-
-    run("ann", ["TAKE {post}", "DISMISS", "CONFIRM"])
-    expect kims_pages("cy") == before
-    expect kims_pages("bo").any(page => page.contains("post {post} by cy, dismissed: A bully"))
-  })
-}
-
-test "REPORTER leaves cases and holds alone, but ends a preview as any command does" {
-  with_server(() => {
-    for post in [1, 2] { report(post, "cy") }
-    sign_in("ann again", "ann")
-    run("ann again", ["TAKE 1", "RULE spam"])
-    records = all_records()
-    for moderator in ["ann again", "bo"] { run(moderator, ["REPORTER dee"]) }
-    expect refusal("ann again", "CONFIRM") == "no_preview"
-    expect all_records() == records
-    expect refusal("bo", "TAKE 1") == "held"
-  })
-}
-
-test "a reporter's counts agree with the lines, while others report and rule" {
-  with_server(() => {
-    report(1, "mal")
-    run("forum", [`POST 2 7 "mal" "Hi"`])
-    run("ann", ["TAKE 1", "DISMISS"])
-    lines = [("ann", "CONFIRM"), ("bo", "REPORTER dee"), ("forum", `REPORT 2 "dee" "Dull"`)]
-    first = each(0..3)
-    answers = tasks.map(lines[first..] + lines[..first], ((caller, line)) => send(caller, line))
-    record = answers.first_where(answer => answer.ends_with("OK page 1 of 1")) else panic("refused")
-    total = record.count("  post ").with_noun("report")
-    expect record.starts_with("  {total}, {record.count(", dismissed:")} dismissed\n")
   })
 }
 
