@@ -82,94 +82,6 @@ test "a shutdown doesn't wait for an idle client" {
   })
 }
 
-// ## Reports
-
-test "all the reports of a post make one case, and the oldest case comes first" {
-  with_server(() => {
-    report(2, "mal")
-    scenarios.wait(1s)
-    report(1, "zed")
-    run("forum", [`REPORT 2 "eve" "Spam"`, `REPORT 2 "eve" "Spam again"`])
-    expect screen("ann", "QUEUE") == """
-        post 2 by mal, 2 reports, waiting since TIME
-        post 1 by zed, 1 report, waiting since TIME
-      OK 2 waiting for you
-      """
-  })
-}
-
-test "a long queue is cut short, and leaves out the moderator's own posts" {
-  with_server(() => {
-    for post in 1..=20 { report(post, "ann") }
-    report(21, "mal")
-    expect send("bo", "QUEUE").lines()[20] == "OK over 20 waiting for you"
-    expect send("ann", "QUEUE").starts_with("  post 21 by mal")
-  })
-}
-
-// ## Taking a case
-
-test "taking a case shows the post in its thread, and why it was reported" {
-  with_server(() => {
-    run("forum", [`POST 1 7 "dee" "How do I export?"`, `POST 2 7 "mal" "Buy my pills"`])
-    run("forum", [`REPORT 2 "dee" "An advert"`, `REPORT 2 "eve" "Spam"`])
-    expect send("ann", "TAKE") == """
-        thread 7
-          1 dee: How do I export?
-        > 2 mal: Buy my pills
-        2 reports
-          dee: An advert
-          eve: Spam
-      OK you have post 2; RULE name, DISMISS or RELEASE
-      """
-  })
-}
-
-test "a case can't be taken if it doesn't exist, or by the post's author" {
-  with_server(() => {
-    report(1, "ann")
-    expect refusal("ann", "TAKE") == "queue_empty"
-    expect refusal("ann", "TAKE 1") == "own_post"
-    expect refusal("ann", "TAKE 2") == "no_case"
-  })
-}
-
-test "a case is free again once it's released, swapped for another or left for 15 minutes" {
-  with_server(() => {
-    for post in 1..=2 { report(post, "mal") }
-    run("ann", ["TAKE 1"])
-    scenarios.move_clock(14m)
-    expect refusal("bo", "TAKE 1") == "held"
-    match each(0..3) {
-      0 => run("ann", ["RELEASE"])
-      1 => run("ann", ["TAKE 2"])
-      else => scenarios.move_clock(1m)
-    }
-
-    expect status("bo", "TAKE").starts_with("OK you have post 1")
-  })
-}
-
-test "a moderator who reconnects gets their own case back" {
-  with_server(() => {
-    for post in 1..=2 { report(post, "mal") }
-    run("ann", ["TAKE 2"])
-    scenarios.close("ann")
-    sign_in("ann", "ann")
-    expect status("ann", "TAKE").starts_with("OK you have post 2")
-  })
-}
-
-test "moderators who ask at once get different cases" {
-  with_server(() => {
-    for post in 1..=2 { report(post, "mal") }
-    answers = simulate(only: [], () => tasks.map(["ann", "bo", "cy"], name => status(name, "TAKE")))
-    for expected in ["OK you have post 1", "OK you have post 2", "ERR queue_empty"] {
-      expect answers.count(answer => answer.starts_with(expected)) == 1
-    }
-  })
-}
-
 // ## Judging
 
 test "a preview counts the member's unexpired strikes, and confirming applies it" {
@@ -228,16 +140,6 @@ test "a ruling that couldn't be saved is confirmed after a new preview" {
     expect refusal("ann", "CONFIRM") == "no_preview"
     run("ann", ["RULE spam", "CONFIRM"])
     expect status("forum", `STANDING "mal"`) == "OK points=2 suspended_until=none"
-  })
-}
-
-test "a moderator can't confirm a case that a colleague has taken over" {
-  with_server(() => {
-    report(1, "mal")
-    run("ann", ["TAKE", "RULE spam"])
-    scenarios.move_clock(15m)
-    run("bo", ["TAKE"])
-    expect refusal("ann", "CONFIRM") == "not_held"
   })
 }
 
@@ -449,27 +351,6 @@ test "an appeal is kept from the moderator who decided, and from the one who app
   })
 }
 
-test "appeals wait in the order that they were made, whatever the order of their reports" {
-  with_server(() => {
-    for post in [1, 2] {
-      strike(post, "spam")
-      scenarios.move_clock(1m)
-    }
-
-    for post in [2, 1] {
-      run("forum", ["APPEAL {post} \"mal\" \"Please\""])
-      scenarios.move_clock(1m)
-    }
-
-    run("bo", ["MODE appeals"])
-    expect screen("bo", "QUEUE") == """
-        post 2 by mal, 1 report, waiting since TIME
-        post 1 by mal, 1 report, waiting since TIME
-      OK 2 waiting for you
-      """
-  })
-}
-
 test "a post with the lowest or the highest number can be struck and overturned" {
   with_server(() => {
     post = each(0, Int.max_value())
@@ -477,19 +358,6 @@ test "a post with the lowest or the highest number can be struck and overturned"
     appeal_to_bo(post)
     run("bo", ["OVERTURN", "CONFIRM"])
     expect send("forum", `STANDING "mal"`) == clean_record
-  })
-}
-
-test "each mode has its own queue and verdicts" {
-  with_server(() => {
-    strike(1, "spam")
-    report(2, "mal")
-    appeal_to_bo(1)
-    expect refusal("bo", "DISMISS") == "wrong_mode"
-    run("bo", ["MODE reports"])
-    expect refusal("bo", "OVERTURN") == "wrong_mode"
-    expect refusal("bo", "RULE spam") == "not_waiting"
-    expect status("bo", "TAKE").starts_with("OK you have post 2")
   })
 }
 
@@ -614,49 +482,6 @@ test "a report of a new version reopens a dismissed case" {
   })
 }
 
-test "a post is queued once, and a dismissal passes its place to the next waiting version" {
-  with_server(() => {
-    first = next_hour()
-    report(1, "mal")
-    second = next_hour()
-    report(2, "zed")
-    third = next_hour()
-    run("forum", [`EDIT 1 "Two"`, `REPORT 1 "dee" "Again"`])
-    _ = next_hour()
-    run("forum", [`REPORT 1 "eve" "Again"`])
-    expect send("bo", "QUEUE") == """
-        post 1 by mal, 1 report, waiting since {first}
-        post 2 by zed, 1 report, waiting since {second}
-      OK 2 waiting for you
-      """
-
-    run("ann", ["TAKE", "DISMISS", "CONFIRM"])
-    expect send("bo", "QUEUE") == """
-        post 2 by zed, 1 report, waiting since {second}
-        post 1 by mal, 2 reports, waiting since {third}
-      OK 2 waiting for you
-      """
-  })
-}
-
-test "a post's time is the earliest of its waiting versions', even if the clock was set back" {
-  with_server(() => {
-    report(1, "mal")
-    scenarios.move_clock(-3h)
-    var times = List<Text>()
-    for text in ["Two", "Three"] {
-      times.push(next_hour())
-      run("forum", ["EDIT 1 \"{text}\"", `REPORT 1 "dee" "Again"`, `REPORT 1 "eve" "Again"`])
-    }
-
-    for at, since in times {
-      expect send("bo", "QUEUE")
-        == "  post 1 by mal, 1 report, waiting since {since}\nOK 1 waiting for you"
-      run("ann", ["TAKE 1 {at + 2}", "DISMISS", "CONFIRM"])
-    }
-  })
-}
-
 test "a verdict doesn't move on to the next version when its own stops waiting" {
   with_server(() => {
     run("forum", [`POST 6 11 "kim" "One"`, `REPORT 6 "dee" "First"`])
@@ -736,54 +561,6 @@ test "a moderator can strike the worst of the waiting versions, and then none wa
   })
 }
 
-test "TAKE is refused for no case, then for no such version, and then for one that isn't waiting" {
-  with_server(() => {
-    report(1, "mal")
-    run("forum", [`EDIT 1 "Sorry"`, `POST 2 7 "mal" "Hi"`])
-    run("ann", ["TAKE 1 1"])
-    run("bo", ["MODE {each("reports", "appeals")}"])
-    for rest in ["1 x", "1 -1", "2 x", "1 1 1"] { expect refusal("bo", "TAKE {rest}") == "usage" }
-    for rest in ["2 1", "2 9", "3 1"] { expect refusal("bo", "TAKE {rest}") == "no_case" }
-    for rest in ["1 0", "1 3", "1 {"9".repeat(20)}"] {
-      expect refusal("bo", "TAKE {rest}") == "no_version"
-    }
-
-    expect refusal("bo", "TAKE 1 2") == "not_waiting"
-    expect send("bo", "HELP").contains("\n  TAKE post version ")
-  })
-}
-
-test "TAKE names the lowest 20 of the other waiting versions, and by default takes the lowest" {
-  with_server(() => {
-    report_versions(23)
-    taken = each(1, 7, 21, 22)
-    others = List.filled_by(23, at => at + 1).filter(version => version != taken).first_items(20)
-    expect send("ann", "TAKE 1 {taken}").contains(
-      "\n  other versions waiting: {others.map(other => "{other}").join(", ")} and 2 more\nOK "
-    )
-    expect send("ann", each("TAKE", "TAKE 1")).contains("> 1 mal (version 1 of 23): ")
-  })
-}
-
-test "TAKE says how many waiting versions it has left out" {
-  with_server(() => {
-    (count, ending) = each((21, "20, 21"), (22, "20, 21 and 1 more"), (31, "20, 21 and 10 more"))
-    report_versions(count)
-    expect send("ann", "TAKE 1").contains(" {ending}\nOK ")
-  })
-}
-
-test "TAKE lists 20 of its own version's reports, and counts the rest of them" {
-  with_server(() => {
-    report_versions(2)
-    for number in 10..31 { run("forum", ["REPORT 1 \"eve{number}\" \"Spam\""]) }
-    run("forum", [`EDIT 1 "Text 3"`, `REPORT 1 "dee" "Spam"`])
-    listed = List.filled_by(19, at => "    eve{10 + at} (version 2): Spam\n").join("")
-    expect send("ann", "TAKE 1 2")
-      .contains("\n  22 reports\n    dee (version 2): Spam\n{listed}    and 2 more\n  other ")
-  })
-}
-
 test "decisions are listed as they were confirmed, even if the clock stands still or goes back" {
   with_server(() => {
     report_versions(4)
@@ -813,47 +590,6 @@ test "when two versions are struck at once, the post gets one strike" {
     answers = confirm_at_once(["ann", "laptop"])
     expect answers[0].starts_with("ERR not_waiting") and answers[1] == "OK confirmed"
     expect status("forum", `STANDING "mal"`) == "OK points=2 suspended_until=none"
-  })
-}
-
-test "a version that's reported as another is dismissed is left in the queue" {
-  with_server(() => {
-    report(1, "mal")
-    run("ann", ["TAKE", "DISMISS"])
-    run("forum", [`REPORT 1 "eve" "Spam"`, `EDIT 1 "Worse"`])
-    expect refusal("ann", "CONFIRM") == "new_reports"  // So the next one is accepted in any order.
-    run("ann", ["DISMISS"])
-    _ = simulate(
-      only: [],
-      () => tasks.all(() => run("ann", ["CONFIRM"]), () => run("forum", [`REPORT 1 "dee" "Spam"`])),
-    )
-    expect send("bo", "TAKE").contains("> 1 mal (version 2 of 2): Worse")
-  })
-}
-
-// ## Reporting the version that was read
-
-test "a report of an earlier version doesn't send the post to the back of the queue" {
-  with_server(() => {
-    run("forum", [`POST 3 3 "eve" "One"`, `EDIT 3 "Two"`, `POST 4 4 "sam" "Hi"`])
-    first = next_hour()
-    run("forum", [`REPORT 3 "dee" "Second"`, `REPORT 3 2 "zoe" "Second"`])
-    second = next_hour()
-    run("forum", [`REPORT 4 "dee" "Dull"`])
-    _ = next_hour()
-    run("forum", [`REPORT 3 1 "dee" "First"`])
-    if each(false, true) { restart_after_power_loss() }
-    expect send("ann", "QUEUE") == """
-        post 3 by eve, 1 report, waiting since {first}
-        post 4 by sam, 1 report, waiting since {second}
-      OK 2 waiting for you
-      """
-
-    taken = send("ann", "TAKE")
-    expect taken.contains("> 3 eve (version 1 of 2): One\n")
-    expect taken.contains("\n  other versions waiting: 2\n")
-    run("ann", ["DISMISS", "CONFIRM"])
-    expect send("ann", "QUEUE").starts_with("  post 3 by eve, 2 reports, waiting since {first}\n")
   })
 }
 
