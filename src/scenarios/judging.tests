@@ -197,6 +197,19 @@ test "neither CONTEXT nor a refused TAKE switches the version that a verdict is 
   })
 }
 
+test "a visit to the other mode leaves a verdict on the version that was taken" {
+  with_server(() => {
+    report_versions(2)
+    run("ann", ["TAKE 1 2", "MODE appeals"])
+    expect refusal("ann", "TAKE") == "queue_empty"
+    expect refusal("ann", "RULE spam") == "wrong_mode"
+    expect refusal("ann", "UPHOLD") == "not_waiting"
+    run("ann", ["MODE reports", "RULE spam", "CONFIRM"])
+    record = send("ann", "CASE 1")
+    expect record.count("judged by") == 1 and record.contains("\n  version 2 judged by ann")
+  })
+}
+
 // ## A post with several decisions
 
 test "a report of a new version reopens a dismissed case" {

@@ -53,6 +53,29 @@ test "an edit, a repeated report and another post's report aren't new reports" {
   })
 }
 
+test "a judged version's report is new too, even once it's been read with REPORTS" {
+  with_server(() => {
+    report(1, "mal")
+    run("ann", ["TAKE", "DISMISS", "CONFIRM"])
+    run("forum", [`EDIT 1 "Bye"`, `REPORT 1 "dee" "Rude"`])
+    run("ann", ["TAKE 1"])
+    run("forum", [`REPORT 1 1 "zoe" "Late"`])
+    expect send("ann", "REPORTS 1").contains("zoe (version 1): Late")
+    run("ann", ["DISMISS"])
+    expect refusal("ann", "CONFIRM") == "new_reports"
+    run("ann", ["RELEASE"])
+    expect refusal("ann", "DISMISS") == "not_held"
+
+    // The next TAKE has a warning of its own.
+    run("ann", ["TAKE 1"])
+    run("forum", [`REPORT 1 1 "kim" "Later"`])
+    run("ann", ["DISMISS"])
+    expect refusal("ann", "CONFIRM") == "new_reports"
+    run("ann", ["DISMISS"])
+    expect status("ann", "CONFIRM") == "OK confirmed"
+  })
+}
+
 test "stale and not_held come before new_reports, and don't use it up" {
   with_server(() => {
     report(2, "mal")

@@ -1,7 +1,7 @@
 // How lines are read and answered, and which mistakes close a connection.
 import server/scenarios { set_disk_fault, write_bytes }
 import ../main { with_server }
-import ./helpers { clean_record, escaped, refusal, report, send }
+import ./helpers { clean_record, escaped, exchange, refusal, report, send, status }
 
 with scenarios
 
@@ -13,6 +13,19 @@ test "a moderator stays connected through mistakes and pauses, until QUIT" {
     expect send("ann", "help").contains("  QUIT\n")
     answer = write_bytes("ann", "QUIT\n", 1s)
     expect answer.bytes() == "OK bye\n" and answer.is_closed()
+  })
+}
+
+test "a moderator may type in either case, pad numbers with zeros and send blank lines" {
+  with_server(() => {
+    report(1, "mal")
+    for line in ["MODE", "MODE x"] { expect refusal("ann", line) == "usage" }
+    expect send("ann", "Mode Appeals") == "OK mode appeals"
+    expect send("ann", "mode REPORTS") == "OK mode reports"
+    expect status("ann", "take 001 01") == "OK you have post 1; RULE name, DISMISS or RELEASE"
+    expect send("ann", "Rule SPAM").ends_with(": warning\nOK preview; CONFIRM applies it")
+    for line in ["", "   "] { expect exchange("ann", line) == "" }
+    expect status("ann", "confirm") == "OK confirmed"
   })
 }
 

@@ -25,6 +25,14 @@ test "all the reports of a post make one case, and the oldest case comes first" 
   })
 }
 
+test "a queue of exactly 20 is listed whole" {
+  with_server(() => {
+    for post in 1..=20 { report(post, "mal") }
+    listed = List.filled_by(20, at => "  post {at + 1} by mal, 1 report, waiting since TIME\n")
+    expect screen("ann", "QUEUE") == "{listed.join("")}OK 20 waiting for you"
+  })
+}
+
 test "a long queue is cut short, and leaves out the moderator's own posts" {
   with_server(() => {
     for post in 1..=20 { report(post, "ann") }

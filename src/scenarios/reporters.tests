@@ -131,6 +131,19 @@ test "each page of a reporter's record begins with the counts for all of it" {
   })
 }
 
+test "a record that exactly fills its last page has no page after it" {
+  with_server(() => {
+    for page in 1..=2 {
+      posts = List.filled_by(20, at => 20 * (page - 1) + at + 1)
+      for post in posts { report(post, "mal") }
+      listed = posts.map(post => "  post {post} by mal, waiting: An advert\n").join("")
+      expect send("ann", if page == 1 { "REPORTER dee" } else { "REPORTER dee 2" })
+        == "  {20 * page} reports, 0 dismissed\n{listed}OK page {page} of {page}"
+      expect refusal("ann", "REPORTER dee {page + 1}") == "usage"
+    }
+  })
+}
+
 fn kims_pages(moderator: Str) -> List<Text> {
   [1, 2, 3].map(page => send(moderator, "REPORTER kim {page}"))
 }

@@ -100,6 +100,20 @@ test "the report behind twenty others can be read" {
   })
 }
 
+test "CASE counts the reports after its first 20, and only its total has a comma" {
+  with_server(() => {
+    report(1, "mal")
+    for number in 1_001..=1_019 { run("forum", ["REPORT 1 \"eve{number}\" \"Dull\""]) }
+    listed =
+      "    dee: An advert\n" + List.filled_by(19, at => "    eve{1_001 + at}: Dull\n").join("")
+    expect send("ann", "CASE 1") == "  20 reports\n{listed}OK reported"
+
+    for number in 2_001..=3_001 { run("forum", ["REPORT 1 \"eve{number}\" \"Dull\""]) }
+    expect send("ann", "CASE 1") == "  1,021 reports\n{listed}    and 1001 more\nOK reported"
+    expect send("ann", "REPORTS 1 52") == "  eve3001: Dull\nOK page 52 of 52"
+  })
+}
+
 test "REPORTS is refused for no case, then for the author, and then for no such page" {
   with_server(() => {
     report(1, "ann")

@@ -1,6 +1,6 @@
 // What TAKE shows and refuses, and who holds a case.
 import tasks
-import server/scenarios
+import server/scenarios { write_bytes }
 import ../main { with_server }
 import ./helpers { refusal, report, report_versions, run, send, sign_in, status }
 
@@ -101,6 +101,30 @@ test "a case is free again once it's released, swapped for another or left for 1
   })
 }
 
+test "a moderator who holds nothing may still RELEASE" {
+  with_server(() => {
+    report(1, "mal")
+    expect send("ann", "RELEASE") == "OK you have no case"
+  })
+}
+
+test "taking a case again renews its hold, and it can be confirmed until a colleague takes it" {
+  with_server(() => {
+    report(1, "mal")
+    run("ann", ["TAKE 1"])
+    scenarios.move_clock(10m)
+    run("ann", ["TAKE 1"])
+    scenarios.move_clock(14m)
+    run("ann", ["RULE spam"])
+    expect refusal("bo", "TAKE 1") == "held"
+    expect send("bo", "QUEUE") == "OK 0 waiting for you"
+
+    scenarios.move_clock(2m)
+    expect status("bo", "QUEUE") == "OK 1 waiting for you"
+    expect status("ann", "CONFIRM") == "OK confirmed"
+  })
+}
+
 test "a moderator can't confirm a case that a colleague has taken over" {
   with_server(() => {
     report(1, "mal")
@@ -118,6 +142,23 @@ test "a moderator who reconnects gets their own case back" {
     scenarios.close("ann")
     sign_in("ann", "ann")
     expect status("ann", "TAKE").starts_with("OK you have post 2")
+  })
+}
+
+test "an idle hour closes a moderator's connection without a word, and leaves them their case" {
+  with_server(() => {
+    for post in 1..=2 { report(post, "mal") }
+    run("ann", ["TAKE 2"])
+    scenarios.wait(59m)
+    expect status("ann", "RULES") == "OK 6 rules"
+    scenarios.wait(61m)
+    heard = write_bytes("ann", "", 1s)
+    expect heard.bytes().is_empty() and heard.is_closed()
+
+    scenarios.close("ann")
+    sign_in("ann", "ann")
+    expect refusal("ann", "DISMISS") == "not_held"
+    expect status("ann", "TAKE").starts_with("OK you have post 2;")
   })
 }
 
