@@ -46,8 +46,6 @@ test "the server doesn't start if the forum has a moderator's token" {
   })
 }
 
-// ## Posts
-
 test "a shutdown doesn't wait for an idle client" {
   with_server(() => {
     expect send("forum", `POST 1 7 "mal" "Hi"`) == "OK saved"

@@ -1,5 +1,6 @@
 // Runs generated days at the forum through the State and through a plain model of README.md, which
-// calls none of the program's rules. src/main.tests runs them through the whole server too.
+// calls none of the program's rules. src/scenarios/server_model.tests runs them through the whole
+// server too.
 import ./fields { Body, Name, PostId, ThreadId }
 import ./policy { Rule }
 import ./screens

@@ -1,5 +1,5 @@
-// Runs generated steps and power failures through the whole server, against src/model.tests's
-// model.
+// Runs generated steps and power failures through the whole server, and compares its answers with
+// those of the plain model in src/model.tests.
 import time
 import server/scenarios
 import ../main { with_server }
