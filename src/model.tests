@@ -5,6 +5,7 @@ import ./fields { Body, Name, PostId, ThreadId }
 import ./policy { Rule }
 import ./screens
 import ./state { Post, State }
+import ./state_helpers { rule_on }
 import ./verdicts { Verdict }
 
 // With so few people and posts, steps often collide. Everyone is both a member and a moderator.
@@ -169,33 +170,15 @@ fn take_step(edit saved: State, step: Step, now: Moment) {
     :judge(moderator, post, choice, rule) => {
       saved.add_report(PostId(post), none, moderator.login(), "Spam", now)
       verdict: Verdict = if rule is some(broken) { :strike(broken) } else { :dismiss }
-      rule_on(edit saved, moderator.login(), PostId(post), choice, verdict, now)
+      _ = rule_on(edit saved, moderator.login(), PostId(post), verdict, now, version: choice)
     }
     :hear(moderator, post, overturns) => {
       saved.add_appeal(PostId(post), author_of(post).login(), "Please", now) catch :appealed {}
       verdict: Verdict = if overturns { :overturn } else { :uphold }
-      rule_on(edit saved, moderator.login(), PostId(post), none, verdict, now)
+      _ = rule_on(edit saved, moderator.login(), PostId(post), verdict, now)
     }
     :wait(_) => {}
   }
-}
-
-fn rule_on(
-  edit saved: State,
-  moderator: Name,
-  post: PostId,
-  choice: Choice?,
-  verdict: Verdict,
-  now: Moment,
-) {
-  version = choice else saved.version_to_take(verdict.mode(), post)
-  saved.take_case(moderator, verdict.mode(), post, version, now)
-  saved.confirm(
-    moderator,
-    saved.preview(moderator, post, version, verdict, now),
-    reports_seen: none,
-    now,
-  )
 }
 
 fn expect_same_versions(saved: State, model: Model, now: Moment) {

@@ -2,24 +2,10 @@
 // with a different number or time in every place, so that no two can be swapped unnoticed.
 import ./fields { Body, ThreadId }
 import ./state { Post }
+import ./state_helpers { rule_on }
 import ./verdicts { Verdict }
 
 fn january(day: Int) -> Moment { Moment.epoch() + 24h * (day - 1) }
-
-// Returns the preview that the moderator confirmed.
-fn State.rule_on(
-  edit self,
-  moderator: Name,
-  post: Int,
-  verdict: Verdict,
-  day: Int,
-  version: Version = 1,
-) -> Preview {
-  @take_case(moderator, verdict.mode(), PostId(post), version, january(day))
-  shown = @preview(moderator, PostId(post), version, verdict, january(day))
-  @confirm(moderator, shown, reports_seen: none, january(day))
-  shown
-}
 
 // Mal has three strikes, and has appealed against the first and the last. Post 14 isn't judged yet.
 fn forum() -> State {
@@ -29,9 +15,9 @@ fn forum() -> State {
     state.add_report(PostId(post), 1, "dee", "Look at this", january(1))
   }
 
-  _ = state.rule_on("ann", 11, :strike(:privacy), day: 2)
-  _ = state.rule_on("ann", 12, :strike(:spam), day: 3)
-  _ = state.rule_on("cy", 13, :strike(:piracy), day: 4)
+  _ = rule_on(edit state, "ann", PostId(11), :strike(:privacy), january(2))
+  _ = rule_on(edit state, "ann", PostId(12), :strike(:spam), january(3))
+  _ = rule_on(edit state, "cy", PostId(13), :strike(:piracy), january(4))
   for post in [11, 13] {
     state.add_appeal(PostId(post), "mal", "It wasn't me", january(5))
   }
@@ -78,7 +64,7 @@ fn outcomes() -> List<(Int, Verdict, Text)> {
 test "a preview and its confirmation both say what the verdict does" {
   (post, verdict, outcome) = each(outcomes())
   var state = forum()
-  shown = state.rule_on("bo", post, verdict, day: 6)
+  shown = rule_on(edit state, "bo", PostId(post), verdict, january(6))
   expect preview(shown) == "{outcome}\nOK preview; CONFIRM applies it\n"
   expect confirmed(shown) == "{outcome}\nOK confirmed\n"
 }
@@ -86,7 +72,7 @@ test "a preview and its confirmation both say what the verdict does" {
 test "a case says who decided and who heard it, what they found and when" {
   (verdict, stage) = each((Verdict.uphold, "upheld"), (Verdict.overturn, "overturned"))
   var state = forum()
-  _ = state.rule_on("bo", 13, verdict, day: 6)
+  _ = rule_on(edit state, "bo", PostId(13), verdict, january(6))
   expect case_record(state, :forum, PostId(13)).trim_end() == """
       1 report
         dee: Look at this
@@ -100,7 +86,7 @@ test "a case says who decided and who heard it, what they found and when" {
 
 test "a dismissed case says that no rule was broken" {
   var state = forum()
-  _ = state.rule_on("bo", 14, :dismiss, day: 6)
+  _ = rule_on(edit state, "bo", PostId(14), :dismiss, january(6))
   expect case_record(state, :forum, PostId(14)).trim_end() == """
       1 report
         dee: Look at this
@@ -136,7 +122,7 @@ test "TAKE names or counts each of the post's other waiting versions, and no mor
     if unreported.has(version) { continue }
     state.add_report(post, version, "dee", "Spam", january(6))
     if dismissed.has(version) {
-      _ = state.rule_on("ann", 15, :dismiss, day: 6, version: version)
+      _ = rule_on(edit state, "ann", PostId(15), :dismiss, january(6), version)
     } else {
       waiting.push(version)
     }

@@ -1,20 +1,16 @@
 // These tests break the rules in `State.rules` on purpose, which the commands never do.
 import ./cases { Finding }
+import ./state_helpers { rule_on }
 
 const advert = PostId(1)
 const noon = Moment.epoch() + 12h
-
-fn State.rule_on(edit self, moderator: Name, post: PostId, verdict: Verdict) {
-  @take_case(moderator, verdict.mode(), post, 1, noon)
-  @confirm(moderator, @preview(moderator, post, 1, verdict, noon), reports_seen: none, noon)
-}
 
 // Ann has given Mal a strike.
 fn struck() -> State {
   var state = State {}
   state.add_post(advert, Post { thread: ThreadId(1), author: "mal", body: "Buy my pills" })
   state.add_report(advert, 1, "dee", "An advert", noon)
-  state.rule_on("ann", advert, :strike(:spam))
+  _ = rule_on(edit state, "ann", advert, :strike(:spam), noon)
   state
 }
 
@@ -22,7 +18,7 @@ fn struck() -> State {
 fn upheld() -> State {
   var state = struck()
   state.add_appeal(advert, "mal", "It was a joke", noon)
-  state.rule_on("bo", advert, :uphold)
+  _ = rule_on(edit state, "bo", advert, :uphold, noon)
   state
 }
 
