@@ -31,31 +31,39 @@ pub fn State.stage(self, post: PostId) -> Stage {
 
   if not @is_reported(post) { fail Refusal.no_case }
   if @struck_version(post) is some(version) { return @case(post, version).stage() }
-  if @lowest_undecided(post) is none { :dismissed } else { :reported }
+  if @has_waiting_version(post) { :reported } else { :dismissed }
 }
 
-// Returns the lowest `count` of the versions that wait for a verdict on their reports.
+// ## Which versions wait
+
+// A version waits if it's undecided and its post was never struck. Ask this, or one of the
+// functions below, in place of working that out again.
+fn State.awaits_verdict(self, post: PostId, case: Case) -> Bool {
+  case.decision is none and @struck_version(post) is none
+}
+
+fn State.lowest_waiting(self, post: PostId) -> Version? {
+  claim if result is some(lowest) { @is_waiting(post, lowest) }
+  claim every version: Version {
+    if @is_waiting(post, version) { result is some(lowest) and lowest <= version }
+  }
+
+  [(key, case)] = @cases.all_with_key(it => it.undecided, post).limit(1).to_list() else return none
+  if @awaits_verdict(post, case) { key.1 } else { none }
+}
+
+// If any of a post's versions waits, all its undecided ones do.
+fn State.has_waiting_version(self, post: PostId) -> Bool { @lowest_waiting(post) is not none }
+
+// Returns the lowest `count` of the versions that wait.
 pub fn State.waiting_versions(self, post: PostId, count: Size) -> List<Version> {
-  if @struck_version(post) is not none { return [] }
+  if not @has_waiting_version(post) { return [] }
   @cases.all_with_key(it => it.undecided, post).limit(count).keys().map(key => key.1)
 }
 
 pub fn State.waiting_count(self, post: PostId, besides: Version) -> Int {
-  if @struck_version(post) is not none { return 0 }
+  if not @has_waiting_version(post) { return 0 }
   count = @cases.count_by(it => it.undecided, post)
-  if @cases.get((post, besides)) is some(case) and case.decision is none {
-    count - 1
-  } else {
-    count
-  }
-}
-
-fn State.lowest_undecided(self, post: PostId) -> Version? {
-  claim if result is some(lowest) { @is_undecided(post, lowest) }
-  claim every version: Version {
-    if @is_undecided(post, version) { result is some(lowest) and lowest <= version }
-  }
-
-  [(_, version)] = @cases.all_with_key(it => it.undecided, post).limit(1).keys() else return none
-  version
+  is_counted = @cases.get((post, besides)) is some(case) and @awaits_verdict(post, case)
+  if is_counted { count - 1 } else { count }
 }

@@ -3,8 +3,8 @@ part of state
 
 // ## A post's place in the queue of reports
 
-// The version that has waited longest stands for the post, unless the post has been struck. This
-// walks the post's cases, since an index by time would take memory for every case that waits.
+// The version that has waited longest stands for the post. This walks the post's cases, since an
+// index by time would take memory for every case that waits.
 fn State.requeue(edit self, post: PostId) {
   claim identical(self, State { ..old self, cases: @cases })
   claim every id: PostId, version: Version {
@@ -21,7 +21,7 @@ fn State.requeue(edit self, post: PostId) {
     _ = @cases.update((post, queued), case => { case.is_queued = false })
   }
 
-  if @struck_version(post) is none and @oldest_undecided(post) is some(oldest) {
+  if @has_waiting_version(post) and @oldest_undecided(post) is some(oldest) {
     _ = @cases.update((post, oldest), case => { case.is_queued = true })
   }
 }
@@ -98,7 +98,7 @@ pub fn State.waiting_for(
 // The lowest version that waits for a verdict, or the one that an appeal would be about.
 fn State.next_version(self, mode: Mode, post: PostId) -> Version? {
   match mode {
-    :reports => if @struck_version(post) is none { @lowest_undecided(post) } else { none }
+    :reports => @lowest_waiting(post)
     :appeals => @struck_version(post)
   }
 }

@@ -87,7 +87,7 @@ pub fn State.reporter_page(
 
 fn State.report_outcome(self, post: PostId, case: Case) -> ReportOutcome {
   match case.stage() {
-    :reported => if @struck_version(post) is none { :waiting } else { :unjudged }
+    :reported => if @awaits_verdict(post, case) { :waiting } else { :unjudged }
     :dismissed => :dismissed
     :struck | :appealed | :upheld => :struck
     :overturned => :overturned

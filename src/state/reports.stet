@@ -41,9 +41,9 @@ fn State.open_case(edit self, post: PostId, version: Version, now: Moment) {
   proved require @cases.row((post, version)) is none
   claim if (old self).queues_longest_waiting() { @queues_longest_waiting() }
 
-  lowest = @lowest_undecided(post)
+  lowest = @lowest_waiting(post)
   var case = Case(@post(post).author, now)
-  case.is_queued = lowest is none and @struck_version(post) is none
+  case.is_queued = lowest is none and @awaits_verdict(post, case)
   @cases.insert((post, version), case)
 
   // A post that's already waiting keeps its place, unless the clock has been set back.
