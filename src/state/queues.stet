@@ -84,7 +84,7 @@ pub fn State.waiting_for(
   for row in @cases.all_by(it => it.waiting).under(mode.name) {
     if found.size == count { break }
     (post, queued) = row.key()
-    if @obstacle(moderator, mode, post, queued, now) is not none { continue }
+    if @taking_obstacle(moderator, mode, post, queued, now) is not none { continue }
 
     case = row.value()
     since = case.waiting_since(mode) else panic("it came from this queue")
@@ -124,7 +124,7 @@ pub fn State.version_to_take(self, mode: Mode, post: PostId) -> Version {
 pub fn State.next_post(self, moderator: Name, mode: Mode, now: Moment) -> PostId {
   if @holds.held_by(moderator) is some(held)
       and @next_version(mode, held) is some(version)
-      and @obstacle(moderator, mode, held, version, now) is none {
+      and @taking_obstacle(moderator, mode, held, version, now) is none {
     return held
   }
 
@@ -135,7 +135,7 @@ pub fn State.next_post(self, moderator: Name, mode: Mode, now: Moment) -> PostId
 // ## Taking a case
 
 // Why this moderator can't take the version, if there's a reason.
-fn State.obstacle(
+fn State.taking_obstacle(
   self,
   moderator: Name,
   mode: Mode,
@@ -160,7 +160,7 @@ pub fn State.take_case(
       and old @holds.is_free_for(moderator, post, now))
   claim if succeeds { @holds.holder_of(post) == moderator }
 
-  if @obstacle(moderator, mode, post, version, now) is some(obstacle) { fail obstacle }
+  if @taking_obstacle(moderator, mode, post, version, now) is some(obstacle) { fail obstacle }
   @holds.give(moderator, post, now)
 }
 
