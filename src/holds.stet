@@ -36,7 +36,7 @@ pub fn Holds.is_free_for(self, moderator: Name, post: PostId, now: Moment) -> Bo
 }
 
 pub fn Holds.give(edit self, moderator: Name, post: PostId, now: Moment) {
-  require @is_free_for(moderator, post, now)
+  proved require @is_free_for(moderator, post, now)
   claim @on(post) == Hold { moderator, until: now + 15m }
   claim every other: PostId {
     if other != post {
