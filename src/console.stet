@@ -1,9 +1,10 @@
 // The commands that a moderator types.
 import ./cases { Mode }
 import ./fields { Name, PostId, Version, Words }
+import ./memory { unless_busy }
 import ./policy { Rule }
 import ./refusal { Refusal }
-import ./reply { unless_busy }
+import ./reply
 import ./screens
 import ./state { State, change, database }
 import ./verdicts { Preview, Verdict }
@@ -188,7 +189,7 @@ fn Session.release(edit self) {
 fn Session.preview(edit self, verdict: Verdict) -> Text {
   if verdict.mode() != @mode { fail Refusal.wrong_mode }
   (post, version) = @taken else fail Refusal.not_held
-  Preview { member, outcome, .. } = reply.in_own_task(
+  Preview { member, outcome, .. } = memory.in_own_task(
     () => database.state().preview(@moderator, post, version, verdict, Clock.now())
   )
 

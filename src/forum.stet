@@ -1,7 +1,8 @@
 // The commands that the forum's own software sends.
 import ./fields { BadQuoting, Words }
+import ./memory { unless_busy }
 import ./refusal { Refusal }
-import ./reply { unless_busy }
+import ./reply
 import ./screens
 import ./state { Post, change, database }
 
