@@ -27,17 +27,21 @@ type Command =
   | help
   | rules
   | set_mode(Mode)
-  | queue
+  | look_up(Lookup)
   | take_case(post: PostId?, version: Version?)
   | release
   | preview(Verdict)
   | confirm
+  | quit
+
+// A command that only shows some of the saved data.
+type Lookup =
+  | queue
   | standing(member: Name)
   | case_record(post: PostId)
   | reports(post: PostId, page: Int?)  // The page is none if what was typed isn't a number.
   | reporter(member: Name, page: Int)
   | context(post: PostId, version: Version?)
-  | quit
 
 fn parse(line: [u8]) -> Command {
   var words = Words(line)
@@ -45,7 +49,7 @@ fn parse(line: [u8]) -> Command {
     "help" => :help
     "rules" => :rules
     "mode" => :set_mode(Mode.from_name(words.keyword()) else fail Refusal.usage)
-    "queue" => :queue
+    "queue" => :look_up(:queue)
     "take" =>
       :take_case(if words.is_empty() { none } else { words.post() }, words.optional_version())
     "release" => :release
@@ -54,11 +58,11 @@ fn parse(line: [u8]) -> Command {
     "overturn" => :preview(:overturn)
     "uphold" => :preview(:uphold)
     "confirm" => :confirm
-    "standing" => :standing(words.typed_name())
-    "case" => :case_record(words.post())
-    "reports" => :reports(words.post(), words.page())
-    "reporter" => :reporter(words.typed_name(), words.page() else fail Refusal.usage)
-    "context" => :context(words.post(), words.optional_version())
+    "standing" => :look_up(:standing(words.typed_name()))
+    "case" => :look_up(:case_record(words.post()))
+    "reports" => :look_up(:reports(words.post(), words.page()))
+    "reporter" => :look_up(:reporter(words.typed_name(), words.page() else fail Refusal.usage))
+    "context" => :look_up(:context(words.post(), words.optional_version()))
     "quit" => :quit
     else => fail Refusal.unknown
   }
@@ -75,14 +79,14 @@ pub fn Session.respond(edit self, line: [u8]) -> Text fails Refusal {
     not saved.is_against(old @moderator, post)
   }
 
-  // A reporter's record is the one that was asked for, as this moderator may see it. Looking it up
-  // saves nothing, and leaves the connection on its case.
+  // A reporter's record is the one that was asked for, as this moderator may see it.
   claim before State.reporter_page(_, moderator, member, page, _) {
     moderator == old @moderator
-      and any parse(_) returned command { command == :reporter(member, page) }
+      and any parse(_) returned command { command == :look_up(:reporter(member, page)) }
   }
 
-  claim if parse returned :reporter(_, _) { change never called and @taken == old @taken }
+  // A lookup saves nothing, and leaves the connection on its case.
+  claim if parse returned :look_up(_) { change never called and @taken == old @taken }
 
   // Only a successful TAKE chooses what a verdict is on, and that's the version that it showed.
   claim if succeeds and (parse returned :release or parse returned :confirm) {
@@ -127,7 +131,7 @@ pub fn Session.respond(edit self, line: [u8]) -> Text fails Refusal {
       @mode = mode
       reply.ok("mode {mode.name}")
     }
-    :queue => unless_busy(() => screens.queue(database.state(), @moderator, @mode, Clock.now()))
+    :look_up(lookup) => unless_busy(() => @look_up(lookup))
     :take_case(post, version) => @take_case(post, version)
     :release => {
       @release()
@@ -135,18 +139,22 @@ pub fn Session.respond(edit self, line: [u8]) -> Text fails Refusal {
     }
     :preview(verdict) => @preview(verdict)
     :confirm => @confirm(shown else fail Refusal.no_preview)
-    :standing(member) => unless_busy(() => screens.standing(database.state(), member, Clock.now()))
-    :case_record(post) =>
-      unless_busy(() => screens.case_record(database.state(), :moderator(@moderator), post))
-    :reports(post, page) =>
-      unless_busy(() => screens.reports(database.state(), @moderator, post, page))
-    :reporter(member, page) =>
-      unless_busy(() => screens.reporter_record(database.state(), @moderator, member, page))
-    :context(post, version) => unless_busy(() => screens.context(database.state(), post, version))
     :quit => {
       @has_quit = true
       reply.ok("bye")
     }
+  }
+}
+
+fn Session.look_up(self, lookup: Lookup) -> Text {
+  saved = database.state()
+  match lookup {
+    :queue => screens.queue(saved, @moderator, @mode, Clock.now())
+    :standing(member) => screens.standing(saved, member, Clock.now())
+    :case_record(post) => screens.case_record(saved, :moderator(@moderator), post)
+    :reports(post, page) => screens.reports(saved, @moderator, post, page)
+    :reporter(member, page) => screens.reporter_record(saved, @moderator, member, page)
+    :context(post, version) => screens.context(saved, post, version)
   }
 }
 
