@@ -6,22 +6,32 @@ import ./policy { Rule }
 import ./refusal { Refusal }
 import ./reply
 import ./screens
-import ./state { State, change, database }
+import ./state { NewReports, State, change, database }
 import ./verdicts { Preview, Verdict }
 
 // What one connection remembers between commands.
 pub type Session {
   pub readonly moderator: Name,
   mode: Mode = :reports,
-  // the version that TAKE last showed here, though a colleague may have taken the post over
-  taken: (PostId, Version)? = none,
-  // how many reports its post had then, or none once the moderator has been told of more
-  reports_seen: Int? = none,
+  taken: Taken? = none,    // none until a TAKE, and again after RELEASE or a ruling
   shown: Preview? = none,  // what the last command previewed
   pub readonly has_quit: Bool = false,
 }
 
 pub fn Session.new(moderator: Name) -> Session { Session { moderator } }
+
+// What the last successful TAKE showed, though a colleague may since have taken the post over.
+data Taken {
+  post: PostId,
+  version: Version,
+  report_count: Int,         // how many reports the post had then, of all its versions
+  was_warned: Bool = false,  // whether CONFIRM has since been refused for new ones
+}
+
+// New reports refuse only one CONFIRM, or a flood of them could put off the ruling forever.
+fn Taken.new_reports(self) -> NewReports {
+  if @was_warned { :ignore } else { :refuse(@report_count) }
+}
 
 type Command =
   | help
@@ -88,21 +98,30 @@ pub fn Session.respond(edit self, line: [u8]) -> Text fails Refusal {
   // A lookup saves nothing, and leaves the connection on its case.
   claim if parse returned :look_up(_) { change never called and @taken == old @taken }
 
-  // Only a successful TAKE chooses what a verdict is on, and that's the version that it showed.
-  claim if succeeds and (parse returned :release or parse returned :confirm) {
+  // Only a successful TAKE chooses what a verdict is on. It comes with one warning of new reports,
+  // which only that refusal of CONFIRM uses up.
+  claim if succeeds and parse returned :take_case(_, _) {
+    @taken is some(taken) and not taken.was_warned
+  } else if succeeds and (parse returned :release or parse returned :confirm) {
     @taken is none
+  } else if fails :new_reports and parse returned :confirm {
+    (old @taken) is some(earlier) and @taken == Taken { ..earlier, was_warned: true }
   } else {
-    @taken == old @taken or (succeeds and parse returned :take_case(_, _))
+    @taken == old @taken
   }
 
+  // The version that TAKE chooses is the one that it showed.
   claim not (succeeds and parse returned :take_case(_, _))
-    or any screens.taken_case(post: post, version: version) returned _ { @taken == (post, version) }
+    or any screens.taken_case(post: post, version: version) returned _ {
+      @taken?.post == post and @taken?.version == version
+    }
 
   // A preview saves nothing. The one that's kept for CONFIRM was asked for, and is in the reply.
   claim if parse returned :preview(_) { change never called }
   claim if @shown is some(preview) {
     (any parse(_) returned command { command == :preview(preview.verdict) })
-      and (preview.post, preview.version) == old @taken
+      and (old @taken) is some(taken)
+      and (preview.post, preview.version) == (taken.post, taken.version)
       and succeeds
       and result == screens.preview(preview)
   }
@@ -113,13 +132,13 @@ pub fn Session.respond(edit self, line: [u8]) -> Text fails Refusal {
   }
 
   // A ruling is checked against the last successful TAKE's count, until that has refused one.
-  claim before State.confirm(reports_seen: seen) { seen == old @reports_seen }
-  claim if succeeds and parse returned :take_case(_, _) {
-    @reports_seen is not none
-  } else if fails :new_reports and parse returned :confirm {
-    @reports_seen is none
-  } else {
-    @reports_seen == old @reports_seen
+  claim before State.confirm(new_reports: new_reports) {
+    (old @taken) is some(taken)
+      and if taken.was_warned {
+        new_reports is :ignore
+      } else {
+        new_reports == :refuse(taken.report_count)
+      }
   }
 
   // A preview lasts for one command, so a mistyped second RULE can't leave the first in force.
@@ -161,7 +180,7 @@ fn Session.look_up(self, lookup: Lookup) -> Text {
 fn Session.take_case(edit self, wanted_post: PostId?, wanted_version: Version?) -> Text {
   // The next verdict is about the version that was asked for, taken and shown.
   claim if succeeds {
-    @taken is some((post, version))
+    @taken is some(Taken { post, version, .. })
       and (wanted_post is none or wanted_post == post)
       and (wanted_version is none or wanted_version == version)
       and State.take_case(post: post, version: version) returned _
@@ -171,11 +190,11 @@ fn Session.take_case(edit self, wanted_post: PostId?, wanted_version: Version?) 
   // A report is new unless it's in the very data that the reply was written from.
   claim if succeeds {
     any screens.taken_case(state: saved, post: post) returned _ {
-      @reports_seen == saved.report_count(post)
+      @taken?.report_count == saved.report_count(post)
     }
   }
 
-  taken = change(:moderator, (draft, now) => {
+  (post, version) = change(:moderator, (draft, now) => {
     post = wanted_post else draft.next_post(@moderator, @mode, now)
     version = wanted_version else draft.version_to_take(@mode, post)
     draft.take_case(@moderator, @mode, post, version, now)
@@ -183,9 +202,8 @@ fn Session.take_case(edit self, wanted_post: PostId?, wanted_version: Version?) 
   })
 
   saved = database.state()
-  screen = unless_busy(() => screens.taken_case(saved, @moderator, @mode, taken.0, taken.1))
-  @taken = taken
-  @reports_seen = saved.report_count(taken.0)
+  screen = unless_busy(() => screens.taken_case(saved, @moderator, @mode, post, version))
+  @taken = Taken { post, version, report_count: saved.report_count(post) }
   screen
 }
 
@@ -196,7 +214,7 @@ fn Session.release(edit self) {
 
 fn Session.preview(edit self, verdict: Verdict) -> Text {
   if verdict.mode() != @mode { fail Refusal.wrong_mode }
-  (post, version) = @taken else fail Refusal.not_held
+  Taken { post, version, .. } = @taken else fail Refusal.not_held
   Preview { member, outcome, .. } = memory.in_own_task(
     () => database.state().preview(@moderator, post, version, verdict, Clock.now())
   )
@@ -212,10 +230,11 @@ fn Session.confirm(edit self, shown: Preview) -> Text {
   claim if succeeds { change returned _ and result == screens.confirmed(shown) }
   claim before screens.confirmed(told) { State.confirm(shown: told) returned _ }
 
+  taken = @taken else panic("the command just before previewed the case that was taken")
   change(:moderator, (draft, now) => {
-    draft.confirm(@moderator, shown, @reports_seen, now)
+    draft.confirm(@moderator, shown, taken.new_reports(), now)
   }) catch :new_reports {
-    @reports_seen = none  // Or a flood of reports could put off the ruling forever.
+    @taken = Taken { ..taken, was_warned: true }
     fail Refusal.new_reports
   }
 

@@ -16,6 +16,6 @@ pub fn rule_on(
   taken = version else saved.version_to_take(verdict.mode(), post)
   saved.take_case(moderator, verdict.mode(), post, taken, now)
   shown = saved.preview(moderator, post, taken, verdict, now)
-  saved.confirm(moderator, shown, reports_seen: none, now)
+  saved.confirm(moderator, shown, new_reports: :ignore, now)
   shown
 }

@@ -108,7 +108,7 @@ fn State.rule(edit self, ruling: Ruling, now: Moment) {
   claim if succeeds { @follows_ruling(old self, ruling, now) }
 
   Ruling { moderator, post, version, verdict } = ruling
-  @confirm(moderator, @preview(moderator, post, version, verdict, now), reports_seen: none, now)
+  @confirm(moderator, @preview(moderator, post, version, verdict, now), new_reports: :ignore, now)
 }
 
 // What a ruling does, in terms of its verdict, since the two servers' previews may differ.

@@ -45,13 +45,22 @@ pub fn State.preview(
   Preview { post, version, member, verdict, outcome }
 }
 
+// What a strike or a dismissal does if its post has gained reports. `seen` is how many it had when
+// it was taken.
+pub type NewReports = refuse(seen: Int) | ignore
+
 // Since the preview, a strike may have expired, or a colleague may have ruled on the same member.
-// `reports_seen` is how many reports the post had when it was taken, or none to ignore new ones.
-pub fn State.confirm(edit self, moderator: Name, shown: Preview, reports_seen: Int?, now: Moment) {
+pub fn State.confirm(
+  edit self,
+  moderator: Name,
+  shown: Preview,
+  new_reports: NewReports,
+  now: Moment,
+) {
   // A preview that still stands is accepted, unless it would bury a report. None is ever removed,
   // so any new one raises the count.
   spec buries_reports = shown.verdict is :strike(_) | :dismiss
-    and reports_seen is some(seen)
+    and new_reports is :refuse(seen)
     and (old self).reports.count_in(:under(shown.post)) > seen
   claim if (old self).preview(
     moderator, shown.post, shown.version, shown.verdict, now,
@@ -93,7 +102,7 @@ pub fn State.confirm(edit self, moderator: Name, shown: Preview, reports_seen: I
   Preview { post, version, .. } = shown
   if @preview(moderator, post, version, shown.verdict, now) != shown { fail Refusal.stale }
   if shown.verdict.mode() is :reports
-      and reports_seen is some(seen)
+      and new_reports is :refuse(seen)
       and @report_count(post) > seen {
     fail Refusal.new_reports
   }
