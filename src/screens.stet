@@ -150,6 +150,20 @@ fn version_label(state: State, post: PostId, version: Version) -> Text {
   if state.is_edited(post) { " (version {version})" } else { "" }
 }
 
+// One page of a list, which has `max_listed` items to a page.
+data Page { number: Int, page_count: Int }
+
+// Refuses a page that has no item on it.
+fn Page.new(number: Int, item_count: Int) -> Page {
+  page_count = item_count.ceil_div(max_listed)
+  if not (1 <= number <= page_count) { fail Refusal.usage }
+  Page { number, page_count }
+}
+
+fn Page.summary(self) -> Text { "page {@number} of {@page_count}" }
+
+// `wanted` is none if what was typed isn't a number. That's refused here, and not as it's parsed,
+// since `no_case` and `own_post` come first.
 pub fn reports(state: State, moderator: Name, post: PostId, wanted: Int?) -> Text {
   // Anyone but the author can open each page that has a report on it.
   claim succeeds
@@ -161,18 +175,17 @@ pub fn reports(state: State, moderator: Name, post: PostId, wanted: Int?) -> Tex
 
   if not state.is_reported(post) { fail Refusal.no_case }
   if state.post(post).author == moderator { fail Refusal.own_post }
-  page_count = state.report_count(post).ceil_div(max_listed)
-  page = wanted else fail Refusal.usage
-  if not (1 <= page <= page_count) { fail Refusal.usage }
+  page = Page(wanted else fail Refusal.usage, state.report_count(post))
 
-  listed = state.reports_of(post, max_listed, skipped: (page - 1) * max_listed)
-  reply.ok("page {page} of {page_count}", report_texts(state, post, listed))
+  listed = state.reports_of(post, max_listed, skipped: (page.number - 1) * max_listed)
+  reply.ok(page.summary(), report_texts(state, post, listed))
 }
 
-pub fn reporter_record(state: State, moderator: Name, member: Name, page: Int) -> Text {
-  record = state.reporter_page(moderator, member, page, max_listed)
-  page_count = max(record.report_count.ceil_div(max_listed), 1)  // An empty record has a page too.
-  if not (1 <= page <= page_count) { fail Refusal.usage }
+// No refusal has to come before a bad page here, so one that isn't a number was refused as it was
+// parsed.
+pub fn reporter_record(state: State, moderator: Name, member: Name, wanted: Int) -> Text {
+  record = state.reporter_page(moderator, member, wanted, max_listed)
+  page = Page(wanted, max(record.report_count, 1))  // An empty record has a page too.
 
   total = record.report_count.with_noun("report", "reports")
   var lines: List<Text> = ["{total}, {record.dismissed_count.with_commas()} dismissed"]
@@ -181,7 +194,7 @@ pub fn reporter_record(state: State, moderator: Name, member: Name, page: Int) -
     lines.push("post {post} by {author}{label}, {outcome.name}: {reason}")
   }
 
-  reply.ok("page {page} of {page_count}", lines)
+  reply.ok(page.summary(), lines)
 }
 
 pub fn context(state: State, id: PostId, wanted: Version?) -> Text {
