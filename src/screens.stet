@@ -12,6 +12,8 @@ import ./verdicts { Preview }
 const posts_each_side = 3
 const max_listed = 20
 
+// ## Help and the rules
+
 const commands = """
   MODE reports            judge reported posts
   MODE appeals            hear appeals
@@ -47,10 +49,12 @@ pub fn rules() -> Text {
 
 fn points_text(points: Int) -> Text { points.with_noun("point", "points") }
 
+// ## Queues and cases
+
 pub fn queue(state: State, moderator: Name, mode: Mode, now: Moment) -> Text {
   waiting = state.waiting_for(moderator, mode, max_listed + 1, now)
   lines = waiting.first_items(max_listed).map(each => {
-    reported = reports_text(state, each.post, each.version)
+    reported = report_count_text(state.report_count(each.post, each.version))
     "post {each.post} by {each.member}, {reported}, waiting since {time_text(each.since)}"
   })
 
@@ -58,9 +62,7 @@ pub fn queue(state: State, moderator: Name, mode: Mode, now: Moment) -> Text {
   reply.ok("{count} waiting for you", lines)
 }
 
-fn reports_text(state: State, post: PostId, only: Version?) -> Text {
-  state.report_count(post, only).with_noun("report", "reports")
-}
+fn report_count_text(count: Int) -> Text { count.with_noun("report", "reports") }
 
 pub fn taken_case(
   state: State,
@@ -98,13 +100,13 @@ pub fn case_record(state: State, reader: Caller, post: PostId) -> Text {
 // Lists the reports of one version or of them all, and then every version's rulings. A moderator
 // who wrote the post is only told how many reported it.
 fn case_lines(state: State, reader: Caller, post: PostId, only: Version?) -> List<Text> {
-  var lines: List<Text> = [reports_text(state, post, only)]
-  if reader != :moderator(state.post(post).author) { lines += report_lines(state, post, only) }
+  var lines: List<Text> = [report_count_text(state.report_count(post, only))]
+  if reader != :moderator(state.post(post).author) {
+    lines += lines_of_first_reports(state, post, only)
+  }
+
   for (version, case) in state.decided_cases(post) {
-    lines += ruling_lines(
-      case,
-      label: if state.is_edited(post) { "version {version} " } else { "" },
-    )
+    lines += ruling_lines(case, version_label(state, post, version, :decision))
   }
 
   lines
@@ -132,23 +134,37 @@ fn ruling_lines(case: Case, label: Str) -> List<Text> {
   lines
 }
 
-fn report_lines(state: State, post: PostId, only: Version?) -> List<Text> {
+fn lines_of_first_reports(state: State, post: PostId, only: Version?) -> List<Text> {
   listed = state.reports_of(post, max_listed, only)
-  var lines = report_texts(state, post, listed).map(text => "  {text}")
+  var lines = reporters_with_reasons(state, post, listed).map(text => "  {text}")
   unlisted = state.report_count(post, only) - max_listed
   if unlisted > 0 { lines.push("  and {unlisted} more") }
   lines
 }
 
-fn report_texts(state: State, post: PostId, listed: [(Version, Name, Report)]) -> List<Text> {
+fn reporters_with_reasons(
+  state: State,
+  post: PostId,
+  listed: [(Version, Name, Report)],
+) -> List<Text> {
   listed.map(((version, reporter, report)) => {
-    "{reporter}{version_label(state, post, version)}: {report.reason}"
+    "{reporter}{version_label(state, post, version, :report)}: {report.reason}"
   })
 }
 
-fn version_label(state: State, post: PostId, version: Version) -> Text {
-  if state.is_edited(post) { " (version {version})" } else { "" }
+type LabeledLine = decision | report | post
+
+// A line only says which version it's about once the post has more than one.
+fn version_label(state: State, post: PostId, version: Version, line: LabeledLine) -> Text {
+  if not state.is_edited(post) { return "" }
+  match line {
+    :decision => "version {version} "
+    :report => " (version {version})"
+    :post => " (version {version} of {state.latest_version(post)})"
+  }
 }
+
+// ## Pages of reports
 
 // One page of a list, which has `max_listed` items to a page.
 data Page { number: Int, page_count: Int }
@@ -178,7 +194,7 @@ pub fn reports(state: State, moderator: Name, post: PostId, wanted: Int?) -> Tex
   page = Page(wanted else fail Refusal.usage, state.report_count(post))
 
   listed = state.reports_of(post, max_listed, skipped: (page.number - 1) * max_listed)
-  reply.ok(page.summary(), report_texts(state, post, listed))
+  reply.ok(page.summary(), reporters_with_reasons(state, post, listed))
 }
 
 // No refusal has to come before a bad page here, so one that isn't a number was refused as it was
@@ -187,15 +203,17 @@ pub fn reporter_record(state: State, moderator: Name, member: Name, wanted: Int)
   record = state.reporter_page(moderator, member, wanted, max_listed)
   page = Page(wanted, max(record.report_count, 1))  // An empty record has a page too.
 
-  total = record.report_count.with_noun("report", "reports")
+  total = report_count_text(record.report_count)
   var lines: List<Text> = ["{total}, {record.dismissed_count.with_commas()} dismissed"]
   for FiledReport { post, version, author, outcome, reason } in record.listed {
-    label = version_label(state, post, version)
+    label = version_label(state, post, version, :report)
     lines.push("post {post} by {author}{label}, {outcome.name}: {reason}")
   }
 
   reply.ok(page.summary(), lines)
 }
+
+// ## Threads
 
 pub fn context(state: State, id: PostId, wanted: Version?) -> Text {
   reply.ok("post {id}", thread_lines(state, id, wanted else state.latest_version(id)))
@@ -205,14 +223,15 @@ pub fn context(state: State, id: PostId, wanted: Version?) -> Text {
 fn thread_lines(state: State, id: PostId, version: Version) -> List<Text> {
   var lines: List<Text> = ["thread {state.post(id).thread}"]
   for (each, post) in state.posts_around(id, posts_each_side) {
-    latest = state.latest_version(each)
-    (marker, shown) = if each == id { (">", version) } else { (" ", latest) }
-    label = if state.is_edited(each) { " (version {shown} of {latest})" } else { "" }
+    (marker, shown) = if each == id { (">", version) } else { (" ", state.latest_version(each)) }
+    label = version_label(state, each, shown, :post)
     lines.push("{marker} {each} {post.author}{label}: {state.text(each, shown)}")
   }
 
   lines
 }
+
+// ## Standing and verdicts
 
 pub fn standing(state: State, member: Name, now: Moment) -> Text {
   past = state.history_of(member)
