@@ -56,7 +56,7 @@ fn read_with_full_memory(port: net.Port) {
     (forum, ann) = (sign_in(port, "forum"), sign_in(port, "ann"))
     ask(forum, "POST 1 1 \"mal\" \"{`\n`.repeat(32_768)}\"", "OK saved")
     ask(forum, `POST 2 2 "mal" "x"`, "OK saved")
-    context = exchange(ann, "CONTEXT 1")
+    context = send(ann, "CONTEXT 1")
 
     report_until_full(forum, 2)
     for _ in 0..3 { expect_reply(ann, "CONTEXT 1", context) }
@@ -86,7 +86,7 @@ fn ask_for_largest_replies_with_full_memory(port: net.Port) {
       ("forum", "CASE 4"),
       ("forum", `STANDING "mal"`),
     ]
-    replies = requests.map(((name, line)) => exchange(sign_in(port, name), line))
+    replies = requests.map(((name, line)) => send(sign_in(port, name), line))
 
     report_until_full(forum, 100)  // No reply above shows this post's reports.
     for at, (name, line) in requests {
@@ -145,7 +145,7 @@ fn ask_in_a_crowd(port: net.Port, name: Literal, line: Str, expected: Str) -> In
 fn fill_to_the_brim(port: net.Port) {
   var lines: List<Text> = ["CONTEXT 4", "CASE 4"]
   for post in shorter_posts { lines.push("CONTEXT {post}") }
-  replies = lines.map(line => exchange(sign_in(port, "ann"), line))
+  replies = lines.map(line => send(sign_in(port, "ann"), line))
   var clients = List<(net.Conn, List<u8>, Int)>(), at = 0
   while at < lines.size and clients.size < 55 {
     client = sign_in(port, "ann")
@@ -244,7 +244,7 @@ fn judge_one_of_many_versions(port: net.Port) {
 // Checks that the reply has this text in it, and comes within a second.
 fn expect_quickly(client: net.Conn, line: Str, expected: Str) {
   start = Clock.monotonic()
-  answer = exchange(client, line)
+  answer = send(client, line)
   elapsed = Clock.monotonic() - start
   if not answer.contains(expected) { panic("expected {expected}, but got {answer}") }
   if elapsed >= 1s { panic("{line} took {elapsed}") }
@@ -502,19 +502,19 @@ fn ask(client: net.Conn, line: Str, expected: Str) {
 }
 
 fn expect_reply(client: net.Conn, line: Str, expected: Str) {
-  answer = exchange(client, line)
+  answer = send(client, line)
   if answer != expected { panic("expected {expected}, but got {answer}") }
 }
 
 // Sends a line, and returns the last line of the reply.
 fn status(client: net.Conn, line: Str) -> Text {
-  answer = exchange(client, line)
+  answer = send(client, line)
   (first, rest) = answer.cut_last('\n')
   rest else first
 }
 
 // Sends a line, and returns the whole reply without its last line break.
-fn exchange(client: net.Conn, line: Str) -> Text {
+fn send(client: net.Conn, line: Str) -> Text {
   client.add("{line}\n".bytes)
   read_reply(client, next_bytes(client))
 }
