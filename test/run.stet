@@ -22,27 +22,10 @@ const data_before_edits = embed "data_before_edits/"
 // The last build without REPORTER saved this, which has Dee's report of post 1 and its dismissal.
 const data_before_reporter = embed "data_before_reporter/"
 
+// Each scenario has a data folder of its own, so any can run alone. They're defined in this order.
 fn main() {
   port = settings.port("PORT") else panic("PORT isn't set")
-  with_server(port, "1G", () => {
-    (forum, ann, bo) = (sign_in(port, "forum"), sign_in(port, "ann"), sign_in(port, "bo"))
-    judge_largest_case(forum, ann)
-    overturn_first_of_many(forum, ann, bo)
-  })
-
-  with_server(port, "1G", () => {
-    var clients = List<net.Conn>()
-    for _ in 0..100 { clients.push(sign_in(port, "forum")) }
-    for client in clients {
-      ask(client, `STANDING "mal"`, "OK points={2 * (strike_count - 1)} ")
-    }
-  })
-
-  with_server(port, "64M", () => {
-    (forum, ann, bo) = (sign_in(port, "forum"), sign_in(port, "ann"), sign_in(port, "bo"))
-    work_with_full_memory(forum, ann, bo)
-  })
-
+  grow_until_memory_is_full(port)
   read_with_full_memory(port)
   ask_for_largest_replies_with_full_memory(port)
   judge_one_of_many_versions(port)
@@ -50,6 +33,113 @@ fn main() {
   upgrade_old_data(port)
   look_up_reporter_in_old_data(port)
 }
+
+// ## One forum that grows, across restarts
+
+// Three servers use one folder in turn. The second and the third need what the first has saved.
+fn grow_until_memory_is_full(port: net.Port) {
+  with_server(port, "1G", folder: "growing", work: () => {
+    (forum, ann, bo) = (sign_in(port, "forum"), sign_in(port, "ann"), sign_in(port, "bo"))
+    judge_largest_case(forum, ann)
+    overturn_first_of_many(forum, ann, bo)
+  })
+
+  with_server(
+    port,
+    "1G",
+    folder: "growing",
+    work: () => read_long_history_on_many_connections(port),
+  )
+
+  with_server(port, "64M", folder: "growing", work: () => {
+    (forum, ann, bo) = (sign_in(port, "forum"), sign_in(port, "ann"), sign_in(port, "bo"))
+    work_with_full_memory(forum, ann, bo)
+  })
+}
+
+fn judge_largest_case(forum: net.Conn, ann: net.Conn) {
+  // Each of these bytes takes six as it's sent, and nine as it's shown.
+  (body, reason) = (`\u000a`.repeat(65_536), `\u000a`.repeat(8_192))
+  for post in 1..=7 {
+    ask(forum, "POST {post} 1 \"{"z".repeat(128)}\" \"{body}\"", "OK saved")
+    ask(forum, "EDIT {post} \"{body.trim_suffix(`\u000a`)}x\"", "OK version 2")
+  }
+
+  for i in 0..report_count {
+    ask(forum, "REPORT 4 \"member-{i}\" \"{reason}\"", "OK reported")
+  }
+
+  pages = report_count / 20
+  for page in 1..=pages { ask(ann, "REPORTS 4 {page}", "OK page {page} of {pages}") }
+  judge(ann, 4)
+  ask(forum, "STANDING \"{"z".repeat(128)}\"", "OK points=2 suspended_until=none")
+}
+
+fn overturn_first_of_many(forum: net.Conn, ann: net.Conn, bo: net.Conn) {
+  for post in 100..100 + strike_count { report(forum, post, "mal") }
+  ask(ann, "QUEUE", "OK over 20 waiting for you")
+  for post in 100..100 + strike_count { judge(ann, post) }
+
+  ask(forum, "APPEAL 100 \"mal\" \"{"x".repeat(8_192)}\"", "OK appealed")
+  hear(bo, 100, "OVERTURN")
+}
+
+// Mal has the strikes that `overturn_first_of_many` left.
+fn read_long_history_on_many_connections(port: net.Port) {
+  var clients = List<net.Conn>()
+  for _ in 0..100 { clients.push(sign_in(port, "forum")) }
+  for client in clients {
+    ask(client, `STANDING "mal"`, "OK points={2 * (strike_count - 1)} ")
+  }
+}
+
+// Whatever members send, the moderators can make every kind of change, for their whole backlog.
+// It needs post 4 from `judge_largest_case`, and the posts from `overturn_first_of_many`.
+fn work_with_full_memory(forum: net.Conn, ann: net.Conn, bo: net.Conn) {
+  (appealed, struck, reported) = (backlog(5_000), backlog(6_000), backlog(7_000))
+  for post in appealed + struck + reported { report(forum, post, "member-{post}") }
+  for post in appealed + struck { judge(ann, post) }
+  for post in appealed {
+    ask(forum, "APPEAL {post} \"member-{post}\" \"Please\"", "OK appealed")
+  }
+
+  // This post's case comes after the backlog, with as many versions waiting.
+  report(forum, 8_000, "mal")
+  for version in 2..=backlog_size {
+    ask(forum, "EDIT 8000 \"Text {version}\"", "OK version {version}")
+    ask(forum, `REPORT 8000 "dee" "Spam"`, "OK reported")
+  }
+
+  fill_memory(forum)
+
+  // Dee has reported Mal's long history, the three backlogs and each version of post 8000.
+  last_page = (strike_count + 4 * backlog_size) / 20
+  ask(ann, "REPORTER dee {last_page}", "OK page {last_page} of {last_page}")
+  ask(ann, "REPORTS 4 10", "OK page 10 of ")
+  for post in struck {
+    _ = status(forum, "APPEAL {post} \"member-{post}\" \"{"x".repeat(8_192)}\"")
+  }
+
+  for post in reported {
+    ask(ann, "TAKE {post}", "OK you have post {post};")
+    ask(ann, "RELEASE", "OK you have no case")
+    judge(ann, post, if post % 2 == 0 { "DISMISS" } else { "RULE spam" })
+  }
+
+  for _ in 1..backlog_size { judge(ann, 8_000, "DISMISS") }
+  judge(ann, 8_000)
+  for post in appealed {
+    hear(bo, post, if post % 2 == 0 { "OVERTURN" } else { "UPHOLD" })
+  }
+
+  for post in appealed + reported {
+    ask(forum, "STANDING \"member-{post}\"", "OK points={2 * (post % 2)} suspended_until=none")
+  }
+}
+
+fn backlog(first_post: Int) -> List<Int> { List.filled_by(backlog_size, at => first_post + at) }
+
+// ## Reading with memory full
 
 fn read_with_full_memory(port: net.Port) {
   with_server(port, "128M", folder: "reading", work: () => {
@@ -164,14 +254,36 @@ fn fill_to_the_brim(port: net.Port) {
   }
 }
 
-fn report_until_full(forum: net.Conn, post: Int) {
-  for number in 0..20_000 {
-    answer = status(forum, "REPORT {post} \"member-{number}\" \"{"x".repeat(8_192)}\"")
-    if answer.starts_with("ERR not_saved") { return }
-  }
+// ## Thousands of versions
 
-  panic("the server's memory never filled up")
+fn judge_one_of_many_versions(port: net.Port) {
+  with_server(port, "1G", folder: "versions", crashes: true, work: () => {
+    (forum, bo) = (sign_in(port, "forum"), sign_in(port, "bo"))
+    ask(forum, `POST 8 13 "mal" "Text 1"`, "OK saved")
+    for version in 1..version_count {
+      ask(forum, `REPORT 8 "dee" "Spam"`, "OK reported")
+      ask(forum, "EDIT 8 \"Text {version + 1}\"", "OK version {version + 1}")
+    }
+
+    expect_quickly(forum, "EDIT 8 \"Text {version_count}\"", "OK version {version_count}")
+    expect_quickly(forum, `REPORT 8 "dee" "Spam"`, "OK reported")
+    expect_quickly(forum, `POST 8 13 "mal" "Text 2"`, "OK saved")
+    expect_quickly(bo, "TAKE 8 {version_count}", " 19, 20 and 4,979 more\nOK ")
+    expect_quickly(bo, "TAKE 8", "> 8 mal (version 1 of {version_count}): Text 1\n")
+    others = List.filled_by(20, at => "{at + 2}").join(", ")
+    expect_quickly(bo, "TAKE 8", "\n  other versions waiting: {others} and 4,979 more\nOK ")
+    expect_quickly(bo, "DISMISS", "OK preview")
+    expect_quickly(bo, "CONFIRM", "OK confirmed")
+  })
+
+  with_server(port, "1G", folder: "versions", work: () => {
+    bo = sign_in(port, "bo")
+    expect_quickly(bo, "TAKE 8", "> 8 mal (version 2 of {version_count}): Text 2\n")
+    expect_quickly(bo, "CONTEXT 8 1", "> 8 mal (version 1 of {version_count}): Text 1\n")
+  })
 }
+
+// ## A very busy reporter
 
 fn look_up_busy_reporter(port: net.Port) {
   with_server(port, "1G", folder: "reporter", work: () => {
@@ -202,53 +314,7 @@ fn look_up_longest_reports(forum: net.Conn, bo: net.Conn) {
   expect_quickly(bo, "REPORTER {name}", "  20 reports, 20 dismissed\n")
 }
 
-fn look_up_reporter_in_old_data(port: net.Port) {
-  io.make_folders("recent")
-  for (name, bytes) in data_before_reporter { io.save("recent/{name}", bytes) }
-  with_server(port, "1G", folder: "recent", work: () => {
-    expect_reply(
-      sign_in(port, "ann"),
-      "REPORTER dee",
-      "  1 report, 1 dismissed\n  post 1 by mal, dismissed: Dull\nOK page 1 of 1",
-    )
-  })
-}
-
-fn judge_one_of_many_versions(port: net.Port) {
-  with_server(port, "1G", folder: "versions", crashes: true, work: () => {
-    (forum, bo) = (sign_in(port, "forum"), sign_in(port, "bo"))
-    ask(forum, `POST 8 13 "mal" "Text 1"`, "OK saved")
-    for version in 1..version_count {
-      ask(forum, `REPORT 8 "dee" "Spam"`, "OK reported")
-      ask(forum, "EDIT 8 \"Text {version + 1}\"", "OK version {version + 1}")
-    }
-
-    expect_quickly(forum, "EDIT 8 \"Text {version_count}\"", "OK version {version_count}")
-    expect_quickly(forum, `REPORT 8 "dee" "Spam"`, "OK reported")
-    expect_quickly(forum, `POST 8 13 "mal" "Text 2"`, "OK saved")
-    expect_quickly(bo, "TAKE 8 {version_count}", " 19, 20 and 4,979 more\nOK ")
-    expect_quickly(bo, "TAKE 8", "> 8 mal (version 1 of {version_count}): Text 1\n")
-    others = List.filled_by(20, at => "{at + 2}").join(", ")
-    expect_quickly(bo, "TAKE 8", "\n  other versions waiting: {others} and 4,979 more\nOK ")
-    expect_quickly(bo, "DISMISS", "OK preview")
-    expect_quickly(bo, "CONFIRM", "OK confirmed")
-  })
-
-  with_server(port, "1G", folder: "versions", work: () => {
-    bo = sign_in(port, "bo")
-    expect_quickly(bo, "TAKE 8", "> 8 mal (version 2 of {version_count}): Text 2\n")
-    expect_quickly(bo, "CONTEXT 8 1", "> 8 mal (version 1 of {version_count}): Text 1\n")
-  })
-}
-
-// Checks that the reply has this text in it, and comes within a second.
-fn expect_quickly(client: net.Conn, line: Str, expected: Str) {
-  start = Clock.monotonic()
-  answer = send(client, line)
-  elapsed = Clock.monotonic() - start
-  if not answer.contains(expected) { panic("expected {expected}, but got {answer}") }
-  if elapsed >= 1s { panic("{line} took {elapsed}") }
-}
+// ## Older builds' data
 
 fn upgrade_old_data(port: net.Port) {
   io.make_folders("old")
@@ -351,74 +417,44 @@ fn edit_old_data(forum: net.Conn, ann: net.Conn, bo: net.Conn) {
   hear(bo, 4, "OVERTURN")
 }
 
-fn judge_largest_case(forum: net.Conn, ann: net.Conn) {
-  // Each of these bytes takes six as it's sent, and nine as it's shown.
-  (body, reason) = (`\u000a`.repeat(65_536), `\u000a`.repeat(8_192))
-  for post in 1..=7 {
-    ask(forum, "POST {post} 1 \"{"z".repeat(128)}\" \"{body}\"", "OK saved")
-    ask(forum, "EDIT {post} \"{body.trim_suffix(`\u000a`)}x\"", "OK version 2")
-  }
-
-  for i in 0..report_count {
-    ask(forum, "REPORT 4 \"member-{i}\" \"{reason}\"", "OK reported")
-  }
-
-  pages = report_count / 20
-  for page in 1..=pages { ask(ann, "REPORTS 4 {page}", "OK page {page} of {pages}") }
-  judge(ann, 4)
-  ask(forum, "STANDING \"{"z".repeat(128)}\"", "OK points=2 suspended_until=none")
+fn look_up_reporter_in_old_data(port: net.Port) {
+  io.make_folders("recent")
+  for (name, bytes) in data_before_reporter { io.save("recent/{name}", bytes) }
+  with_server(port, "1G", folder: "recent", work: () => {
+    expect_reply(
+      sign_in(port, "ann"),
+      "REPORTER dee",
+      "  1 report, 1 dismissed\n  post 1 by mal, dismissed: Dull\nOK page 1 of 1",
+    )
+  })
 }
 
-fn overturn_first_of_many(forum: net.Conn, ann: net.Conn, bo: net.Conn) {
-  for post in 100..100 + strike_count { report(forum, post, "mal") }
-  ask(ann, "QUEUE", "OK over 20 waiting for you")
-  for post in 100..100 + strike_count { judge(ann, post) }
+// ## Steps that the scenarios share
 
-  ask(forum, "APPEAL 100 \"mal\" \"{"x".repeat(8_192)}\"", "OK appealed")
-  hear(bo, 100, "OVERTURN")
+fn report(forum: net.Conn, post: Int, author: Str) {
+  ask(forum, "POST {post} 2 \"{author}\" \"Buy my pills\"", "OK saved")
+  ask(forum, "REPORT {post} \"dee\" \"An advert\"", "OK reported")
 }
 
-// Whatever members send, the moderators can make every kind of change, for their whole backlog.
-fn work_with_full_memory(forum: net.Conn, ann: net.Conn, bo: net.Conn) {
-  (appealed, struck, reported) = (backlog(5_000), backlog(6_000), backlog(7_000))
-  for post in appealed + struck + reported { report(forum, post, "member-{post}") }
-  for post in appealed + struck { judge(ann, post) }
-  for post in appealed {
-    ask(forum, "APPEAL {post} \"member-{post}\" \"Please\"", "OK appealed")
-  }
-
-  // This post's case comes after the backlog, with as many versions waiting.
-  report(forum, 8_000, "mal")
-  for version in 2..=backlog_size {
-    ask(forum, "EDIT 8000 \"Text {version}\"", "OK version {version}")
-    ask(forum, `REPORT 8000 "dee" "Spam"`, "OK reported")
-  }
-
-  fill_memory(forum)
-  ask(ann, "REPORTER dee 150", "OK page 150 of 150")
-  ask(ann, "REPORTS 4 10", "OK page 10 of ")
-  for post in struck {
-    _ = status(forum, "APPEAL {post} \"member-{post}\" \"{"x".repeat(8_192)}\"")
-  }
-
-  for post in reported {
-    ask(ann, "TAKE {post}", "OK you have post {post};")
-    ask(ann, "RELEASE", "OK you have no case")
-    judge(ann, post, if post % 2 == 0 { "DISMISS" } else { "RULE spam" })
-  }
-
-  for _ in 1..backlog_size { judge(ann, 8_000, "DISMISS") }
-  judge(ann, 8_000)
-  for post in appealed {
-    hear(bo, post, if post % 2 == 0 { "OVERTURN" } else { "UPHOLD" })
-  }
-
-  for post in appealed + reported {
-    ask(forum, "STANDING \"member-{post}\"", "OK points={2 * (post % 2)} suspended_until=none")
-  }
+fn judge(moderator: net.Conn, post: Int, verdict: Str = "RULE spam") {
+  ask(moderator, "TAKE", "OK you have post {post};")
+  ask(moderator, verdict, "OK preview")
+  ask(moderator, "CONFIRM", "OK confirmed")
 }
 
-fn backlog(first_post: Int) -> List<Int> { List.filled_by(backlog_size, at => first_post + at) }
+fn hear(moderator: net.Conn, post: Int, verdict: Str) {
+  ask(moderator, "MODE appeals", "OK mode appeals")
+  judge(moderator, post, verdict)
+}
+
+fn report_until_full(forum: net.Conn, post: Int) {
+  for number in 0..20_000 {
+    answer = status(forum, "REPORT {post} \"member-{number}\" \"{"x".repeat(8_192)}\"")
+    if answer.starts_with("ERR not_saved") { return }
+  }
+
+  panic("the server's memory never filled up")
+}
 
 // Sends long posts, edits and reports until the server keeps refusing them, and then short ones.
 fn fill_memory(forum: net.Conn) {
@@ -441,29 +477,15 @@ fn fill_memory(forum: net.Conn) {
   }
 }
 
-fn report(forum: net.Conn, post: Int, author: Str) {
-  ask(forum, "POST {post} 2 \"{author}\" \"Buy my pills\"", "OK saved")
-  ask(forum, "REPORT {post} \"dee\" \"An advert\"", "OK reported")
-}
-
-fn judge(moderator: net.Conn, post: Int, verdict: Str = "RULE spam") {
-  ask(moderator, "TAKE", "OK you have post {post};")
-  ask(moderator, verdict, "OK preview")
-  ask(moderator, "CONFIRM", "OK confirmed")
-}
-
-fn hear(moderator: net.Conn, post: Int, verdict: Str) {
-  ask(moderator, "MODE appeals", "OK mode appeals")
-  judge(moderator, post, verdict)
-}
+// ## Running the server, and talking to it
 
 fn token_of(name: Literal) -> Setting { "{name}-0123456789abcdef" }
 
 fn with_server<E>(
   port: net.Port,
   memory: Setting,
+  folder: Setting,
   work: fn() fails E,
-  folder: Setting = "data",
   crashes: Bool = false,
 ) {
   program = Env.get("PROGRAM") else panic("PROGRAM isn't set")
@@ -504,6 +526,15 @@ fn ask(client: net.Conn, line: Str, expected: Str) {
 fn expect_reply(client: net.Conn, line: Str, expected: Str) {
   answer = send(client, line)
   if answer != expected { panic("expected {expected}, but got {answer}") }
+}
+
+// Checks that the reply has this text in it, and comes within a second.
+fn expect_quickly(client: net.Conn, line: Str, expected: Str) {
+  start = Clock.monotonic()
+  answer = send(client, line)
+  elapsed = Clock.monotonic() - start
+  if not answer.contains(expected) { panic("expected {expected}, but got {answer}") }
+  if elapsed >= 1s { panic("{line} took {elapsed}") }
 }
 
 // Sends a line, and returns the last line of the reply.
