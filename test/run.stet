@@ -110,7 +110,11 @@ fn work_with_full_memory(forum: net.Conn, ann: net.Conn, bo: net.Conn) {
     ask(forum, `REPORT 8000 "dee" "Spam"`, "OK reported")
   }
 
-  fill_memory(forum)
+  fill_memory(forum, (number, text) => [
+    "POST {number} 3 \"zed\" \"{text}\"",
+    "EDIT 100 \"{text}{number}\"",  // The same text again would add nothing.
+    "REPORT 4 \"member-{number}\" \"{text}\"",
+  ])
 
   // Dee has reported Mal's long history, the three backlogs and each version of post 8000.
   last_page = (strike_count + 4 * backlog_size) / 20
@@ -148,7 +152,7 @@ fn read_with_full_memory(port: net.Port) {
     ask(forum, `POST 2 2 "mal" "x"`, "OK saved")
     context = send(ann, "CONTEXT 1")
 
-    report_until_full(forum, 2)
+    fill_memory(forum, (number, text) => ["REPORT 2 \"member-{number}\" \"{text}\""])
     for _ in 0..3 { expect_reply(ann, "CONTEXT 1", context) }
     ask(ann, "TAKE 2", "OK you have post 2;")
     judge(ann, 2, "DISMISS")
@@ -178,14 +182,15 @@ fn ask_for_largest_replies_with_full_memory(port: net.Port) {
     ]
     replies = requests.map(((name, line)) => send(sign_in(port, name), line))
 
-    report_until_full(forum, 100)  // No reply above shows this post's reports.
+    // No reply above shows this post's reports.
+    fill_memory(forum, (number, text) => ["REPORT 100 \"member-{number}\" \"{text}\""])
     for at, (name, line) in requests {
       expect_reply(sign_in(port, name), line, replies[at])
       refusals = ask_in_a_crowd(port, name, line, replies[at])
       if line == "TAKE 4" and refusals == 0 { panic("the crowd didn't use up the memory") }
     }
 
-    fill_to_the_brim(port)
+    pile_up_unread_replies(port)
   })
 }
 
@@ -231,15 +236,21 @@ fn ask_in_a_crowd(port: net.Port, name: Literal, line: Str, expected: Str) -> In
 }
 
 // Clients ask for ever shorter replies and don't read them, until there's room to build one but not
-// to send it. Each asks several times, or the socket's own buffer would take it all.
-fn fill_to_the_brim(port: net.Port) {
+// to send it.
+fn pile_up_unread_replies(port: net.Port) {
+  // The server takes 64 connections at 128M. This leaves some for those that are open or closing.
+  max_clients = 55
+
+  // Each client asks for more than this many bytes, or its socket's own buffer would take them all.
+  bytes_to_stall = 500_000
+
   var lines: List<Text> = ["CONTEXT 4", "CASE 4"]
   for post in shorter_posts { lines.push("CONTEXT {post}") }
   replies = lines.map(line => send(sign_in(port, "ann"), line))
   var clients = List<(net.Conn, List<u8>, Int)>(), at = 0
-  while at < lines.size and clients.size < 55 {
+  while at < lines.size and clients.size < max_clients {
     client = sign_in(port, "ann")
-    client.add("{"{lines[at]}\n".repeat(1 + 500_000 / replies[at].size)}QUIT\n".bytes)
+    client.add("{"{lines[at]}\n".repeat(1 + bytes_to_stall / replies[at].size)}QUIT\n".bytes)
     beginning = next_bytes(client)
     is_busy = beginning.starts_with("ERR")
     clients.push((client, beginning, at))
@@ -447,29 +458,16 @@ fn hear(moderator: net.Conn, post: Int, verdict: Str) {
   judge(moderator, post, verdict)
 }
 
-fn report_until_full(forum: net.Conn, post: Int) {
-  for number in 0..20_000 {
-    answer = status(forum, "REPORT {post} \"member-{number}\" \"{"x".repeat(8_192)}\"")
-    if answer.starts_with("ERR not_saved") { return }
-  }
-
-  panic("the server's memory never filled up")
-}
-
-// Sends long posts, edits and reports until the server keeps refusing them, and then short ones.
-fn fill_memory(forum: net.Conn) {
-  var number = 10_000
-  for size in [8_192, 1] {
+// Sends long texts until the server keeps refusing them, and then short ones. `lines_for` is given
+// a new number and the text, and returns the forum's lines that would save it.
+fn fill_memory(forum: net.Conn, lines_for: fn(Int, Str) -> List<Text>) {
+  var number = 10_000  // The callers' own posts and reporters may have the lower numbers.
+  for (size, last_number) in [(8_192, 30_000), (1, 200_000)] {
     var refusals = 0
     while refusals < 200 {
       number += 1
-      if number > 200_000 { panic("the server's memory never filled up") }
-      text = "x".repeat(size)
-      for line in [
-        "POST {number} 3 \"zed\" \"{text}\"",
-        "EDIT 100 \"{text}{number}\"",  // The same text again would add nothing.
-        "REPORT 4 \"member-{number}\" \"{text}\"",
-      ] {
+      if number > last_number { panic("the server's memory never filled up") }
+      for line in lines_for(number, "x".repeat(size)) {
         answer = status(forum, line)
         refusals = if answer.starts_with("ERR not_saved") { refusals + 1 } else { 0 }
       }
