@@ -6,7 +6,7 @@ import error
 import server/rules
 import server/saved_state
 import server/store
-import ./cases { Case, Hearing, Mode, Stage }
+import ./cases { Case, Decision, Hearing, Mode, Stage }
 import ./fields { Body, Name, PostId, Reason, ThreadId, Version }
 import ./history { History, Strike }
 import ./holds { Holds }

@@ -38,8 +38,8 @@ pub fn State.stage(self, post: PostId) -> Stage {
 
 // A version waits if it's undecided and its post was never struck. Ask this, or one of the
 // functions below, in place of working that out again.
-fn State.awaits_verdict(self, post: PostId, case: Case) -> Bool {
-  case.decision is none and @struck_version(post) is none
+fn State.awaits_verdict(self, post: PostId, decision: Decision?) -> Bool {
+  decision is none and @struck_version(post) is none
 }
 
 fn State.lowest_waiting(self, post: PostId) -> Version? {
@@ -48,8 +48,8 @@ fn State.lowest_waiting(self, post: PostId) -> Version? {
     if @is_waiting(post, version) { result is some(lowest) and lowest <= version }
   }
 
-  [(key, case)] = @cases.all_with_key(it => it.undecided, post).limit(1).to_list() else return none
-  if @awaits_verdict(post, case) { key.1 } else { none }
+  [(_, version)] = @cases.all_with_key(it => it.undecided, post).limit(1).keys() else return none
+  if @awaits_verdict(post, decision: none) { version } else { none }
 }
 
 // If any of a post's versions waits, all its undecided ones do.
@@ -64,6 +64,6 @@ pub fn State.waiting_versions(self, post: PostId, count: Size) -> List<Version> 
 pub fn State.waiting_count(self, post: PostId, besides: Version) -> Int {
   if not @has_waiting_version(post) { return 0 }
   count = @cases.count_by(it => it.undecided, post)
-  is_counted = @cases.get((post, besides)) is some(case) and @awaits_verdict(post, case)
+  is_counted = @cases.get((post, besides)) is some(case) and @awaits_verdict(post, case.decision)
   if is_counted { count - 1 } else { count }
 }

@@ -87,7 +87,7 @@ pub fn State.reporter_page(
 
 fn State.report_outcome(self, post: PostId, case: Case) -> ReportOutcome {
   match case.stage() {
-    :reported => if @awaits_verdict(post, case) { :waiting } else { :unjudged }
+    :reported => if @awaits_verdict(post, case.decision) { :waiting } else { :unjudged }
     :dismissed => :dismissed
     :struck | :appealed | :upheld => :struck
     :overturned => :overturned

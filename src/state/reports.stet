@@ -43,7 +43,7 @@ fn State.open_case(edit self, post: PostId, version: Version, now: Moment) {
 
   lowest = @lowest_waiting(post)
   var case = Case(@post(post).author, now)
-  case.is_queued = lowest is none and @awaits_verdict(post, case)
+  case.is_queued = lowest is none and @awaits_verdict(post, case.decision)
   @cases.insert((post, version), case)
 
   // A post that's already waiting keeps its place, unless the clock has been set back.

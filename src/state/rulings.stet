@@ -14,7 +14,7 @@ fn State.ruling_obstacle(
     return if @has_version(post, version) { :not_waiting } else { :no_version }
   }
 
-  if mode is :reports and not @awaits_verdict(post, case) { return :not_waiting }
+  if mode is :reports and not @awaits_verdict(post, case.decision) { return :not_waiting }
   case.obstacle(moderator, mode)
 }
 
