@@ -214,10 +214,11 @@ penalty. Both tables are in src/policy.stet.
 
 The proofs assume that the library's store works as it says, and that this program saved the data.
 They don't rule out a panic, or a refusal because the disk failed or memory is full. They begin at a
-parsed command and a signed-in name, and end at the values that a reply is written from. The one about
-an overturn covers the commands in src/state/replay_proofs.stet, and supposes that the moderators
-would have taken the same other cases. The one about the queue leaves out older builds' data in
-which the clock was set back between two versions' reports.
+parsed command and a signed-in name, and end at the values that a reply is written from.
+
+The proof about an overturn covers the commands in src/state/replay_proofs.stet, and supposes that
+the moderators would have taken the same other cases. The one about the queue leaves out older
+builds' data in which the clock was set back between two versions' reports.
 
 ## What's only tested
 
